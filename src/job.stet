@@ -1,0 +1,143 @@
+// A berthing job as the pilot enters it: the ship, the tugs and the weather.
+import json { Json }
+import ./angles { Arc }
+import ./loads { Flow, Load, Point, Profile }
+
+pub type Tonnes = Decimal(3)
+
+// The ranges here are far beyond any real ship or tug. They catch wrong units.
+pub type Limit = Tonnes where 0 < it <= 10_000, "must be above 0, and at most 10000"
+pub type Length = F64 where 1.0 <= it <= 2000.0, "must be 1 to 2000"
+pub type AirDensity = F64 where 0.5 <= it <= 2.0, "must be 0.5 to 2"
+pub type WaterDensity = F64 where 900.0 <= it <= 1300.0, "must be 900 to 1300"
+
+pub type Name = Text
+  where not it.is_blank() and not it.chars.any(c => c.is_unsafe_to_print()),
+    "must be a line of printable text"
+
+pub type Action = pull | push
+
+// A fitting for a towline, or a part of the hull to push on. The angles are the directions in which
+// a tug may move the ship from there, so for a towline they're where it may lead.
+pub data Fitting { angles: Arc, rating_t: Limit }
+
+pub data Station { name: Name, at: Point, pull: Fitting?, push: Fitting? }
+  where pull is not none or push is not none, "needs pull, push or both"
+
+pub fn Station.fitting(self, action: Action) -> Fitting? {
+  match action {
+    :pull => @pull
+    :push => @push
+  }
+}
+
+// A station that a tug can take, and how the tug is restricted there.
+pub data Attachment { station: Name, only: Action?, angles: Arc = angles.all_round }
+
+pub fn Attachment.permits(self, action: Action) -> Bool { @only is none or @only == action }
+
+// A tug that lists no attachments can take any station.
+pub data Tug { name: Name, pull_t: Limit, attachments: List<Attachment>? }
+
+// Returns each range of angles through which this tug can work at a station.
+pub fn Tug.arcs_at(self, station: Station, action: Action) -> List<Arc> {
+  listed = @attachments else return [angles.all_round]
+  listed.filter(one => one.station == station.name and one.permits(action)).map(one => one.angles)
+}
+
+pub type ThrusterKind = tunnel | propeller | azimuth
+
+pub data Thruster { name: Name, kind: ThrusterKind, at: Point, thrust_t: Limit, astern_t: Limit? }
+  where astern_t is none or kind == :propeller, "only a propeller has astern_t"
+
+// Returns each range of angles in which the thruster can drive the ship, and how hard.
+pub fn Thruster.ranges(self) -> List<(Arc, Limit)> {
+  match @kind {
+    :tunnel => [(Arc { from: 90, to: 90 }, @thrust_t), (Arc { from: 270, to: 270 }, @thrust_t)]
+    :azimuth => [(angles.all_round, @thrust_t)]
+    :propeller => {
+      ahead = (Arc { from: 0, to: 0 }, @thrust_t)
+      if @astern_t is some(astern) {
+        [ahead, (Arc { from: 180, to: 180 }, astern)]
+      } else {
+        [ahead]
+      }
+    }
+  }
+}
+
+pub data Ship {
+  name: Name,
+  length_m: Length,
+  above_water: Profile,
+  below_water: Profile,
+  thrusters: List<Thruster> = [],
+  stations: List<Station>,
+}
+
+pub data Job is Json {
+  ship: Ship,
+  tugs: List<Tug>,
+  wind: Flow,
+  current: Flow,
+  air_density: AirDensity = 1.225,
+  water_density: WaterDensity = 1025.0,
+}
+
+pub fn Job.wind_load(self, wind: Flow) -> Load {
+  @ship.above_water.load(wind, @air_density, @ship.length_m)
+}
+
+pub fn Job.current_load(self) -> Load {
+  @ship.below_water.load(@current, @water_density, @ship.length_m)
+}
+
+pub fn Job.weather_load(self, wind: Flow) -> Load { @wind_load(wind).plus(@current_load()) }
+
+pub data Mistake { message: Text }
+
+pub fn read(text: Str) -> Job {
+  job = json.decode_strict<Job>(text, accepts_non_finite: false) catch e {
+    fail Mistake { message: "{e}" }
+  }
+
+  ship = job.ship
+  check_distinct("tugs", job.tugs.map(tug => tug.name))
+  check_distinct("stations", ship.stations.map(station => station.name))
+  check_distinct("thrusters", ship.thrusters.map(thruster => thruster.name))
+  for station in ship.stations { check_aboard(ship, station.name, station.at) }
+  for thruster in ship.thrusters { check_aboard(ship, thruster.name, thruster.at) }
+  for tug in job.tugs {
+    listed = tug.attachments else continue
+    for attachment in listed { check_attachment(ship, tug, attachment) }
+  }
+
+  job
+}
+
+fn check_distinct(what: Str, names: [Name]) {
+  for index, name in names {
+    if names[..index].has(name) { fail Mistake { message: "two {what} are named {name}" } }
+  }
+}
+
+// This leaves room for a bow or a stern that overhangs the length between perpendiculars.
+fn check_aboard(ship: Ship, name: Str, at: Point) {
+  if max(at.x_m.abs(), at.y_m.abs()) > 0.6 * ship.length_m {
+    fail Mistake { message: "{name} is off the ship: positions are measured from midships" }
+  }
+}
+
+fn check_attachment(ship: Ship, tug: Tug, attachment: Attachment) {
+  station = ship.stations.first_where(station => station.name == attachment.station)
+    else fail Mistake { message: "{tug.name}: the ship has no station {attachment.station}" }
+  can_work = Action.all.any(action => {
+    fitting = station.fitting(action) else return false
+    attachment.permits(action)
+      and not angles.common_sectors(fitting.angles, attachment.angles).is_empty()
+  })
+
+  if not can_work {
+    fail Mistake { message: "{tug.name}: {station.name} allows none of the work listed for it" }
+  }
+}

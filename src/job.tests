@@ -1,0 +1,51 @@
+import ./samples { example, example_text }
+
+// Returns the complaint about the example, once a part of it has been changed.
+fn complaint(part: Str, changed: Str) -> Text {
+  _ = read(example_text.replace(part, changed)) catch e { return e.message }
+  "accepted"
+}
+
+test "a tug works only where and how its attachments say" {
+  sample = example()
+  (atlas, dolly) = (sample.tugs[0], sample.tugs[3])
+  [bow, port_shoulder, .., stern] = sample.ship.stations else panic("the example has six")
+  expect atlas.arcs_at(stern, :pull) == [angles.all_round]
+  expect dolly.arcs_at(bow, :pull) == [Arc { from: 315, to: 45 }]
+  expect dolly.arcs_at(port_shoulder, :push) == [angles.all_round]
+  expect dolly.arcs_at(port_shoulder, :pull).is_empty() and dolly.arcs_at(stern, :pull).is_empty()
+}
+
+test "a bad value is reported with its place" {
+  expect complaint(`"pull_t": 70`, `"pull_t": -70`)
+    == `"tugs[0].pull_t": must be above 0, and at most 10000`
+  expect complaint(`"pull_t": 70`, `"pul_t": 70`)
+    == `"tugs[0]": line 5: pul_t isn't allowed here. Did you mean pull_t?`
+  expect complaint(`"speed_kn": 28`, `"speed_kn": 1e300`) == `"wind.speed_kn": must be 0 to 200`
+  expect complaint(`"to": 45`, `"to": 361`)
+    == `"tugs[3].attachments[0].angles.to": must be 0 to 360`
+  expect complaint(`"cy": -0.9`, `"cy": 0.9`)
+    == `"ship.above_water.coefficients[3]": would draw the ship upstream: `
+      + "cx is positive forward, and cy to starboard"
+  expect complaint(`"Atlas"`, `"At\nlas"`) == `"tugs[0].name": must be a line of printable text`
+  expect complaint(`"kind": "propeller"`, `"kind": "tunnel"`)
+    == `"ship.thrusters[1]": only a propeller has astern_t`
+}
+
+test "parts that don't agree are refused" {
+  expect complaint("Brage", "Atlas") == "two tugs are named Atlas"
+  expect complaint(`"Stern"`, `"Bow"`) == "two stations are named Bow"
+  expect complaint("Main engine", "Bow thruster") == "two thrusters are named Bow thruster"
+  expect complaint("143", "288") == "Bow is off the ship: positions are measured from midships"
+  expect complaint(`"station": "Bow"`, `"station": "Mast"`) == "Dolly: the ship has no station Mast"
+  no_work = "Dolly: Bow allows none of the work listed for it"
+  expect complaint(`"from": 315, "to": 45`, `"from": 170, "to": 190`) == no_work
+  expect complaint(`"station": "Bow"`, `"station": "Bow", "only": "push"`) == no_work
+}
+
+test "damaged input is read or refused, without a panic" (position: u16, new_byte: u8?) {
+  var input = copy example_text.bytes
+  index = Int(position) % input.size
+  if new_byte is some(byte) { input[index] = byte } else { input.truncate(index) }
+  _ = read(input.utf8_lossy()) catch e { expect not e.message.is_empty() }
+}
