@@ -44,6 +44,10 @@ pub fn common_sectors(a: Arc, b: Arc) -> List<Sector> {
     (a.allows(heading) and b.allows(heading)) == any sector in result { sector.covers(heading) }
   }
 
+  // Otherwise these would be cut at the bow, and each extra sector slows the search.
+  if a == all_round { return sectors_between(b.from, b.end()) }
+  if b == all_round { return sectors_between(a.from, a.end()) }
+
   earlier = sectors_between(max(a.from, b.from - 360), min(a.end(), b.end() - 360))
   level = sectors_between(max(a.from, b.from), min(a.end(), b.end()))
   later = sectors_between(max(a.from, b.from + 360), min(a.end(), b.end() + 360))

@@ -15,6 +15,10 @@ test "an arc of more than a half turn is cut in two" {
     == [Sector { start: 260, end: 360 }, Sector { start: 360, end: 460 }]
 }
 
+test "a narrow arc across the bow stays in one piece" {
+  expect common_sectors(Arc { from: 330, to: 30 }, all_round) == [Sector { start: 330, end: 390 }]
+}
+
 test "two arcs may meet in two places, or nowhere" {
   expect common_sectors(Arc { from: 260, to: 100 }, Arc { from: 80, to: 280 })
     == [Sector { start: 260, end: 280 }, Sector { start: 440, end: 460 }]

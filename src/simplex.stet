@@ -15,6 +15,10 @@ pub data Column<Tag> { tag: Tag, cost: F64, entries: List<Entry> }
 // `cost_weight`, which is 0 until the equations are met as well as they can be.
 pub data Prices { rows: List<F64>, cost_weight: F64 }
 
+pub fn Column.gain<Tag: Plain>(self, prices: Prices) -> F64 {
+  @entries.sum(entry => entry.amount * prices.rows[entry.row]) - @cost * prices.cost_weight
+}
+
 // `missed` is the total by which the equations aren't met. A column that isn't listed is 0.
 pub data Optimum<Tag> { missed: F64, values: List<(Tag, F64)> }
 
@@ -37,20 +41,17 @@ const overshoot = 1e-11
 const loosening = 1e-9
 
 // `targets` has the right-hand side of each row, and every column must be bounded by some limit or
-// cost. If the equations are missed by more than `give_up_above`, the cost isn't lowered.
+// cost.
 pub fn minimize<Tag: Plain>(
   targets: [F64],
   equations: Size,
-  give_up_above: F64,
   offer: fn(Prices) -> Column<Tag>?,
 ) -> Optimum<Tag> {
   var basis = starting_basis<Tag>(targets, equations)
   basis.improve(offer)
   missed = basis.write_off_shortfalls()
-  if missed <= give_up_above {
-    basis.is_costing = true
-    basis.improve(offer)
-  }
+  basis.is_costing = true
+  basis.improve(offer)
 
   var values = List<(Tag, F64)>()
   for row, variable in basis.variables {
@@ -94,8 +95,7 @@ fn Basis.improve<Tag: Plain>(edit self, offer: fn(Prices) -> Column<Tag>?) {
     prices = @prices()
     var best = @best_own_column(prices)
     if offer(prices) is some(column) {
-      worth = column.entries.sum(entry => entry.amount * prices.rows[entry.row])
-      gain = worth - column.cost * prices.cost_weight
+      gain = column.gain(prices)
       if gain > best.gain {
         best = Candidate {
           variable: :offered(column.tag, column.cost),

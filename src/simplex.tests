@@ -6,13 +6,7 @@ fn solve(targets: [F64], equations: Size, listed: [List<F64>]) -> (F64, List<F64
     Column { tag, cost: listed[tag][0], entries }
   })
 
-  optimum = minimize<Int>(targets, equations, F64.infinity(), prices => {
-    columns.max_by(column => {
-      worth = column.entries.sum(entry => entry.amount * prices.rows[entry.row])
-      worth - column.cost * prices.cost_weight
-    })
-  })
-
+  optimum = minimize<Int>(targets, equations, prices => columns.max_by(one => one.gain(prices)))
   var values = List.filled(listed.size, 0.0)
   for (tag, value) in optimum.values { values[tag] = value.round_to(6) }
   (optimum.missed.round_to(6), values)

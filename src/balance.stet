@@ -1,0 +1,255 @@
+// Balances the weather with a given list of posts, as a linear program.
+//
+// A tug may be split among its posts here, and a station shared. That can only flatter the answer,
+// so it's a bound for the search, and it's the true answer if no two posts in it clash.
+//
+// A force is mixed from forces at whole degrees. Between two of them, that gives away at most
+// 0.004% of a tug's pull.
+import vectors { Vec2, vec2 }
+import ./angles { Sector }
+import ./job { Job }
+import ./loads { Flow, Load, Point }
+import ./posts { Post }
+import ./simplex { Column, Entry, Prices }
+
+pub type Goal = least_unbalanced | lightest_load | least_effort | strongest_wind | weakest_wind
+
+// If the goal is a wind, its speed is chosen from 0 up to that of `wind`. No tug may use more than
+// `max_load` of its pull.
+pub data Question { goal: Goal, wind: Flow, max_load: F64 = 1.0 }
+
+// In tonnes, with x forward and y to starboard.
+pub type Force = Vec2<F64>
+
+pub data Work { post: Post, force: Force }
+
+// `load` is the hardest-worked tug's share of its pull, and is only found if that's the goal.
+pub data Answer { work: List<Work>, thrusts: List<Force>, wind: Flow, load: F64, unbalanced_t: F64 }
+
+// A tenth of a kilogram.
+const negligible_t = 1e-4
+
+pub fn Answer.is_held(self) -> Bool { @unbalanced_t <= negligible_t }
+
+// What a column stands for. One unit of a tug's or a thruster's column is `force`.
+type Unknown = tug(post: Size, force: Force) | thruster(index: Size, force: Force) | load | wind
+
+data Drive { thruster: Size, sector: Sector, limit_t: F64 }
+
+// The rows are the three balances, the wind's limit, and then a limit for each thruster, tug and
+// station. To find the lightest load, each tug and station also has a row that keeps it under that.
+type Program {
+  job: read Job,
+  posts: [Post],
+  question: Question,
+  drives: List<Drive>,
+  // The balances are in this unit, which is the largest force available.
+  unit_t: F64,
+  // The wind's column is the strongest wind divided by `wind_units`, so that it isn't large.
+  strongest_wind: Load,
+  wind_units: F64,
+}
+
+const balance_rows = 3
+const wind_row = 3
+
+fn Program.thruster_row(self, thruster: Size) -> Size { wind_row + 1 + thruster }
+fn Program.tug_row(self, tug: Size) -> Size { @thruster_row(@job.ship.thrusters.size) + tug }
+fn Program.station_row(self, station: Size) -> Size { @tug_row(@job.tugs.size) + station }
+fn Program.first_load_row(self) -> Size { @station_row(@job.ship.stations.size) }
+
+fn Program.load_rows(self) -> Size {
+  if @question.goal == :lightest_load { @job.tugs.size + @job.ship.stations.size } else { 0 }
+}
+
+fn Goal.is_a_wind(self) -> Bool { self is :strongest_wind | :weakest_wind }
+
+// If the weather can't be held, this gets as close as it can, and then pursues the goal.
+pub fn solve(job: Job, posts: [Post], question: Question) -> Answer {
+  program = Program.new(job, posts, question)
+  optimum = simplex.minimize<Unknown>(
+    program.targets(),
+    balance_rows,
+    prices => program.best_column(prices),
+  )
+  program.answer(optimum)
+}
+
+fn Program.new(job: Job, posts: [Post], question: Question) -> Program {
+  var drives = List<Drive>(), unit_t = 1.0
+  for index, thruster in job.ship.thrusters {
+    for (arc, most) in thruster.ranges() {
+      for sector in angles.common_sectors(arc, arc) {
+        drives.push(Drive { thruster: index, sector, limit_t: F64(most) })
+      }
+    }
+  }
+
+  for drive in drives { unit_t = max(unit_t, drive.limit_t) }
+  for post in posts { unit_t = max(unit_t, post.limit_t) }
+  strongest_wind = job.wind_load(question.wind)
+  wind_units = max(strongest_wind.tonnes(job.ship.length_m) / unit_t, 1.0)
+  Program { job, posts, question, drives, unit_t, strongest_wind, wind_units }
+}
+
+fn Program.balances(self, load: Load) -> [F64; 3] {
+  half_length = @job.ship.length_m / 2.0
+  [load.forward / @unit_t, load.starboard / @unit_t, load.moment / half_length / @unit_t]
+}
+
+fn Program.targets(self) -> List<F64> {
+  fixed = if @question.goal.is_a_wind() {
+    @job.current_load()
+  } else {
+    @job.weather_load(@question.wind)
+  }
+
+  var targets = List<F64>()
+  targets.extend(@balances(fixed.times(-1.0)))
+  targets.push(@wind_units)
+  targets.grow_to(@first_load_row(), 1.0)
+  targets.grow_by(@load_rows(), 0.0)
+  targets
+}
+
+// The cost is for one unit, which is `tonnes` of force.
+fn Program.effort_cost(self, tonnes: F64) -> F64 {
+  if @question.goal == :least_effort { tonnes / @unit_t } else { 0.0 }
+}
+
+// What a tonne is worth at one point on the ship, and the whole degree where it's worth most.
+data Worth { per_tonne: Force, best_degree: Int }
+
+const compass = List.filled_by(721, degrees => {
+  vec2(F64(degrees).to_radians().cos(), F64(degrees).to_radians().sin())
+})
+
+fn Program.worth_at(self, point: Point, prices: Prices) -> Worth {
+  turning = prices.rows[2] / (@job.ship.length_m / 2.0)
+  per_tonne =
+    vec2(prices.rows[0] - turning * point.y_m, prices.rows[1] + turning * point.x_m) / @unit_t
+  best_degree =
+    angles.direction_of(per_tonne.x, per_tonne.y).round().to_int() else panic("prices are finite")
+  Worth { per_tonne, best_degree }
+}
+
+fn Worth.best_force(self, sector: Sector, tonnes: F64) -> Force {
+  compass[sector.closest_to(@best_degree)] * tonnes
+}
+
+fn Program.best_column(self, prices: Prices) -> Column<Unknown>? {
+  ship = @job.ship
+  var best: Unknown? = none, best_gain = 0.0
+  at_stations = ship.stations.map(station => @worth_at(station.at, prices))
+  for index, post in @posts {
+    pull_t = F64(@job.tugs[post.tug].pull_t)
+    tonnes = min(post.limit_t, pull_t * @question.max_load)
+    force = at_stations[post.station].best_force(post.sector, tonnes)
+    (tug_row, station_row) = (@tug_row(post.tug), @station_row(post.station))
+    var gain = force.dot(at_stations[post.station].per_tonne)
+      + prices.rows[tug_row]
+      + prices.rows[station_row]
+      - @effort_cost(tonnes) * prices.cost_weight
+    if @load_rows() > 0 {
+      gain += tonnes / pull_t
+        * (prices.rows[tug_row + @load_rows()] + prices.rows[station_row + @load_rows()])
+    }
+
+    if gain > best_gain { (best, best_gain) = (:tug(index, force), gain) }
+  }
+
+  for drive in @drives {
+    worth = @worth_at(ship.thrusters[drive.thruster].at, prices)
+    force = worth.best_force(drive.sector, drive.limit_t)
+    gain = force.dot(worth.per_tonne)
+      + prices.rows[@thruster_row(drive.thruster)]
+      - @effort_cost(drive.limit_t) * prices.cost_weight
+    if gain > best_gain { (best, best_gain) = (:thruster(drive.thruster, force), gain) }
+  }
+
+  if @goal_unknown() is some(unknown) {
+    column = @column(unknown)
+    if column.gain(prices) > best_gain { return column }
+  }
+
+  @column(try best)
+}
+
+fn Program.goal_unknown(self) -> Unknown? {
+  match @question.goal {
+    :lightest_load => :load
+    :strongest_wind | :weakest_wind => :wind
+    :least_unbalanced | :least_effort => none
+  }
+}
+
+fn Program.column(self, unknown: Unknown) -> Column<Unknown> {
+  match unknown {
+    :tug(index, force) => {
+      post = @posts[index]
+      var entries = @force_entries(@job.ship.stations[post.station].at, force)
+      load = force.length() / F64(@job.tugs[post.tug].pull_t)
+      for row in [@tug_row(post.tug), @station_row(post.station)] {
+        entries.push(Entry { row, amount: 1.0 })
+        if @load_rows() > 0 {
+          entries.push(Entry { row: row + @load_rows(), amount: load })
+        }
+      }
+
+      Column { tag: unknown, cost: @effort_cost(force.length()), entries }
+    }
+    :thruster(index, force) => {
+      var entries = @force_entries(@job.ship.thrusters[index].at, force)
+      entries.push(Entry { row: @thruster_row(index), amount: 1.0 })
+      Column { tag: unknown, cost: @effort_cost(force.length()), entries }
+    }
+    :load => {
+      entries =
+        List.filled_by(@load_rows(), at => Entry { row: @first_load_row() + at, amount: -1.0 })
+      Column { tag: unknown, cost: 1.0, entries }
+    }
+    :wind => {
+      var entries = @load_entries(@strongest_wind.times(1.0 / @wind_units))
+      entries.push(Entry { row: wind_row, amount: 1.0 })
+      Column {
+        tag: unknown,
+        cost: if @question.goal == :weakest_wind { 1.0 } else { -1.0 },
+        entries,
+      }
+    }
+  }
+}
+
+fn Program.force_entries(self, at: Point, force: Force) -> List<Entry> {
+  moment = vec2(at.x_m, at.y_m).cross(force)
+  @load_entries(Load { forward: force.x, starboard: force.y, moment })
+}
+
+fn Program.load_entries(self, load: Load) -> List<Entry> {
+  amounts = @balances(load)
+  List.filled_by(balance_rows, row => Entry { row, amount: amounts[row] })
+}
+
+fn Program.answer(self, optimum: simplex.Optimum<Unknown>) -> Answer {
+  var forces = List.filled(@posts.size, Force.zero())
+  var thrusts = List.filled(@job.ship.thrusters.size, Force.zero())
+  var load = 0.0, wind_share = if @question.goal.is_a_wind() { 0.0 } else { 1.0 }
+  for (unknown, value) in optimum.values {
+    match unknown {
+      :tug(index, force) => forces[index] += force * value
+      :thruster(index, force) => thrusts[index] += force * value
+      :load => load = value
+      // The solver loosens each limit a little.
+      :wind => wind_share = min(value / @wind_units, 1.0)
+    }
+  }
+
+  work = List.filled_by(@posts.size, index => Work { post: @posts[index], force: forces[index] })
+  Answer {
+    work: work.filter(one => one.force.length() > negligible_t),
+    thrusts,
+    wind: Flow { ..@question.wind, speed_kn: @question.wind.speed_kn * wind_share.sqrt() },
+    load,
+    unbalanced_t: optimum.missed * @unit_t,
+  }
+}

@@ -1,0 +1,58 @@
+import ./job { Thruster }
+import ./posts { all_posts }
+import ./samples { barge, line, tugs_of }
+
+// Answers with the first tug at the first station, the second at the second, and so on.
+fn in_line(sample: Job, goal: Goal, wind: Flow) -> Answer {
+  solve(sample, all_posts(sample).filter(post => post.tug == post.station), Question { goal, wind })
+}
+
+fn Answer.forces(self) -> List<(F64, F64)> {
+  @work.map(one => (one.force.x.round_to(3), one.force.y.round_to(3)))
+}
+
+const gale = Flow { from: 90, speed_kn: 200.0 }
+
+fn lever() -> Job {
+  barge([line(50.0, 0, 180), line(-100.0, 0, 180)], tugs_of([50, 50]))
+}
+
+test "the tug nearer to midships takes more of a beam wind" {
+  sample = lever()
+  lightest = in_line(sample, :lightest_load, sample.wind)
+  expect lightest.is_held() and lightest.load.is_near(0.8, 1e-6)
+  expect in_line(sample, :least_effort, sample.wind).forces() == [(0.0, 40.0), (0.0, 20.0)]
+}
+
+test "the wind's force grows with the square of its speed" {
+  strongest = in_line(lever(), :strongest_wind, gale)
+  expect strongest.wind.speed_kn.is_near(30.0 * (50.0 / 40.0).sqrt(), 1e-6)
+  expect in_line(lever(), :weakest_wind, gale).wind.speed_kn == 0.0
+}
+
+test "a fitting's rating leaves a force unbalanced" {
+  sample = barge([line(100.0, 0, 180, 20), line(-100.0, 0, 180, 20)], tugs_of([50, 50]))
+  answer = in_line(sample, :least_unbalanced, sample.wind)
+  expect not answer.is_held() and answer.unbalanced_t.is_near(20.0, 1e-6)
+}
+
+test "lines that can't lead abeam pull against each other" {
+  sample = barge([line(100.0, 330, 30), line(-100.0, 150, 210)], tugs_of([75, 75]))
+  answer = in_line(sample, :lightest_load, sample.wind)
+  expect answer.load.is_near(0.8, 1e-6) and answer.forces() == [(51.962, 30.0), (-51.962, 30.0)]
+}
+
+test "a thruster can stand in for a tug" {
+  var sample = barge([line(-100.0, 0, 180)], tugs_of([60]))
+  kind = each(job.ThrusterKind.tunnel, :azimuth)
+  sample.ship.thrusters.push(Thruster {
+    name: "Bow",
+    kind,
+    at: Point { x_m: 100.0 },
+    thrust_t: 35,
+    astern_t: none,
+  })
+
+  answer = in_line(sample, :lightest_load, sample.wind)
+  expect answer.load.is_near(0.5, 1e-6) and answer.thrusts[0].y.is_near(30.0, 1e-6)
+}

@@ -1,0 +1,37 @@
+// The jobs that a tug can be given. Choosing among these is the hard part of the problem: once each
+// tug has just one, what's left is a linear program.
+import ./angles { Sector }
+import ./job { Action, Job }
+
+// One tug at one station, pulling or pushing within one sector. `limit_t` is the lesser of the
+// tug's pull and the fitting's rating.
+pub data Post { tug: Size, station: Size, action: Action, sector: Sector, limit_t: F64 }
+
+// Two different posts can't both be used if they need the same tug or the same station.
+pub fn Post.clashes_with(self, other: Post) -> Bool {
+  self != other and (@tug == other.tug or @station == other.station)
+}
+
+pub fn all_posts(job: Job) -> List<Post> {
+  var posts = List<Post>()
+  for tug in 0..job.tugs.size {
+    for station in 0..job.ship.stations.size {
+      for action in Action.all { posts.append(posts_at(job, tug, station, action)) }
+    }
+  }
+
+  posts
+}
+
+fn posts_at(job: Job, tug: Size, station: Size, action: Action) -> List<Post> {
+  fitting = job.ship.stations[station].fitting(action) else return []
+  limit_t = F64(min(job.tugs[tug].pull_t, fitting.rating_t))
+  var posts = List<Post>()
+  for arc in job.tugs[tug].arcs_at(job.ship.stations[station], action) {
+    for sector in angles.common_sectors(fitting.angles, arc) {
+      posts.push_unique(Post { tug, station, action, sector, limit_t })
+    }
+  }
+
+  posts
+}

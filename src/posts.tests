@@ -1,0 +1,17 @@
+import ./samples { example }
+
+test "a tug has a post for each sector in which it can work" {
+  posts = all_posts(example())
+  expect posts.count(post => post.tug == 0) == 12
+  expect posts.filter(post => post.tug == 3).map(post => (post.station, post.action, post.sector))
+    == [
+      (0, :pull, Sector { start: 315, end: 405 }),
+      (1, :push, Sector { start: 70, end: 110 }),
+      (3, :push, Sector { start: 70, end: 110 }),
+    ]
+}
+
+test "a post is limited by the weaker of the tug and the fitting" {
+  posts = all_posts(example()).filter(post => post.tug == 0 and post.station == 1)
+  expect posts.map(post => (post.action, post.limit_t)) == [(:pull, 45.0), (:push, 70.0)]
+}
