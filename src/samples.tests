@@ -1,7 +1,9 @@
 // Jobs that the tests of several modules share.
+import random
 import ./angles { Arc, Degrees }
-import ./job { Fitting, Job, Limit, Ship, Station, Tug }
+import ./job { Action, Attachment, Fitting, Job, Limit, Ship, Station, Thruster, Tonnes, Tug }
 import ./loads { Coefficients, Flow, Point, Profile }
+import ./posts { Post }
 
 pub const example_text: Str = embed "../examples/container-ship.json"
 
@@ -50,4 +52,74 @@ pub fn line(x_m: F64, from: Degrees = 0, to: Degrees = 360, rating_t: Limit = 50
 // Tugs with these pulls, named T1, T2 and so on.
 pub fn tugs_of(pulls: [Limit]) -> List<Tug> {
   List.filled_by(pulls.size, i => Tug { name: "T{i + 1}", pull_t: pulls[i], attachments: none })
+}
+
+// The example's hull, with fittings, thrusters, tugs and weather that are drawn from a seed. Round
+// numbers are common, because ties are where a solver goes wrong.
+pub fn drawn(seed: Int, max_tugs: Int, max_stations: Int) -> Job {
+  var rng = random.new(seed), sample = example()
+  sample.wind = Flow { from: rng.below(24) * 15, speed_kn: F64(rng.below(30)) }
+  sample.current = Flow { from: rng.below(360), speed_kn: F64(rng.below(4)) * 0.25 }
+  sample.ship.thrusters.retain(_ => rng.chance(0.5))
+  if rng.chance(0.1) {
+    at = drawn_point(edit rng)
+    pod = Thruster { name: "Pod", kind: :azimuth, at, thrust_t: 15, astern_t: none }
+    sample.ship.thrusters.push(pod)
+  }
+
+  stations = List.filled_by(rng.between(1, max_stations), i => drawn_station(edit rng, "S{i}"))
+  sample.tugs = List.filled_by(rng.between(1, max_tugs), i => drawn_tug(edit rng, "T{i}", stations))
+  sample.ship.stations = stations
+  sample
+}
+
+fn drawn_point(edit rng: random.Rng) -> Point {
+  Point { x_m: F64(rng.between(-7, 7)) * 20.0, y_m: F64(rng.between(-1, 1)) * 16.0 }
+}
+
+fn drawn_arc(edit rng: random.Rng) -> Arc {
+  if rng.chance(0.1) { return angles.all_round }
+  step = if rng.chance(0.5) { 30 } else { 1 }
+  Arc { from: rng.between(0, 360 / step) * step, to: rng.between(0, 360 / step) * step }
+}
+
+fn drawn_fitting(edit rng: random.Rng) -> Fitting {
+  Fitting { angles: drawn_arc(edit rng), rating_t: Tonnes(rng.between(1, 6) * 20) }
+}
+
+fn drawn_station(edit rng: random.Rng, name: Text) -> Station {
+  at = drawn_point(edit rng)
+  match rng.below(3) {
+    0 => Station { name, at, pull: drawn_fitting(edit rng), push: none }
+    1 => Station { name, at, pull: none, push: drawn_fitting(edit rng) }
+    else => Station { name, at, pull: drawn_fitting(edit rng), push: drawn_fitting(edit rng) }
+  }
+}
+
+fn drawn_tug(edit rng: random.Rng, name: Text, stations: [Station]) -> Tug {
+  pull_t = Tonnes(rng.between(2, 4) * 20)
+  if rng.chance(0.7) { return Tug { name, pull_t, attachments: none } }
+  var attachments = List<Attachment>()
+  for station in stations {
+    if rng.chance(0.3) { continue }
+    only = if rng.chance(0.7) { none } else { rng.choice(Action.all) }
+    attachments.push(Attachment { station: station.name, only, angles: drawn_arc(edit rng) })
+  }
+
+  Tug { name, pull_t, attachments }
+}
+
+// Every way to give the tugs from `first_tug` on at most one post each, at different stations.
+pub fn every_placing(sample: Job, first_tug: Int = 0) -> List<List<Post>> {
+  if first_tug == sample.tugs.size { return [[]] }
+  own = posts.all_posts(sample).filter(post => post.tug == first_tug)
+  var placings = List<List<Post>>()
+  for rest in every_placing(sample, first_tug + 1) {
+    placings.push(rest)
+    for post in own {
+      if rest.all(other => other.station != post.station) { placings.push(rest + [post]) }
+    }
+  }
+
+  placings
 }

@@ -1,0 +1,77 @@
+// Chooses the tugs' posts, by branch and bound. The linear program may split a tug or share a
+// station. Where it does, the search tries giving one post priority, and then forbidding it.
+import ./balance { Answer, Question }
+import ./job { Job }
+import ./posts { Post }
+
+// Placings that differ by less than these count as equally good.
+pub const load_tolerance = 0.0005
+pub const speed_tolerance_kn = 0.02
+pub const unbalanced_tolerance_t = 0.02
+
+// Returns the answer in which the hardest-worked tug is least loaded, if any holds the ship.
+pub fn lightest_load(job: Job, posts: [Post]) -> Answer? {
+  best(job, posts, Question { goal: :lightest_load, wind: job.wind })
+}
+
+// Returns the answer that comes closest to holding the ship.
+pub fn least_unbalanced(job: Job, posts: [Post]) -> Answer {
+  best(job, posts, Question { goal: :least_unbalanced, wind: job.wind })
+    else panic("every answer to this question counts")
+}
+
+fn best(job: Job, posts: [Post], question: Question) -> Answer? {
+  var search = Search { job, question }
+  search.explore(posts)
+  search.best
+}
+
+type Search { job: read Job, question: Question, best: Answer? = none }
+
+fn Search.explore(edit self, posts: [Post]) {
+  bound = balance.solve(@job, posts, @question)
+  if not @is_promising(bound) { return }
+  post = most_disputed(bound) else {
+    @keep(bound)
+    return
+  }
+
+  @explore(posts.filter(other => not other.clashes_with(post)))
+  if @is_promising(bound) { @explore(without(@job, posts, post)) }
+}
+
+fn Search.keep(edit self, answer: Answer) {
+  // A lower cap makes the bounds tighter where a fitting's rating is what limits a tug.
+  if @question.goal == :lightest_load { @question.max_load = min(answer.load, 1.0) }
+  @best = answer
+}
+
+fn Search.is_promising(self, bound: Answer) -> Bool {
+  if @question.goal != :least_unbalanced and not bound.is_held() { return false }
+  known = @best else return true
+  match @question.goal {
+    :least_unbalanced => bound.unbalanced_t < known.unbalanced_t - unbalanced_tolerance_t
+    :lightest_load => bound.load < known.load - load_tolerance
+    :strongest_wind => bound.wind.speed_kn > known.wind.speed_kn + speed_tolerance_kn
+    :least_effort | :weakest_wind => panic("these are only asked once the posts are chosen")
+  }
+}
+
+// Of the posts that clash with another in the answer, returns the one that does the most work.
+fn most_disputed(answer: Answer) -> Post? {
+  disputed = answer.work.filter(one => answer.work.any(other => other.post.clashes_with(one.post)))
+  disputed.max_by(one => one.force.length())?.post
+}
+
+// Forbids a post that has been tried, and the same post for any tug that could swap with this one.
+fn without(job: Job, posts: [Post], tried: Post) -> List<Post> {
+  posts.filter(post => {
+    not (Post { ..post, tug: tried.tug } == tried and are_twins(job, posts, post.tug, tried.tug))
+  })
+}
+
+fn are_twins(job: Job, posts: [Post], a: Size, b: Size) -> Bool {
+  job.tugs[a].pull_t == job.tugs[b].pull_t
+    and posts.filter(post => post.tug == a).map(post => Post { ..post, tug: b })
+      == posts.filter(post => post.tug == b)
+}
