@@ -1,0 +1,103 @@
+import random
+import ./job { Limit }
+import ./loads { Coefficients, Load }
+import ./samples { barge, drawn, line, tugs_of }
+
+fn Plan.efforts(self) -> List<(Int, Tonnes)> {
+  @orders.tugs.map(order => (order.effort.heading, order.effort.force))
+}
+
+test "two equal tugs share a beam wind" {
+  plan = make(barge([line(100.0), line(-100.0)], tugs_of([50, 50])))
+  expect plan.is_held and plan.efforts() == [(90_000, 30), (90_000, 30)]
+}
+
+test "a tug may use all of its pull, but not a kilogram more" {
+  expect make(barge([line(0.0)], tugs_of([60]))).is_held
+  expect not make(barge([line(0.0)], tugs_of([59.999]))).is_held
+}
+
+test "a towline doesn't push a ship that's blown towards its tug" {
+  sample = barge([line(0.0, 225, 315)], tugs_of([100]))
+  plan = make(sample)
+  expect not plan.is_held and plan.orders.tugs.is_empty()
+  expect plan.orders.unbalanced(sample, sample.wind).starboard.is_near(-60.0, 1e-6)
+}
+
+test "what a weak fitting can't take is left unbalanced" {
+  sample = barge([line(0.0, 0, 180, 25)], tugs_of([100]))
+  plan = make(sample)
+  expect not plan.is_held and plan.efforts() == [(90_000, 25)]
+  expect plan.orders.unbalanced(sample, sample.wind).starboard.is_near(-35.0, 1e-6)
+}
+
+test "with no tugs or stations, only a calm is held" {
+  var sample = barge([], [])
+  expect not make(sample).is_held
+  sample.wind.speed_kn = 0.0
+  expect make(sample).is_held
+}
+
+// Gives each tug a random order that keeps the rules, if it finds one in a few tries.
+fn random_orders(sample: Job, edit rng: random.Rng) -> Orders {
+  idle = Effort { heading: 0, force: 0 }
+  var given = Orders { tugs: [], thrusters: List.filled(sample.ship.thrusters.size, idle) }
+  for tug in 0..sample.tugs.size {
+    for _ in 0..20 {
+      effort = Effort { heading: rng.below(360) * 1000, force: Tonnes(rng.between(1, 4) * 20) }
+      action = if rng.chance(0.5) { job.Action.pull } else { :push }
+      given.tugs.push(TugOrder {
+        tug,
+        station: rng.below(sample.ship.stations.size),
+        action,
+        effort,
+      })
+
+      if given.are_safe(sample) { break }
+      _ = given.tugs.pop()
+    }
+  }
+
+  given
+}
+
+// Changes the ship so that a wind of 30 knots from some side exactly cancels these orders.
+fn fit_weather(edit sample: Job, given: Orders) {
+  sample.current.speed_kn = 0.0
+  applied = given.unbalanced(sample, Flow { from: 0, speed_kn: 0.0 })
+  pressure = 0.5 * 1.225 * (30.0 * 1852.0 / 3600.0).powi(2) / 9806.65
+  from = angles.nearest_degree(angles.heading_of(applied.forward, applied.starboard)) % 358 + 1
+  Load { forward, starboard, moment } = applied.times(-1.0 / (pressure * 10_000.0))
+  row = Coefficients { from, cx: forward, cy: starboard, cn: moment / sample.ship.length_m }
+  none_from = Coefficients { from: 0, cx: 0.0, cy: 0.0, cn: 0.0 }
+  sample.ship.above_water = loads.Profile {
+    front_area_m2: 10_000.0,
+    side_area_m2: 10_000.0,
+    coefficients: [none_from, row, Coefficients { ..none_from, from: 360 }],
+  }
+
+  sample.wind = Flow { from, speed_kn: 30.0 }
+}
+
+// The orders come from no solver, so this catches one that gives up or settles too early.
+test "weather that some orders hold is held, with no tug worked harder" (seed: Int) {
+  var sample = drawn(seed, 4, 6), rng = random.new(seed)
+  given = random_orders(sample, edit rng)
+  fit_weather(edit sample, given)
+  expect given.hold_the_ship(sample, sample.wind)
+
+  plan = make(sample)
+  expect plan.is_held
+  expect plan.orders.hardest_load(sample) <= given.hardest_load(sample) + 0.0006
+}
+
+test "a plan that doesn't hold leaves no more unbalanced than random orders do" (seed: Int) {
+  var sample = drawn(seed, 4, 6), rng = random.new(seed)
+  sample.wind.speed_kn *= 2.0
+  length_m = sample.ship.length_m
+  left = make(sample).orders.unbalanced(sample, sample.wind).tonnes(length_m)
+  for _ in 0..20 {
+    other = random_orders(sample, edit rng).unbalanced(sample, sample.wind)
+    expect left <= other.tonnes(length_m) + 0.05
+  }
+}
