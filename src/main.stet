@@ -5,6 +5,7 @@ import cli
 import io
 import system
 import ./job
+import ./plan
 import ./report
 
 // Finds how tugs should push and pull to hold a ship against wind and current.
@@ -14,6 +15,7 @@ data Options {
 
 Options is cli.Cli { file as "FILE" }
 
+const exit_not_held: u8 = 1
 const exit_bad_input: u8 = 2
 const exit_output_lost: u8 = 3
 
@@ -36,9 +38,11 @@ fn main() -> u8 {
     }
   }
 
-  io.with_stdout(print => print(report.weather(berthing))) catch e {
+  best = plan.make(berthing)
+  sections = [report.weather(berthing), report.placements(berthing, best)]
+  io.with_stdout(print => print(sections.join("\n"))) catch e {
     return complain(exit_output_lost, "the output is incomplete: {e}")
   }
 
-  0
+  if best.is_held { 0 } else { exit_not_held }
 }

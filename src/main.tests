@@ -32,3 +32,10 @@ test "a reader that goes away ends the tool with 141" with scenarios {
     expect process.wait_for_exit(1m) == 141
   })
 }
+
+test "weather that can't be held exits with 1" with scenarios {
+  with_tool(() => {
+    result = run_command("-", input: example_text.replace(`"speed_kn": 28`, `"speed_kn": 60`))
+    expect result.exit_code == 1 and result.stdout.contains("NOT HELD. Left unbalanced: ")
+  })
+}

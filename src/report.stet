@@ -1,7 +1,10 @@
 // Lays out the results for a pilot to read.
 import unicode
-import ./job { Job }
+import ./angles { Heading }
+import ./job { Job, Tonnes }
 import ./loads { Flow, Load }
+import ./orders { Effort, TugOrder }
+import ./plan { Plan }
 
 pub fn weather(job: Job) -> Text {
   rows: List<List<Text>> = [
@@ -10,13 +13,78 @@ pub fn weather(job: Job) -> Text {
     load_row("Current {flow_text(job.current)}", job.current_load()),
     load_row("Together", job.weather_load(job.wind)),
   ]
-  "{job.ship.name}\nDirections count clockwise from the bow. Forces are in tonnes.\n\n"
+  "{job.ship.name}\nDirections count clockwise from the bow. A heading is the way a tug moves the ship.\n\n"
     + unicode.format_table(rows, [])
 }
 
-fn load_row(label: Str, load: Load) -> List<Text> {
+pub fn placements(job: Job, plan: Plan) -> Text {
+  var rows: List<List<Text>> = [
+    ["Tug", "Station", "Work", "Heading", "Force", "Of pull", "Of rating"],
+  ]
+  for index, tug in job.tugs {
+    order = plan.orders.tugs.first_where(order => order.tug == index)
+    rows.push(if order is some(given) { tug_row(job, given) } else { [tug.name, "none"] })
+  }
+
+  for index, effort in plan.orders.thrusters {
+    rows.push(thruster_row(job.ship.thrusters[index].name, effort))
+  }
+
+  "{verdict(job, plan)}\n\n"
+    + unicode.format_table(rows, [:left, :left, :left, :right, :right, :right, :right])
+}
+
+fn verdict(job: Job, plan: Plan) -> Text {
+  if not plan.is_held {
+    left = plan.orders.unbalanced(job, job.wind)
+    parts = load_cells(left).filter(part => part != "none")
+    amount = if parts.is_empty() { "less than 0.1 t" } else { parts.join(", ") }
+    return "NOT HELD. Left unbalanced: {amount}.\nThese orders come closest."
+  }
+
+  hardest = plan.orders.hardest_load(job)
+  if hardest == 0.0 { return "HELD, with no work for the tugs." }
+  "HELD, with the hardest-worked tug at {percent(hardest)} of its pull."
+}
+
+fn tug_row(job: Job, order: TugOrder) -> List<Text> {
+  (tug, station) = (job.tugs[order.tug], job.ship.stations[order.station])
+  fitting = station.fitting(order.action) else panic("the orders were checked")
   [
-    label,
+    tug.name,
+    station.name,
+    order.action.name,
+    heading_text(order.effort.heading),
+    "{printed_force(order.effort.force)} t",
+    percent(order.load(job)),
+    percent(F64(order.effort.force) / F64(fitting.rating_t)),
+  ]
+}
+
+fn thruster_row(name: Str, effort: Effort) -> List<Text> {
+  if effort.force == 0 { return [name, "", "stop"] }
+  [name, "", "thrust", heading_text(effort.heading), "{printed_force(effort.force)} t"]
+}
+
+type Tenths = Decimal(1)
+
+// Rounding up could print more than a fitting's rating.
+fn printed_force(force: Tonnes) -> Tenths {
+  require force >= 0
+
+  claim result >= 0 and force.units - 100 < result.units * 100 <= force.units
+
+  Tenths.units(force.units / 100)
+}
+
+fn percent(share: F64) -> Text { "{(share * 100.0).to_fixed(0)}%" }
+
+fn heading_text(heading: Heading) -> Text { degrees_text(angles.nearest_degree(heading)) }
+
+fn load_row(label: Text, load: Load) -> List<Text> { [label] + load_cells(load) }
+
+fn load_cells(load: Load) -> List<Text> {
+  [
     signed(load.forward, 1, "t", "ahead", "astern"),
     signed(load.starboard, 1, "t", "to starboard", "to port"),
     signed(load.moment, 0, "t·m", "bow to starboard", "bow to port"),
