@@ -2,6 +2,7 @@
 // station. Where it does, the search tries giving one post priority, and then forbidding it.
 import ./balance { Answer, Question }
 import ./job { Job }
+import ./loads { Flow }
 import ./posts { Post }
 
 // Placings that differ by less than these count as equally good.
@@ -18,6 +19,12 @@ pub fn lightest_load(job: Job, posts: [Post]) -> Answer? {
 pub fn least_unbalanced(job: Job, posts: [Post]) -> Answer {
   best(job, posts, Question { goal: :least_unbalanced, wind: job.wind })
     else panic("every answer to this question counts")
+}
+
+// Returns the answer for the strongest wind that can be held, up to the speed of `top`. That says
+// nothing about lighter winds.
+pub fn strongest_wind(job: Job, posts: [Post], top: Flow) -> Answer? {
+  best(job, posts, Question { goal: :strongest_wind, wind: top })
 }
 
 fn best(job: Job, posts: [Post], question: Question) -> Answer? {

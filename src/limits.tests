@@ -1,0 +1,77 @@
+import ./posts { all_posts }
+import ./samples { barge, drawn, every_placing, line, tugs_of }
+
+fn beam_limit(sample: Job) -> F64? {
+  wind_limit(sample, all_posts(sample), 90, 200.0).map(speed => speed.round_to(1))
+}
+
+// Sets a current that moves the barge to starboard with this force.
+fn add_current(edit sample: Job, tonnes: F64) {
+  sample.current = Flow { from: 270, speed_kn: 30.0 * (tonnes / 60.0 * 1.225 / 1025.0).sqrt() }
+}
+
+test "four times the pull holds twice the wind" {
+  expect beam_limit(barge([line(100.0), line(-100.0)], tugs_of([30, 30]))) == 30.0
+  expect beam_limit(barge([line(100.0), line(-100.0)], tugs_of([120, 120]))) == 60.0
+}
+
+test "a wind with no force on the ship is held up to the top speed" {
+  var sample = barge([], [])
+  expect beam_limit(sample) == 0.0
+  sample.ship.above_water.side_area_m2 = 0.0
+  expect beam_limit(sample) == 200.0
+}
+
+test "there's no limit if only a wind can hold her against the current" {
+  var sample = barge([line(0.0)], tugs_of([40]))
+  add_current(edit sample, 60.0)
+  expect plan.make(sample).is_held and beam_limit(sample) is none
+}
+
+test "a limit carries on where a tug swings from one side to the other" {
+  var sample = barge([line(0.0)], tugs_of([180]))
+  add_current(edit sample, 60.0)
+  expect beam_limit(sample) == 60.0
+}
+
+test "a limit stops at a gap, though stronger winds can be held" {
+  // A head current of 10 t can't be held when the line would have to lead within 45° of the bow.
+  var sample = barge([line(0.0, 45, 315)], tugs_of([500]))
+  add_current(edit sample, 70.0)
+  for edit row in sample.ship.below_water.coefficients {
+    row.cx = if row.from == 90 { -6.0 / 7.0 } else { row.cx }
+  }
+
+  expect beam_limit(sample) == 30.0
+  sample.wind.speed_kn = 33.0
+  expect not plan.make(sample).is_held
+  sample.wind.speed_kn = 60.0
+  expect plan.make(sample).is_held
+}
+
+test "the worst loss needn't be of the strongest tug" {
+  sample = barge([line(100.0), line(90.0), line(-100.0)], tugs_of([90, 80, 30]))
+  placed = all_posts(sample).filter(post => post.tug == post.station)
+  loss = worst_loss(sample, placed, 90, 200.0) else panic("there are tugs")
+  expect loss.tug == 2 and loss.limit.map(speed => speed.round_to(1)) == 11.0
+  expect worst_loss(sample, [], 90, 200.0) is none
+}
+
+fn is_held(sample: Job, placings: [List<Post>], speed_kn: Knots) -> Bool {
+  question = Question { goal: :least_unbalanced, wind: Flow { ..sample.wind, speed_kn } }
+  placings.any(placing => balance.solve(sample, placing, question).is_held())
+}
+
+test "winds up to the limit are held by some placing, and one just above by none" (seed: Int) {
+  sample = drawn(seed, 3, 3)
+  placings = every_placing(sample)
+  limit = wind_limit(sample, all_posts(sample), sample.wind.from, 200.0) else {
+    expect not is_held(sample, placings, 0.0)
+    return
+  }
+
+  for eighth in 0..=8 { expect is_held(sample, placings, limit * F64(eighth) / 8.0) }
+
+  // A wind of almost nothing is held to within the solver's tolerance.
+  if 1.0 < limit < 199.0 { expect not is_held(sample, placings, limit + 0.03) }
+}
