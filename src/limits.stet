@@ -3,7 +3,7 @@ import ./angles { Degrees }
 import ./balance { Question }
 import ./job { Job }
 import ./loads { Flow, Knots }
-import ./plan
+import ./plan { Plan }
 import ./posts { Post }
 import ./search { speed_tolerance_kn }
 
@@ -31,7 +31,7 @@ data Range { lowest: Knots, highest: Knots }
 // Finds the strongest wind up to `top` that can be held, and how far down the same posts hold.
 fn held_range(job: Job, posts: [Post], top: Flow) -> Range? {
   strongest = try search.strongest_wind(job, posts, top)
-  _ = plan.checked(job, strongest.wind, strongest)
+  _ = plan.checked(job, strongest.wind, Plan { orders: plan.orders_of(strongest), is_held: true })
   chosen = strongest.work.map(one => one.post)
   weakest = balance.solve(job, chosen, Question { goal: :weakest_wind, wind: strongest.wind })
   Range { lowest: weakest.wind.speed_kn, highest: strongest.wind.speed_kn }

@@ -4,7 +4,7 @@ import ./balance { Answer, Force, Question }
 import ./job { Job, Tonnes }
 import ./loads { Flow }
 import ./orders { Effort, Orders, TugOrder }
-import ./posts
+import ./posts { Post }
 import ./search
 
 // If the ship isn't held, the orders are the ones that come closest.
@@ -16,7 +16,43 @@ pub fn make(job: Job) -> Plan {
 
   available = posts.all_posts(job)
   found = search.lightest_load(job, available) else search.least_unbalanced(job, available)
-  checked(job, job.wind, without_waste(job, found))
+  answer = without_waste(job, found)
+  var given = orders_of(answer)
+  given.tugs.append(standing_by(job, given.tugs))
+  given.tugs.sort_by(order => order.tug)
+  checked(job, job.wind, Plan { orders: given, is_held: answer.is_held() })
+}
+
+// Gives the tugs that have no work the free stations that would help most if the wind rose, and
+// then any other free ones.
+fn standing_by(job: Job, working: [TugOrder]) -> List<TugOrder> {
+  free = posts.all_posts(job).filter(post => is_free(post, working))
+  if free.is_empty() { return [] }
+  gale = Flow { ..job.wind, speed_kn: loads.top_speed_kn }
+  var wanted = List<Post>()
+  if search.strongest_wind(job, posts_on_station(job, working) + free, gale) is some(strongest) {
+    wanted = strongest.work.map(one => one.post).filter(post => free.has(post))
+  }
+
+  var waiting = List<TugOrder>()
+  for post in wanted + free {
+    if not is_free(post, waiting) { continue }
+    effort = Effort { heading: (post.sector.start + post.sector.end) * 500 % 360_000, force: 0 }
+    waiting.push(TugOrder { tug: post.tug, station: post.station, action: post.action, effort })
+  }
+
+  waiting
+}
+
+fn is_free(post: Post, given: [TugOrder]) -> Bool {
+  given.all(order => order.tug != post.tug and order.station != post.station)
+}
+
+// Returns the posts that these tugs can take without leaving their stations.
+pub fn posts_on_station(job: Job, given: [TugOrder]) -> List<Post> {
+  posts.all_posts(job).filter(post => {
+    given.any(order => order.tug == post.tug and order.station == post.station)
+  })
 }
 
 // The search only cares about the hardest-worked tug, so the others may be fighting each other.
@@ -28,11 +64,10 @@ fn without_waste(job: Job, found: Answer) -> Answer {
 }
 
 // It's better to stop than to give a pilot an answer that breaks a rule.
-pub fn checked(job: Job, wind: Flow, answer: Answer) -> Plan {
+pub fn checked(job: Job, wind: Flow, take plan: Plan) -> Plan {
   claim orders.keeps_rules(job, result.orders)
   claim if result.is_held { result.orders.hold_the_ship(job, wind) }
 
-  plan = Plan { orders: orders_of(answer), is_held: answer.is_held() }
   if not plan.orders.are_safe(job) { panic("the solver's answer breaks a limit") }
   if plan.is_held and not plan.orders.hold_the_ship(job, wind) {
     panic("the solver's answer doesn't balance")
@@ -41,9 +76,9 @@ pub fn checked(job: Job, wind: Flow, answer: Answer) -> Plan {
   plan
 }
 
-fn orders_of(answer: Answer) -> Orders {
+pub fn orders_of(answer: Answer) -> Orders {
   tugs = answer.work.map(one => {
-    posts.Post { tug, station, action, .. } = one.post
+    Post { tug, station, action, .. } = one.post
     TugOrder { tug, station, action, effort: effort_of(one.force) }
   })
 

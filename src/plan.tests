@@ -20,7 +20,7 @@ test "a tug may use all of its pull, but not a kilogram more" {
 test "a towline doesn't push a ship that's blown towards its tug" {
   sample = barge([line(0.0, 225, 315)], tugs_of([100]))
   plan = make(sample)
-  expect not plan.is_held and plan.orders.tugs.is_empty()
+  expect not plan.is_held and plan.orders.tugs.all(order => order.effort.force == 0)
   expect plan.orders.unbalanced(sample, sample.wind).starboard.is_near(-60.0, 1e-6)
 }
 
@@ -36,6 +36,17 @@ test "with no tugs or stations, only a calm is held" {
   expect not make(sample).is_held
   sample.wind.speed_kn = 0.0
   expect make(sample).is_held
+}
+
+test "in a calm, a tug stands by where it would help if the wind rose" {
+  var sample = barge([line(100.0), line(0.0), line(-100.0)], tugs_of([50]))
+  sample.wind.speed_kn = 0.0
+  expect make(sample).orders.tugs.map(order => (order.station, order.effort.force)) == [(1, 0)]
+}
+
+test "a tug goes without a station only if none is free" {
+  sample = barge([line(0.0), line(10.0, 270, 270)], tugs_of([70, 5, 5]))
+  expect make(sample).orders.tugs.map(order => (order.tug, order.station)) == [(0, 0), (1, 1)]
 }
 
 // Gives each tug a random order that keeps the rules, if it finds one in a few tries.

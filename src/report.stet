@@ -23,7 +23,9 @@ pub fn placements(job: Job, plan: Plan) -> Text {
   ]
   for index, tug in job.tugs {
     order = plan.orders.tugs.first_where(order => order.tug == index)
-    rows.push(if order is some(given) { tug_row(job, given) } else { [tug.name, "none"] })
+    rows.push(
+      if order is some(given) { tug_row(job, given) } else { [tug.name, "no station free"] }
+    )
   }
 
   for index, effort in plan.orders.thrusters {
@@ -49,6 +51,7 @@ fn verdict(job: Job, plan: Plan) -> Text {
 
 fn tug_row(job: Job, order: TugOrder) -> List<Text> {
   (tug, station) = (job.tugs[order.tug], job.ship.stations[order.station])
+  if order.effort.force == 0 { return [tug.name, station.name, "stand by"] }
   fitting = station.fitting(order.action) else panic("the orders were checked")
   [
     tug.name,
