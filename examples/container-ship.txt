@@ -15,3 +15,39 @@ Castor        Bow            pull       090°  24.9 t      42%        39%
 Dolly         Port shoulder  push       086°  16.6 t      42%        21%
 Bow thruster                 thrust     090°  22.0 t
 Main engine                  thrust     180°   0.1 t
+
+Limiting winds if the tugs stay on these stations
+From   All tugs  One lost  Worst loss  0    10   20   30   40   50   60
+000°       96.2      72.6  Castor      ██████████████████████████████>
+030°       49.3      34.1  Castor      █████████████████░░░░░░░
+060°       40.8      28.2  Castor      ██████████████░░░░░░
+070°*      41.1      28.4  Castor      ██████████████░░░░░░
+090°       41.7      28.9  Castor      ██████████████░░░░░░
+120°       41.1      29.1  Brage       ██████████████░░░░░░
+150°       49.6      35.1  Brage       █████████████████░░░░░░░
+180°       97.7      58.5  Brage       █████████████████████████████░>
+210°       45.8      29.7  Brage       ██████████████░░░░░░░░
+240°       38.1      24.7  Brage       ████████████░░░░░░░
+270°       39.0      25.0  Castor      ████████████░░░░░░░
+300°       38.3      24.5  Castor      ████████████░░░░░░░
+330°       46.3      29.6  Castor      ██████████████░░░░░░░░░
+
+Limiting winds if the tugs move to the best stations for each case
+From   All tugs  One lost  Worst loss  0    10   20   30   40   50   60
+000°      106.4      91.8  Atlas       ██████████████████████████████>
+030°       54.8      46.5  Atlas       ███████████████████████░░░░
+060°       43.8      35.2  Atlas       █████████████████░░░░
+070°*      42.3      34.2  Atlas       █████████████████░░░░
+090°       41.7      34.2  Atlas       █████████████████░░░
+120°       42.2      35.7  Atlas       █████████████████░░░░
+150°       53.5      47.9  Atlas       ███████████████████████░░░
+180°      109.9      95.4  Atlas       ██████████████████████████████>
+210°       56.4      48.3  Atlas       ████████████████████████░░░░
+240°       43.7      37.7  Atlas       ██████████████████░░░
+270°       43.7      35.1  Atlas       █████████████████░░░░
+300°       44.5      38.6  Atlas       ███████████████████░░░
+330°       58.0      50.5  Atlas       █████████████████████████░░░░
+
+Limiting winds are in knots, with the same current. * marks the forecast's direction.
+█ is held with any one tug lost, and ░ only with all of them.
+A dash means that the current can't be held even in a calm.

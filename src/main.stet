@@ -4,16 +4,18 @@
 import cli
 import io
 import system
+import ./chart
 import ./job
 import ./plan
 import ./report
 
 // Finds how tugs should push and pull to hold a ship against wind and current.
 data Options {
-  file: cli.FileOrDash,  // the ship, the tugs and the weather, as JSON
+  file: cli.FileOrDash,   // the ship, the tugs and the weather, as JSON
+  step: chart.Step = 30,  // degrees between the rows of the charts
 }
 
-Options is cli.Cli { file as "FILE" }
+Options is cli.Cli { file as "FILE", step as "--step DEGREES" }
 
 const exit_not_held: u8 = 1
 const exit_bad_input: u8 = 2
@@ -39,8 +41,8 @@ fn main() -> u8 {
   }
 
   best = plan.make(berthing)
-  sections = [report.weather(berthing), report.placements(berthing, best)]
-  io.with_stdout(print => print(sections.join("\n"))) catch e {
+  text = report.whole(berthing, best, options.step)
+  io.with_stdout(print => print(text)) catch e {
     return complain(exit_output_lost, "the output is incomplete: {e}")
   }
 

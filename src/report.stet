@@ -1,12 +1,28 @@
 // Lays out the results for a pilot to read.
 import unicode
 import ./angles { Heading }
+import ./chart { Row }
 import ./job { Job, Tonnes }
-import ./loads { Flow, Load }
+import ./loads { Flow, Knots, Load }
 import ./orders { Effort, TugOrder }
 import ./plan { Plan }
+import ./posts
 
-pub fn weather(job: Job) -> Text {
+// `step` is the number of degrees between the charts' rows.
+pub fn whole(job: Job, best: Plan, step: chart.Step) -> Text {
+  on_station = chart.make(job, plan.posts_on_station(job, best.orders.tugs), step)
+  moved = chart.make(job, posts.all_posts(job), step)
+  sections = [
+    weather(job),
+    placements(job, best),
+    wind_chart(job, "Limiting winds if the tugs stay on these stations", on_station),
+    wind_chart(job, "Limiting winds if the tugs move to the best stations for each case", moved),
+    chart_key,
+  ]
+  sections.join("\n")
+}
+
+fn weather(job: Job) -> Text {
   rows: List<List<Text>> = [
     ["", "Forward", "Sideways", "Turning"],
     load_row("Wind {flow_text(job.wind)}", job.wind_load(job.wind)),
@@ -17,7 +33,7 @@ pub fn weather(job: Job) -> Text {
     + unicode.format_table(rows, [])
 }
 
-pub fn placements(job: Job, plan: Plan) -> Text {
+fn placements(job: Job, plan: Plan) -> Text {
   var rows: List<List<Text>> = [
     ["Tug", "Station", "Work", "Heading", "Force", "Of pull", "Of rating"],
   ]
@@ -78,6 +94,54 @@ fn printed_force(force: Tonnes) -> Tenths {
   claim result >= 0 and force.units - 100 < result.units * 100 <= force.units
 
   Tenths.units(force.units / 100)
+}
+
+const knots_per_block = 2.0
+const bar_blocks = 30
+const bar_scale = "0    10   20   30   40   50   60"
+
+const chart_key = """
+  Limiting winds are in knots, with the same current. * marks the forecast's direction.
+  █ is held with any one tug lost, and ░ only with all of them.
+  A dash means that the current can't be held even in a calm.
+
+  """
+
+fn wind_chart(job: Job, title: Str, rows: [Row]) -> Text {
+  var lines: List<List<Text>> = [["From", "All tugs", "One lost", "Worst loss", bar_scale]]
+  for row in rows {
+    mark = if row.from == job.wind.from % 360 { "*" } else { "" }
+    (with_loss, lost) = if row.loss is some(loss) {
+      (loss.limit, job.tugs[loss.tug].name)
+    } else {
+      (row.limit, "")
+    }
+
+    lines.push([
+      "{degrees_text(row.from)}{mark}",
+      limit_text(row.limit),
+      limit_text(with_loss),
+      lost,
+      bar(row.limit else 0.0, with_loss else 0.0),
+    ])
+  }
+
+  "{title}\n" + unicode.format_table(lines, [:left, :right, :right])
+}
+
+// Rounds down, so that a limit isn't overstated.
+fn limit_text(limit: Knots?) -> Text {
+  speed = limit else return "-"
+  if speed > loads.top_speed_kn - 0.05 { return "{loads.top_speed_kn}+" }
+  ((speed * 10.0).floor() / 10.0).to_fixed(1)
+}
+
+// An arrowhead shows that the bar runs off the scale.
+fn bar(with_all: Knots, with_loss: Knots) -> Text {
+  all_blocks = (with_all / knots_per_block).floor().to_int_clamped(0, bar_blocks)
+  safe_blocks = (with_loss / knots_per_block).floor().to_int_clamped(0, all_blocks)
+  tip = if with_all > F64(bar_blocks) * knots_per_block { ">" } else { "" }
+  "█".repeat(safe_blocks) + "░".repeat(all_blocks - safe_blocks) + tip
 }
 
 fn percent(share: F64) -> Text { "{(share * 100.0).to_fixed(0)}%" }

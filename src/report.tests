@@ -1,3 +1,4 @@
+import ./limits { Loss }
 import ./samples { barge, line, tugs_of }
 
 fn placements_of(sample: Job) -> Text { placements(sample, plan.make(sample)) }
@@ -16,4 +17,22 @@ test "what's left unbalanced is named, with the way it moves the ship" {
 test "a shortfall too small to print is still reported" {
   expect placements_of(barge([line(0.0)], tugs_of([59.99])))
     .starts_with("NOT HELD. Left unbalanced: less than 0.1 t.")
+}
+
+test "a chart rounds its limits down, and marks what's off the scale or not held" {
+  rows = [
+    Row { from: 0, limit: 200.0, loss: Loss { tug: 0, limit: 61.0 } },
+    Row { from: 90, limit: 29.99, loss: Loss { tug: 1, limit: 10.0 } },
+    Row { from: 180, limit: 4.0, loss: Loss { tug: 0, limit: none } },
+    Row { from: 270, limit: none, loss: none },
+  ]
+  expect wind_chart(barge([], tugs_of([1, 1])), "Title", rows) == """
+    Title
+    From   All tugs  One lost  Worst loss  0    10   20   30   40   50   60
+    000°       200+      61.0  T1          ██████████████████████████████>
+    090°*      29.9      10.0  T2          █████░░░░░░░░░
+    180°        4.0         -  T1          ░░
+    270°          -         -
+
+    """
 }

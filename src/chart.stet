@@ -1,0 +1,29 @@
+// The limiting winds from all round the ship.
+import parallel
+import ./angles { Degrees }
+import ./job { Job }
+import ./limits { Loss }
+import ./loads { Knots }
+import ./posts { Post }
+
+// A limit is none if the current can't be held in a calm. There's no loss if there's no tug to
+// lose.
+pub data Row { from: Degrees, limit: Knots?, loss: Loss? }
+
+pub type Step = Int where 1 <= it <= 360
+
+// Has a row every `step` degrees, and one for the job's own wind.
+pub fn make(job: Job, posts: [Post], step: Step) -> List<Row> {
+  var directions = List<Degrees>()
+  for from in 0..360 {
+    if from % step == 0 or from == job.wind.from % 360 { directions.push(from) }
+  }
+
+  parallel.map(directions, from => row(job, posts, from))
+}
+
+fn row(job: Job, posts: [Post], from: Degrees) -> Row {
+  limit = limits.wind_limit(job, posts, from, loads.top_speed_kn)
+    else return Row { from, limit: none, loss: none }
+  Row { from, limit, loss: limits.worst_loss(job, posts, from, limit) }
+}
