@@ -16,6 +16,14 @@ Dolly         Port shoulder  push       086°  16.6 t      42%        21%
 Bow thruster                 thrust     090°  22.0 t
 Main engine                  thrust     180°   0.1 t
 
+Order at least 2 tugs. Order 4 to withstand this wind if any one is lost.
+Tugs  Hardest-worked  Wind limit  One lost  Best choice
+   0        not held
+   1        not held
+   2             73%        32.3       7.7  Atlas, Brage
+   3             51%        36.7      15.4  Atlas, Brage, Castor
+   4             42%        41.1      28.4  Atlas, Brage, Castor, Dolly
+
 Limiting winds if the tugs stay on these stations
 From   All tugs  One lost  Worst loss  0    10   20   30   40   50   60
 000°       96.2      72.6  Castor      ██████████████████████████████>

@@ -10,6 +10,10 @@ import ./posts { Post }
 // lose.
 pub data Row { from: Degrees, limit: Knots?, loss: Loss? }
 
+pub fn Row.limit_after_loss(self) -> Knots? {
+  if @loss is some(loss) { loss.limit } else { @limit }
+}
+
 pub type Step = Int where 1 <= it <= 360
 
 // Has a row every `step` degrees, and one for the job's own wind.
@@ -22,7 +26,7 @@ pub fn make(job: Job, posts: [Post], step: Step) -> List<Row> {
   parallel.map(directions, from => row(job, posts, from))
 }
 
-fn row(job: Job, posts: [Post], from: Degrees) -> Row {
+pub fn row(job: Job, posts: [Post], from: Degrees) -> Row {
   limit = limits.wind_limit(job, posts, from, loads.top_speed_kn)
     else return Row { from, limit: none, loss: none }
   Row { from, limit, loss: limits.worst_loss(job, posts, from, limit) }

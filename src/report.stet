@@ -2,6 +2,7 @@
 import unicode
 import ./angles { Heading }
 import ./chart { Row }
+import ./fleet { Team }
 import ./job { Job, Tonnes }
 import ./loads { Flow, Knots, Load }
 import ./orders { Effort, TugOrder }
@@ -15,6 +16,7 @@ pub fn whole(job: Job, best: Plan, step: chart.Step) -> Text {
   sections = [
     weather(job),
     placements(job, best),
+    how_many(job, fleet.best_teams(job)),
     wind_chart(job, "Limiting winds if the tugs stay on these stations", on_station),
     wind_chart(job, "Limiting winds if the tugs move to the best stations for each case", moved),
     chart_key,
@@ -96,6 +98,40 @@ fn printed_force(force: Tonnes) -> Tenths {
   Tenths.units(force.units / 100)
 }
 
+fn how_many(job: Job, teams: [Team?]) -> Text {
+  fewest =
+    teams.find_where(team => team is not none) else return "No choice of these tugs can hold her.\n"
+  var rows: List<List<Text>> = [["Tugs", "Hardest-worked", "Wind limit", "One lost", "Best choice"]]
+  for count, best in teams {
+    team = best else {
+      rows.push(["{count}", "not held"])
+      continue
+    }
+
+    rows.push([
+      "{count}",
+      percent(team.hardest_load),
+      limit_text(team.limits.limit),
+      limit_text(team.limits.limit_after_loss()),
+      team.names.join(", "),
+    ])
+  }
+
+  need = if fewest == 0 {
+    "No tugs are needed."
+  } else {
+    "Order at least {fewest.with_noun("tug", "tugs")}."
+  }
+
+  spare = match teams.find_where(best => best is some(team) and team.survives_a_loss(job)) {
+    none => " No choice below is safe against the loss of a tug."
+    some(0) => ""
+    some(count) => " Order {count} to withstand this wind if any one is lost."
+  }
+
+  "{need}{spare}\n" + unicode.format_table(rows, [:right, :right, :right, :right])
+}
+
 const knots_per_block = 2.0
 const bar_blocks = 30
 const bar_scale = "0    10   20   30   40   50   60"
@@ -111,12 +147,8 @@ fn wind_chart(job: Job, title: Str, rows: [Row]) -> Text {
   var lines: List<List<Text>> = [["From", "All tugs", "One lost", "Worst loss", bar_scale]]
   for row in rows {
     mark = if row.from == job.wind.from % 360 { "*" } else { "" }
-    (with_loss, lost) = if row.loss is some(loss) {
-      (loss.limit, job.tugs[loss.tug].name)
-    } else {
-      (row.limit, "")
-    }
-
+    with_loss = row.limit_after_loss()
+    lost = if row.loss is some(loss) { job.tugs[loss.tug].name } else { "" }
     lines.push([
       "{degrees_text(row.from)}{mark}",
       limit_text(row.limit),

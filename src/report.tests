@@ -36,3 +36,14 @@ test "a chart rounds its limits down, and marks what's off the scale or not held
 
     """
 }
+
+fn advice(sample: Job) -> Text { how_many(sample, fleet.best_teams(sample)).lines()[0] }
+
+test "the advice on how many tugs to order" {
+  expect advice(barge([line(0.0)], tugs_of([50]))) == "No choice of these tugs can hold her."
+  var sample = barge([line(0.0)], tugs_of([70]))
+  expect advice(sample)
+    == "Order at least 1 tug. No choice below is safe against the loss of a tug."
+  sample.wind.speed_kn = 0.0
+  expect advice(sample) == "No tugs are needed."
+}

@@ -10,9 +10,10 @@ pub const load_tolerance = 0.0005
 pub const speed_tolerance_kn = 0.02
 pub const unbalanced_tolerance_t = 0.02
 
-// Returns the answer in which the hardest-worked tug is least loaded, if any holds the ship.
-pub fn lightest_load(job: Job, posts: [Post]) -> Answer? {
-  best(job, posts, Question { goal: :lightest_load, wind: job.wind })
+// Returns the answer in which the hardest-worked tug is least loaded, if any holds the ship with
+// no tug above `max_load`.
+pub fn lightest_load(job: Job, posts: [Post], max_load: F64 = 1.0) -> Answer? {
+  best(job, posts, Question { goal: :lightest_load, wind: job.wind, max_load })
 }
 
 // Returns the answer that comes closest to holding the ship.
