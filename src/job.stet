@@ -96,6 +96,14 @@ pub fn Job.weather_load(self, wind: Flow) -> Load { @wind_load(wind).plus(@curre
 
 pub data Mistake { message: Text }
 
+pub fn Job.keep_tugs(edit self, names: [Text]) {
+  for name in names {
+    if not @tugs.any(tug => tug.name == name) { fail Mistake { message: "there's no tug {name}" } }
+  }
+
+  @tugs.retain(tug => names.has(tug.name))
+}
+
 pub fn read(text: Str) -> Job {
   job = json.decode_strict<Job>(text, accepts_non_finite: false) catch e {
     fail Mistake { message: "{e}" }

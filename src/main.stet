@@ -1,21 +1,32 @@
-// tugs FILE
+// tugs FILE [--wind KNOTS] [--from DEGREES] [--tug NAME]... [--step DEGREES]
 //
 // Reads a berthing job, and prints how the tugs should work and what wind they can withstand.
 import cli
 import io
 import system
+import ./angles
 import ./chart
 import ./job
+import ./loads
 import ./plan
 import ./report
 
 // Finds how tugs should push and pull to hold a ship against wind and current.
 data Options {
   file: cli.FileOrDash,   // the ship, the tugs and the weather, as JSON
+  wind: loads.Knots?,     // use this wind speed instead of the file's
+  from: angles.Degrees?,  // use this wind direction instead of the file's
+  tugs: List<Text>,       // use only the tugs that are named; repeat it for each
   step: chart.Step = 30,  // degrees between the rows of the charts
 }
 
-Options is cli.Cli { file as "FILE", step as "--step DEGREES" }
+Options is cli.Cli {
+  file as "FILE"
+  wind as "--wind KNOTS"
+  from as "--from DEGREES"
+  tugs as "--tug NAME"
+  step as "--step DEGREES"
+}
 
 const exit_not_held: u8 = 1
 const exit_bad_input: u8 = 2
@@ -24,7 +35,12 @@ const exit_output_lost: u8 = 3
 fn read_job(options: Options) -> job.Job {
   reader = io.reader_or_stdin(options.file.path())
   bytes = reader.read_all()
-  job.read(bytes.utf8() else fail job.Mistake { message: "the job isn't UTF-8 text" })
+  var berthing =
+    job.read(bytes.utf8() else fail job.Mistake { message: "the job isn't UTF-8 text" })
+  if options.wind is some(speed_kn) { berthing.wind.speed_kn = speed_kn }
+  if options.from is some(from) { berthing.wind.from = from }
+  if not options.tugs.is_empty() { berthing.keep_tugs(options.tugs) }
+  berthing
 }
 
 fn complain(exit_code: u8, message: Str) -> u8 {

@@ -39,3 +39,22 @@ test "weather that can't be held exits with 1" with scenarios {
     expect result.exit_code == 1 and result.stdout.contains("NOT HELD. Left unbalanced: ")
   })
 }
+
+test "the options stand in for the file's wind" with scenarios {
+  changed = example_text.replace(`"from": 70, "speed_kn": 28`, `"from": 250, "speed_kn": 12.5`)
+  with_tool(() => {
+    expect run_command("job.json --wind 12.5 --from 250") == run_command("-", input: changed)
+    expect run_command(
+      "job.json {each("--wind 201", "--wind nan", "--from -1", "--step 0")}"
+    ).exit_code == 2
+  })
+}
+
+test "--tug plans for the tugs that are named" with scenarios {
+  with_tool(() => {
+    printed = run_command("job.json --tug Brage --tug Atlas").stdout
+    expect printed.contains("hardest-worked tug at 73%") and not printed.contains("Castor")
+    expect run_command("job.json --tug Zeus")
+      == CommandResult { exit_code: 2, stderr: "tugs: there's no tug Zeus\n" }
+  })
+}
