@@ -27,7 +27,6 @@ pub fn make(job: Job, posts: [Post], step: Step) -> List<Row> {
 }
 
 pub fn row(job: Job, posts: [Post], from: Degrees) -> Row {
-  limit = limits.wind_limit(job, posts, from, loads.top_speed_kn)
-    else return Row { from, limit: none, loss: none }
-  Row { from, limit, loss: limits.worst_loss(job, posts, from, limit) }
+  limit = limits.wind_limit(job, posts, from) else return Row { from, limit: none, loss: none }
+  Row { from, limit, loss: limits.worst_loss(job, posts, from) }
 }

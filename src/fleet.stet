@@ -1,7 +1,7 @@
 // How many tugs to order, and which.
 import parallel
 import ./chart { Row }
-import ./job { Job, Name, Tug }
+import ./job { Job, Name }
 import ./plan
 import ./posts
 import ./search
@@ -12,7 +12,7 @@ pub data Team { names: List<Name>, hardest_load: F64, limits: Row }
 
 // Returns the best team of no tugs, of one tug, and so on, or none for a number that can't hold.
 pub fn best_teams(job: Job) -> List<Team?> {
-  choices = choices_worth_trying(job.tugs)
+  choices = choices_worth_trying(job)
   parallel.filled_by(job.tugs.size + 1, count => {
     best_team(job, choices.filter(choice => choice.size == count))
   })
@@ -42,20 +42,17 @@ fn best_team(job: Job, choices: [List<Size>]) -> Team? {
 }
 
 // Lists sets of tugs, apart from those that pass over a tug for one that's no better.
-fn choices_worth_trying(tugs: [Tug]) -> List<List<Size>> {
-  ranked = List
-    .filled_by(tugs.size, tug => tug)
-    .sorted_by(tug => (-tugs[tug].pull_t, tugs[tug].attachments is not none))
+fn choices_worth_trying(job: Job) -> List<List<Size>> {
+  available = posts.all_posts(job)
+  tugs = List.filled_by(job.tugs.size, tug => tug)
+  betters = tugs.map(tug => tugs.filter(other => posts.outranks(job, available, other, tug)))
   var choices: List<List<Size>> = [[]]
-  for rank, tug in ranked {
-    betters = ranked[..rank].filter(other => can_replace(tugs[other], tugs[tug]))
-    ready = choices.filter(choice => betters.all(better => choice.has(better)))
+
+  // In this order, each tug comes after all that outrank it.
+  for tug in tugs.sorted_by(tug => betters[tug].size) {
+    ready = choices.filter(choice => betters[tug].all(better => choice.has(better)))
     choices.append(ready.map(choice => choice + [tug]))
   }
 
   choices
-}
-
-fn can_replace(tug: Tug, other: Tug) -> Bool {
-  tug.pull_t >= other.pull_t and (tug.attachments is none or tug.attachments == other.attachments)
 }

@@ -2,7 +2,7 @@ import ./posts { all_posts }
 import ./samples { barge, drawn, every_placing, line, tugs_of }
 
 fn beam_limit(sample: Job) -> F64? {
-  wind_limit(sample, all_posts(sample), 90, 200.0).map(speed => speed.round_to(1))
+  wind_limit(sample, all_posts(sample), 90).map(speed => speed.round_to(1))
 }
 
 // Sets a current that moves the barge to starboard with this force.
@@ -52,9 +52,9 @@ test "a limit stops at a gap, though stronger winds can be held" {
 test "the worst loss needn't be of the strongest tug" {
   sample = barge([line(100.0), line(90.0), line(-100.0)], tugs_of([90, 80, 30]))
   placed = all_posts(sample).filter(post => post.tug == post.station)
-  loss = worst_loss(sample, placed, 90, 200.0) else panic("there are tugs")
+  loss = worst_loss(sample, placed, 90) else panic("there are tugs")
   expect loss.tug == 2 and loss.limit.map(speed => speed.round_to(1)) == 11.0
-  expect worst_loss(sample, [], 90, 200.0) is none
+  expect worst_loss(sample, [], 90) is none
 }
 
 fn is_held(sample: Job, placings: [List<Post>], speed_kn: Knots) -> Bool {
@@ -65,7 +65,7 @@ fn is_held(sample: Job, placings: [List<Post>], speed_kn: Knots) -> Bool {
 test "winds up to the limit are held by some placing, and one just above by none" (seed: Int) {
   sample = drawn(seed, 3, 3)
   placings = every_placing(sample)
-  limit = wind_limit(sample, all_posts(sample), sample.wind.from, 200.0) else {
+  limit = wind_limit(sample, all_posts(sample), sample.wind.from) else {
     expect not is_held(sample, placings, 0.0)
     return
   }
@@ -74,4 +74,19 @@ test "winds up to the limit are held by some placing, and one just above by none
 
   // A wind of almost nothing is held to within the solver's tolerance.
   if 1.0 < limit < 199.0 { expect not is_held(sample, placings, limit + 0.03) }
+}
+
+test "no tug's loss is worse than the worst" (seed: Int) {
+  sample = drawn(seed, 4, 5)
+  available = all_posts(sample)
+  worst = worst_loss(sample, available, sample.wind.from) else {
+    expect available.is_empty()
+    return
+  }
+
+  lowest = worst.limit else return
+  for tug in 0..sample.tugs.size {
+    limit = wind_limit(sample, available.filter(post => post.tug != tug), sample.wind.from)
+    expect limit is some(speed) and speed >= lowest - 0.02
+  }
 }

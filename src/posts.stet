@@ -12,6 +12,31 @@ pub fn Post.clashes_with(self, other: Post) -> Bool {
   self != other and (@tug == other.tug or @station == other.station)
 }
 
+// Is true if `tug` is as strong as `other`, and can do whatever it can at these posts.
+fn can_replace(job: Job, posts: [Post], tug: Size, other: Size) -> Bool {
+  job.tugs[tug].pull_t >= job.tugs[other].pull_t
+    and posts.all(post => post.tug != other or can_cover(posts, tug, post))
+}
+
+// It may take two of the tug's sectors that meet. Missing a longer chain only costs time.
+fn can_cover(posts: [Post], tug: Size, wanted: Post) -> Bool {
+  own = posts
+    .filter(
+      post => post.tug == tug and post.station == wanted.station and post.action == wanted.action
+    )
+    .map(post => post.sector)
+  own.any(first => {
+    first.start <= wanted.sector.start
+      and own.any(last => last.start <= first.end and wanted.sector.end <= last.end)
+  })
+}
+
+// Is true if `tug` can replace `other` and is the better of the two. Of equals, the first is
+// better.
+pub fn outranks(job: Job, posts: [Post], tug: Size, other: Size) -> Bool {
+  can_replace(job, posts, tug, other) and (tug < other or not can_replace(job, posts, other, tug))
+}
+
 pub fn all_posts(job: Job) -> List<Post> {
   var posts = List<Post>()
   for tug in 0..job.tugs.size {

@@ -15,3 +15,12 @@ test "a post is limited by the weaker of the tug and the fitting" {
   posts = all_posts(example()).filter(post => post.tug == 0 and post.station == 1)
   expect posts.map(post => (post.action, post.limit_t)) == [(:pull, 45.0), (:push, 70.0)]
 }
+
+test "a tug outranks one that's no stronger and can do no more" {
+  var sample = example()
+  expect outranks(sample, all_posts(sample), 0, each(1, 2, 3))
+  expect outranks(sample, all_posts(sample), 1, 2) and not outranks(sample, all_posts(sample), 2, 1)
+  sample.tugs[3].pull_t = 100
+  expect not outranks(sample, all_posts(sample), 3, 0)
+  expect not outranks(sample, all_posts(sample), 0, 3)
+}
