@@ -8,7 +8,15 @@ import ./posts { Post }
 // Placings that differ by less than these count as equally good.
 pub const load_tolerance = 0.0005
 pub const speed_tolerance_kn = 0.02
-pub const unbalanced_tolerance_t = 0.02
+const unbalanced_tolerance_t = 0.02
+
+// With many tugs of nearly the same pull, there are millions of nearly equal placings. After this
+// many steps, a search that has an answer only looks for one that's clearly better. It never gives
+// up on finding one.
+const patience = 5000
+const clear_load_gain = 0.01
+const clear_speed_ratio = 1.01
+const clear_unbalanced_gain_t = 1.0
 
 // Returns the answer in which the hardest-worked tug is least loaded, if any holds the ship with
 // no tug above `max_load`.
@@ -34,9 +42,10 @@ fn best(job: Job, posts: [Post], question: Question) -> Answer? {
   search.best
 }
 
-type Search { job: read Job, question: Question, best: Answer? = none }
+type Search { job: read Job, question: Question, best: Answer? = none, steps: Int = 0 }
 
 fn Search.explore(edit self, posts: [Post]) {
+  @steps += 1
   bound = balance.solve(@job, posts, @question)
   if not @is_promising(bound) { return }
   post = most_disputed(bound) else {
@@ -57,10 +66,23 @@ fn Search.keep(edit self, answer: Answer) {
 fn Search.is_promising(self, bound: Answer) -> Bool {
   if @question.goal != :least_unbalanced and not bound.is_held() { return false }
   known = @best else return true
+  is_patient = @steps <= patience
   match @question.goal {
-    :least_unbalanced => bound.unbalanced_t < known.unbalanced_t - unbalanced_tolerance_t
-    :lightest_load => bound.load < known.load - load_tolerance
-    :strongest_wind => bound.wind.speed_kn > known.wind.speed_kn + speed_tolerance_kn
+    :least_unbalanced => {
+      gain = known.unbalanced_t - bound.unbalanced_t
+      gain > if is_patient { unbalanced_tolerance_t } else { clear_unbalanced_gain_t }
+    }
+    :lightest_load => {
+      known.load - bound.load > if is_patient { load_tolerance } else { clear_load_gain }
+    }
+    :strongest_wind => {
+      (speed, known_speed) = (bound.wind.speed_kn, known.wind.speed_kn)
+
+      // Falling short of the speed that was asked for would be taken for a gap below the limit.
+      may_reach_top = speed >= @question.wind.speed_kn - speed_tolerance_kn
+      speed > known_speed + speed_tolerance_kn
+        and (is_patient or may_reach_top or speed > known_speed * clear_speed_ratio)
+    }
     :least_effort | :weakest_wind => panic("these are only asked once the posts are chosen")
   }
 }

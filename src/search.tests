@@ -35,3 +35,22 @@ test "the search does as well as trying every placing" (seed: Int) {
   expect least_unbalanced(sample, all_posts(sample)).unbalanced_t
     .is_near(closest.unbalanced_t, 0.02)
 }
+
+test "a search that has run out of patience still comes within a hundredth" (seed: Int) {
+  sample = drawn(seed, 4, 6)
+  available = all_posts(sample)
+  question = each(
+    Question { goal: :lightest_load, wind: sample.wind },
+    Question { goal: :least_unbalanced, wind: sample.wind },
+    Question { goal: :strongest_wind, wind: Flow { ..sample.wind, speed_kn: 200.0 } },
+  )
+  var hurried = Search { job: sample, question, steps: patience }
+  hurried.explore(available)
+  exact = best(sample, available, question)
+  expect (hurried.best is none) == (exact is none)
+  if hurried.best is some(settled) and exact is some(answer) {
+    expect settled.load <= answer.load + 0.01
+    expect settled.unbalanced_t <= answer.unbalanced_t + 1.0
+    expect settled.wind.speed_kn * 1.01 + 0.02 >= answer.wind.speed_kn
+  }
+}

@@ -1,0 +1,80 @@
+#!/usr/bin/env python3
+"""Plans for far more tugs and stations than a real berthing has, and checks what's printed.
+
+The tugs' pulls are all close but different, which is the search's hardest case.
+"""
+import json
+import math
+import os
+import re
+import subprocess
+
+EXAMPLE = os.path.join(os.path.dirname(__file__), "..", "examples", "container-ship.json")
+
+
+def large_job():
+    with open(EXAMPLE, encoding="utf-8") as file:
+        job = json.load(file)
+    bow, port, starboard, *_, stern = job["ship"]["stations"]
+    job["ship"]["stations"] = [bow, stern] + [
+        {**side, "name": f"{side['name']} {x}", "at": {**side["at"], "x_m": x}}
+        for x in range(-120, 121, 40)
+        for side in (port, starboard)
+    ]
+    job["tugs"] = [{"name": f"Tug {n}", "pull_t": 60 + n} for n in range(10)]
+    return job
+
+
+def read_load(text):
+    """Returns the forward force, the force to starboard and the moment that a line names."""
+
+    def part(positive, negative):
+        found = re.search(rf"([\d.]+) ({positive}|{negative})", text)
+        return 0 if not found else float(found[1]) * (1 if found[2] == positive else -1)
+
+    return [
+        part("t ahead", "t astern"),
+        part("t to starboard", "t to port"),
+        part("t·m bow to starboard", "t·m bow to port"),
+    ]
+
+
+def check(job, wind_kn, exit_code):
+    run = subprocess.run(
+        [os.environ["PROGRAM"], "-", "--wind", str(wind_kn)],
+        input=json.dumps(job),
+        capture_output=True,
+        encoding="utf-8",
+    )
+    assert run.returncode == exit_code, run
+    _, weather, verdict, orders, *_ = run.stdout.split("\n\n")
+    total = read_load(weather.splitlines()[-1])
+    pulls = {tug["name"]: tug["pull_t"] for tug in job["tugs"]}
+    free = {part["name"]: part for part in job["ship"]["stations"] + job["ship"]["thrusters"]}
+    rounding = 0.1
+    for line in orders.splitlines()[1:]:
+        cells = re.split(r"  +", line)
+        if cells[-1] in ("stop", "stand by"):
+            continue
+        if cells[1] == "thrust":
+            cells.insert(0, None)
+        tug, place, action, heading, force = cells[:5]
+        part, heading, force = free.pop(place), int(heading[:-1]), float(force[:-2])
+        if tug:
+            angles = part[action]["angles"]
+            assert 0 <= force <= min(pulls.pop(tug), part[action]["rating_t"]), line
+            assert (heading - angles["from"]) % 360 <= (angles["to"] - angles["from"]) % 360, line
+        forward = force * math.cos(math.radians(heading))
+        starboard = force * math.sin(math.radians(heading))
+        total[0] += forward
+        total[1] += starboard
+        total[2] += part["at"]["x_m"] * starboard - part["at"].get("y_m", 0) * forward
+        rounding += 0.1 + force * math.radians(0.5)
+
+    half_length = job["ship"]["length_m"] / 2
+    for found, reported, arm in zip(total, read_load(verdict), (1, 1, half_length)):
+        assert abs(found - reported) <= rounding * arm, run.stdout
+
+
+check(large_job(), 55, exit_code=0)
+check(large_job(), 90, exit_code=1)
