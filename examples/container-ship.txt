@@ -21,7 +21,7 @@ Tugs  Hardest-worked  Wind limit  One lost  Best choice
    0        not held
    1        not held
    2             73%        32.3       7.7  Atlas, Brage
-   3             51%        36.7      15.4  Atlas, Brage, Castor
+   3             51%        36.4      15.4  Atlas, Brage, Castor
    4             42%        41.1      28.4  Atlas, Brage, Castor, Dolly
 
 Limiting winds if the tugs stay on these stations

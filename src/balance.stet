@@ -239,7 +239,7 @@ fn Program.answer(self, optimum: simplex.Optimum<Unknown>) -> Answer {
       :tug(index, force) => forces[index] += force * value
       :thruster(index, force) => thrusts[index] += force * value
       :load => load = value
-      // The solver loosens each limit a little.
+      // The solver may overshoot a little.
       :wind => wind_share = min(value / @wind_units, 1.0)
     }
   }

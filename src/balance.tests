@@ -27,7 +27,7 @@ test "the tug nearer to midships takes more of a beam wind" {
 test "the wind's force grows with the square of its speed" {
   strongest = in_line(lever(), :strongest_wind, gale)
   expect strongest.wind.speed_kn.is_near(30.0 * (50.0 / 40.0).sqrt(), 1e-6)
-  expect in_line(lever(), :weakest_wind, gale).wind.speed_kn == 0.0
+  expect in_line(lever(), :weakest_wind, gale).wind.speed_kn < 0.001
 }
 
 test "a fitting's rating leaves a force unbalanced" {

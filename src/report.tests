@@ -1,5 +1,6 @@
+import ./job { Limit }
 import ./limits { Loss }
-import ./samples { barge, line, tugs_of }
+import ./samples { barge, drawn, line, tugs_of }
 
 fn placements_of(sample: Job) -> Text { placements(sample, plan.make(sample)) }
 
@@ -46,4 +47,21 @@ test "the advice on how many tugs to order" {
     == "Order at least 1 tug. No choice below is safe against the loss of a tug."
   sample.wind.speed_kn = 0.0
   expect advice(sample) == "No tugs are needed."
+}
+
+// In the first, two of the three balances are exactly 0 from the start. In the second, one tug is
+// ten thousand times as strong as another.
+const cycling: Str = embed "../test/jobs/cycling.json"
+const tiny_gain: Str = embed "../test/jobs/tiny-gain.json"
+
+test "jobs that once stopped the solver" {
+  sample = job.read(each(cycling, tiny_gain))
+  expect whole(sample, plan.make(sample), 30).ends_with(chart_key)
+}
+
+// Each plan and each limit is checked as it's made, so getting to the end says a good deal.
+test "any job gets a whole report, however lopsided its forces" (seed: Int, pulls: List<Limit>) {
+  var sample = drawn(seed, 4, 6)
+  for index, pull_t in pulls.first_items(sample.tugs.size) { sample.tugs[index].pull_t = pull_t }
+  expect whole(sample, plan.make(sample), 90).ends_with(chart_key)
 }

@@ -35,10 +35,8 @@ type Basis<Tag> {
 
 const smallest_gain = 1e-10
 const smallest_pivot = 1e-9
-const overshoot = 1e-11
-
-// Each limit is loosened by a slightly different amount, so that ties can't make the method cycle.
-const loosening = 1e-9
+const almost_zero = 1e-12
+const smallest_nudge = 1e-10
 
 // `targets` has the right-hand side of each row, and every column must be bounded by some limit or
 // cost.
@@ -72,7 +70,7 @@ fn starting_basis<Tag: Plain>(targets: [F64], equations: Size) -> Basis<Tag> {
       inverse[row * size + row] = if target < 0.0 { -1.0 } else { 1.0 }
     } else {
       variables.push(:slack)
-      values.push(target + loosening * (1.0 + F64(row + 1).sqrt() % 1.0))
+      values.push(target)
       inverse[row * size + row] = 1.0
     }
   }
@@ -91,7 +89,7 @@ fn Basis.write_off_shortfalls<Tag: Plain>(edit self) -> F64 {
 }
 
 fn Basis.improve<Tag: Plain>(edit self, offer: fn(Prices) -> Column<Tag>?) {
-  for _ in 0..1000 * @values.size {
+  for turn in 0..1000 * @values.size {
     prices = @prices()
     var best = @best_own_column(prices)
     if offer(prices) is some(column) {
@@ -107,10 +105,21 @@ fn Basis.improve<Tag: Plain>(edit self, offer: fn(Prices) -> Column<Tag>?) {
 
     // Rounding errors grow with the prices.
     if best.gain <= smallest_gain * (1.0 + prices.rows.sum(price => price.abs())) { return }
-    @bring_in(best)
+    @nudge_off_zero(turn)
+    if not @bring_in(best) { return }
   }
 
   panic("the simplex method is going round in circles")
+}
+
+// A basic variable at 0 allows steps that gain nothing, and those can go round for ever. So each is
+// raised by a different tiny amount, which is the same as changing the targets slightly.
+fn Basis.nudge_off_zero<Tag: Plain>(edit self, turn: Int) {
+  for row in 0..@values.size {
+    if @values[row] < almost_zero and not @is_written_off(row) {
+      @values[row] = smallest_nudge * (1.0 + F64(turn * @values.size + row).sqrt() % 1.0)
+    }
+  }
 }
 
 fn Basis.prices<Tag: Plain>(self) -> Prices {
@@ -148,13 +157,15 @@ fn Basis.best_own_column<Tag: Plain>(self, prices: Prices) -> Candidate<Tag> {
   }
 }
 
-fn Basis.bring_in<Tag: Plain>(edit self, candidate: Candidate<Tag>) {
+// Returns false if no variable falls fast enough to pivot on. Every column is bounded, so the gain
+// was then a rounding error, or as small as one.
+fn Basis.bring_in<Tag: Plain>(edit self, candidate: Candidate<Tag>) -> Bool {
   size = @values.size
   rates = List.filled_by(
     size,
     row => candidate.entries.sum(entry => @inverse[row * size + entry.row] * entry.amount),
   )
-  leaving = @leaving_row(rates)
+  leaving = @leaving_row(rates) else return false
   step = @values[leaving] / rates[leaving]
   pivot_row = @inverse[leaving * size..(leaving + 1) * size].map(amount => amount / rates[leaving])
   for row, rate in rates {
@@ -167,6 +178,7 @@ fn Basis.bring_in<Tag: Plain>(edit self, candidate: Candidate<Tag>) {
   for at, amount in pivot_row { @inverse[leaving * size + at] = amount }
   @values[leaving] = step
   @variables[leaving] = candidate.variable
+  true
 }
 
 fn Basis.is_written_off<Tag: Plain>(self, row: Size) -> Bool {
@@ -175,7 +187,7 @@ fn Basis.is_written_off<Tag: Plain>(self, row: Size) -> Bool {
 
 // Harris's ratio test: of the variables that reach 0 at about the same step, the one that falls
 // fastest leaves, since dividing by a small rate would magnify rounding errors.
-fn Basis.leaving_row<Tag: Plain>(self, rates: [F64]) -> Size {
+fn Basis.leaving_row<Tag: Plain>(self, rates: [F64]) -> Size? {
   // A shortfall that's been written off may not move either way.
   falls = List.filled_by(rates.size, row => if @is_written_off(row) {
     rates[row].abs()
@@ -186,7 +198,7 @@ fn Basis.leaving_row<Tag: Plain>(self, rates: [F64]) -> Size {
   var longest_step = F64.infinity()
   for row, fall in falls {
     if fall > smallest_pivot {
-      longest_step = min(longest_step, (@values[row] + overshoot) / fall)
+      longest_step = min(longest_step, (@values[row] + almost_zero) / fall)
     }
   }
 
@@ -195,5 +207,5 @@ fn Basis.leaving_row<Tag: Plain>(self, rates: [F64]) -> Size {
     if fall > fastest and @values[row] <= longest_step * fall { (leaving, fastest) = (row, fall) }
   }
 
-  leaving else panic("every column is bounded")
+  leaving
 }
