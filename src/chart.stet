@@ -11,7 +11,10 @@ import ./posts { Post }
 pub data Row { from: Degrees, limit: Knots?, loss: Loss? }
 
 pub fn Row.limit_after_loss(self) -> Knots? {
-  if @loss is some(loss) { loss.limit } else { @limit }
+  loss = @loss else return @limit
+
+  // The two searches have their own tolerances, but losing a tug should never seem to help.
+  min(try loss.limit, try @limit)
 }
 
 pub type Step = Int where 1 <= it <= 360

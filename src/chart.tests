@@ -19,3 +19,5 @@ test "neither losing a tug nor keeping tugs on station raises a limit" {
     expect (placed[index].limit else 0.0) <= (moved.limit else 0.0) + 0.02
   }
 }
+
+expect Row { from: 0, limit: 29.99, loss: Loss { tug: 0, limit: 30.0 } }.limit_after_loss() == 29.99

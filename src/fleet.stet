@@ -44,7 +44,7 @@ fn best_team(job: Job, choices: [List<Size>]) -> Team? {
 // Lists sets of tugs, apart from those that pass over a tug for one that's no better.
 fn choices_worth_trying(job: Job) -> List<List<Size>> {
   available = posts.all_posts(job)
-  tugs = List.filled_by(job.tugs.size, tug => tug)
+  tugs = List.filled_by(job.tugs.size, tug => Size(tug))
   betters = tugs.map(tug => tugs.filter(other => posts.outranks(job, available, other, tug)))
   var choices: List<List<Size>> = [[]]
 

@@ -16,7 +16,7 @@ data Options {
   file: cli.FileOrDash,   // the ship, the tugs and the weather, as JSON
   wind: loads.Knots?,     // use this wind speed instead of the file's
   from: angles.Degrees?,  // use this wind direction instead of the file's
-  tugs: List<Text>,       // use only the tugs that are named; repeat it for each
+  tugs: List<Text>,       // use only the tugs that are named
   step: chart.Step = 30,  // degrees between the rows of the charts
 }
 

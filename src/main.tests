@@ -21,6 +21,9 @@ test "input that's missing or wrong exits with 2" with scenarios {
       == CommandResult { exit_code: 2, stderr: "tugs: \"x\": no such file or folder\n" }
     expect run_command("-", input: example_text.replace("Brage", "Atlas"))
       == CommandResult { exit_code: 2, stderr: "tugs: two tugs are named Atlas\n" }
+    scenarios.write_file("latin.json", [0xff])
+    expect run_command("latin.json")
+      == CommandResult { exit_code: 2, stderr: "tugs: the job isn't UTF-8 text\n" }
     expect run_command("").exit_code == 2
   })
 }

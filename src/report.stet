@@ -164,7 +164,7 @@ fn wind_chart(job: Job, title: Str, rows: [Row]) -> Text {
 // Rounds down, so that a limit isn't overstated.
 fn limit_text(limit: Knots?) -> Text {
   speed = limit else return "-"
-  if speed > loads.top_speed_kn - 0.05 { return "{loads.top_speed_kn}+" }
+  if speed > loads.top_speed_kn - 1e-6 { return "{loads.top_speed_kn}+" }
   ((speed * 10.0).floor() / 10.0).to_fixed(1)
 }
 

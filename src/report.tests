@@ -15,10 +15,25 @@ test "what's left unbalanced is named, with the way it moves the ship" {
     """
 }
 
+test "tugs with no work stand by, if there's a station for them" {
+  var sample = barge([line(0.0)], tugs_of([50, 60]))
+  sample.wind.speed_kn = 0.0
+  expect placements_of(sample) == """
+    HELD, with no work for the tugs.
+
+    Tug  Station          Work      Heading  Force  Of pull  Of rating
+    T1   no station free
+    T2   Line at 0        stand by
+
+    """
+}
+
 test "a shortfall too small to print is still reported" {
   expect placements_of(barge([line(0.0)], tugs_of([59.99])))
     .starts_with("NOT HELD. Left unbalanced: less than 0.1 t.")
 }
+
+expect limit_text(199.99) == "199.9"
 
 test "a chart rounds its limits down, and marks what's off the scale or not held" {
   rows = [
