@@ -13,22 +13,25 @@ pub fn Post.clashes_with(self, other: Post) -> Bool {
 }
 
 // Is true if `tug` is as strong as `other`, and can do whatever it can at these posts.
-fn can_replace(job: Job, posts: [Post], tug: Size, other: Size) -> Bool {
-  job.tugs[tug].pull_t >= job.tugs[other].pull_t
-    and posts.all(post => post.tug != other or can_cover(posts, tug, post))
+pub fn can_replace(job: Job, posts: [Post], tug: Size, other: Size) -> Bool {
+  if job.tugs[tug].pull_t < job.tugs[other].pull_t { return false }
+  own = posts.filter(post => post.tug == tug)
+  posts.all(post => post.tug != other or can_cover(own, post))
 }
 
-// It may take two of the tug's sectors that meet. Missing a longer chain only costs time.
-fn can_cover(posts: [Post], tug: Size, wanted: Post) -> Bool {
-  own = posts
-    .filter(
-      post => post.tug == tug and post.station == wanted.station and post.action == wanted.action
-    )
-    .map(post => post.sector)
+// It may take two sectors that meet. Missing a longer chain only costs time.
+fn can_cover(own: [Post], wanted: Post) -> Bool {
   own.any(first => {
-    first.start <= wanted.sector.start
-      and own.any(last => last.start <= first.end and wanted.sector.end <= last.end)
+    first.shares_fitting(wanted) and first.sector.start <= wanted.sector.start and own.any(last => {
+      last.shares_fitting(wanted)
+        and last.sector.start <= first.sector.end
+        and wanted.sector.end <= last.sector.end
+    })
   })
+}
+
+pub fn Post.shares_fitting(self, other: Post) -> Bool {
+  @station == other.station and @action == other.action
 }
 
 // Is true if `tug` can replace `other` and is the better of the two. Of equals, the first is

@@ -3,7 +3,7 @@
 import ./balance { Answer, Question }
 import ./job { Job }
 import ./loads { Flow }
-import ./posts { Post }
+import ./posts { Post, can_replace }
 
 // Placings that differ by less than these count as equally good.
 pub const load_tolerance = 0.0005
@@ -48,13 +48,20 @@ fn Search.explore(edit self, posts: [Post]) {
   @steps += 1
   bound = balance.solve(@job, posts, @question)
   if not @is_promising(bound) { return }
-  post = most_disputed(bound) else {
+  disputed = most_disputed(bound) else {
     @keep(bound)
     return
   }
 
+  load = if @question.goal == :lightest_load { bound.load } else { 1.0 }
+  post = posts
+      .filter(post => is_as_good(@job, posts, load, post, disputed))
+      .min_by(post => @job.tugs[post.tug].pull_t)
+    else disputed
   @explore(posts.filter(other => not other.clashes_with(post)))
-  if @is_promising(bound) { @explore(without(@job, posts, post)) }
+  if @is_promising(bound) {
+    @explore(posts.filter(other => not is_as_good(@job, posts, load, post, other)))
+  }
 }
 
 fn Search.keep(edit self, answer: Answer) {
@@ -93,15 +100,12 @@ fn most_disputed(answer: Answer) -> Post? {
   disputed.max_by(one => one.force.length())?.post
 }
 
-// Forbids a post that has been tried, and the same post for any tug that could swap with this one.
-fn without(job: Job, posts: [Post], tried: Post) -> List<Post> {
-  posts.filter(post => {
-    not (Post { ..post, tug: tried.tug } == tried and are_twins(job, posts, post.tug, tried.tug))
-  })
-}
-
-fn are_twins(job: Job, posts: [Post], a: Size, b: Size) -> Bool {
-  job.tugs[a].pull_t == job.tugs[b].pull_t
-    and posts.filter(post => post.tug == a).map(post => Post { ..post, tug: b })
-      == posts.filter(post => post.tug == b)
+// Is true if any placing that uses `other` can be matched by swapping its tug with that of `post`,
+// given that the hardest-worked tug is at `load` or above. So it is for equal tugs, and where a
+// fitting's rating would waste the stronger one. Without this, the search tries every permutation.
+fn is_as_good(job: Job, posts: [Post], load: F64, post: Post, other: Post) -> Bool {
+  if not post.shares_fitting(other) or post.sector != other.sector { return false }
+  pull_t = job.tugs[post.tug].pull_t
+  (pull_t == job.tugs[other.tug].pull_t or other.limit_t <= load * F64(pull_t))
+    and can_replace(job, posts, other.tug, post.tug)
 }
