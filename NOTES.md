@@ -19,3 +19,27 @@
 5. Conditions that can't be held are never called held, and the force left over is reported.
 6. A limiting wind is never overstated: that wind can be held, and so can every lighter one from
    the same direction.
+
+## Other rules
+- "Noticeably" in rule 4 is 0.05% of a tug's pull. Limits are found to about 0.02 kn and printed
+  rounded down, and a gap among the winds that can be held may be missed if it's under 0.04 kn wide.
+  A very long search settles for 1% of the pull, 1% of the wind speed, or 1 t left unbalanced.
+- Once the stations are chosen, the tugs and thrusters use the least total force that doesn't work
+  the hardest-worked tug harder.
+- The placing is chosen for the forecast, and not for the loss of a tug. Among equally good ones
+  the choice is arbitrary, so another might withstand a loss better.
+- A tug with no work stands by at a free station, by preference one that helps if the wind rises.
+- A tug that stays on its station may still change its heading, and between pushing and pulling.
+  It pushes as hard as it pulls.
+- If the ship can't be held, the orders leave the least sum of forward force, sideways force, and
+  moment divided by half her length.
+- The number of tugs to order is the fewest that hold her, even at 100%. The number for a loss is
+  the fewest whose best choice, on its planned stations, has a one-lost limit of at least the
+  forecast. Both choose among the tugs that were entered.
+- Charts stop at 200 kn. A limit is a dash if the current can't be held in a calm, even if some
+  wind would help to hold it.
+- Printed forces are rounded down to 0.1 t, and headings to the nearest degree.
+- A job is refused if it has an unknown field, a repeated name, a coefficient that would draw the
+  ship upstream, a position over 0.6 lengths from midships, or an attachment where its tug can do
+  nothing. So is a number far outside real life, such as a speed over 200 kn or a force over
+  10,000 t, and a force given more finely than to the kilogram.
