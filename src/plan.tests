@@ -1,7 +1,8 @@
 import random
 import ./job { Limit }
 import ./loads { Coefficients, Load }
-import ./samples { barge, drawn, line, tugs_of }
+import ./model { can_hold }
+import ./samples { barge, drawn, every_placing, line, tugs_of }
 
 fn Plan.efforts(self) -> List<(Int, Tonnes)> {
   @orders.tugs.map(order => (order.effort.heading, order.effort.force))
@@ -49,10 +50,19 @@ test "a tug goes without a station only if none is free" {
   expect make(sample).orders.tugs.map(order => (order.tug, order.station)) == [(0, 0), (1, 1)]
 }
 
-// Gives each tug a random order that keeps the rules, if it finds one in a few tries.
+fn random_thrust(thruster: job.Thruster, edit rng: random.Rng) -> Effort {
+  (arc, most) = rng.choice(thruster.ranges()) else panic("a thruster can drive some way")
+  Effort {
+    heading: rng.between(arc.from, arc.end()) % 360 * 1000,
+    force: Tonnes.units(most.units * rng.between(0, 2) / 2),
+  }
+}
+
+// Gives each thruster a random effort, and each tug a random order that keeps the rules, if it
+// finds one in a few tries.
 fn random_orders(sample: Job, edit rng: random.Rng) -> Orders {
-  idle = Effort { heading: 0, force: 0 }
-  var given = Orders { tugs: [], thrusters: List.filled(sample.ship.thrusters.size, idle) }
+  thrusters = sample.ship.thrusters.map(thruster => random_thrust(thruster, edit rng))
+  var given = Orders { tugs: [], thrusters }
   for tug in 0..sample.tugs.size {
     for _ in 0..20 {
       effort = Effort { heading: rng.below(360) * 1000, force: Tonnes(rng.between(1, 4) * 20) }
@@ -72,9 +82,9 @@ fn random_orders(sample: Job, edit rng: random.Rng) -> Orders {
   given
 }
 
-// Changes the ship so that a wind of 30 knots from some side exactly cancels these orders.
+// Changes the ship so that a wind of 30 knots from some side exactly cancels these orders and the
+// current.
 fn fit_weather(edit sample: Job, given: Orders) {
-  sample.current.speed_kn = 0.0
   applied = given.unbalanced(sample, Flow { from: 0, speed_kn: 0.0 })
   pressure = 0.5 * 1.225 * (30.0 * 1852.0 / 3600.0).powi(2) / 9806.65
   from = angles.nearest_degree(angles.heading_of(applied.forward, applied.starboard)) % 358 + 1
@@ -95,7 +105,7 @@ test "weather that some orders hold is held, with no tug worked harder" (seed: I
   var sample = drawn(seed, 4, 6), rng = random.new(seed)
   given = random_orders(sample, edit rng)
   fit_weather(edit sample, given)
-  expect given.hold_the_ship(sample, sample.wind)
+  expect given.are_safe(sample) and given.hold_the_ship(sample, sample.wind)
 
   plan = make(sample)
   expect plan.is_held
@@ -111,4 +121,31 @@ test "a plan that doesn't hold leaves no more unbalanced than random orders do" 
     other = random_orders(sample, edit rng).unbalanced(sample, sample.wind)
     expect left <= other.tonnes(length_m) + 0.05
   }
+}
+
+fn expect_best_by_the_model(sample: Job) {
+  plan = make(sample)
+  placings = every_placing(sample)
+  if plan.is_held {
+    // The search may settle for 0.0005 more, and whole degrees and kilograms cost a little.
+    load = plan.orders.hardest_load(sample)
+    expect can_hold(sample, placings, sample.wind, max_load: load + 0.0001, slack_t: 0.001)
+    expect load < 0.0006 or not can_hold(sample, placings, sample.wind, max_load: load - 0.0006)
+  } else {
+    left = plan.orders.unbalanced(sample, sample.wind).tonnes(sample.ship.length_m)
+    expect not can_hold(sample, placings, sample.wind, slack_t: max(left - 0.04, 0.0))
+  }
+}
+
+test "the model finds no lighter load, and leaves no less unbalanced" (seed: Int) {
+  expect_best_by_the_model(drawn(seed, 3, 4))
+}
+
+// Few drawn jobs are held with everything at work, and nearly all of these are.
+test "nor does it with tugs and thrusters all at work in a current" (seed: Int) {
+  var sample = drawn(seed, 3, 4), rng = random.new(seed)
+  sample.ship.thrusters = job.ThrusterKind.all.map(kind => samples.drawn_thruster(edit rng, kind))
+  sample.current.speed_kn += 0.25
+  fit_weather(edit sample, random_orders(sample, edit rng))
+  expect_best_by_the_model(sample)
 }

@@ -73,6 +73,20 @@ pub fn drawn(seed: Int, max_tugs: Int, max_stations: Int) -> Job {
   sample
 }
 
+pub fn drawn_thruster(edit rng: random.Rng, kind: job.ThrusterKind) -> Thruster {
+  Thruster {
+    name: kind.name,
+    kind,
+    at: drawn_point(edit rng),
+    thrust_t: Tonnes(rng.between(1, 3) * 5),
+    astern_t: if kind == :propeller and rng.chance(0.7) {
+      Tonnes(rng.between(1, 3) * 4)
+    } else {
+      none
+    },
+  }
+}
+
 fn drawn_point(edit rng: random.Rng) -> Point {
   Point { x_m: F64(rng.between(-7, 7)) * 20.0, y_m: F64(rng.between(-1, 1)) * 16.0 }
 }
