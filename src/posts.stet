@@ -1,7 +1,8 @@
 // The jobs that a tug can be given. Choosing among these is the hard part of the problem: once each
 // tug has just one, what's left is a linear program.
-import ./angles { Sector }
+import ./angles { Arc, Heading, Sector }
 import ./job { Action, Job }
+import ./orders { Effort, TugOrder, tug_keeps_limits }
 
 // One tug at one station, pulling or pushing within one sector. `limit_t` is the lesser of the
 // tug's pull and the fitting's rating.
@@ -40,11 +41,40 @@ pub fn outranks(job: Job, posts: [Post], tug: Size, other: Size) -> Bool {
   can_replace(job, posts, tug, other) and (tug < other or not can_replace(job, posts, other, tug))
 }
 
+spec fn Post.includes(self, order: TugOrder) -> Bool {
+  @tug == order.tug
+    and @station == order.station
+    and @action == order.action
+    and @sector.covers(order.effort.heading)
+}
+
+spec fn offers(posts: [Post], order: TugOrder) -> Bool {
+  any post in posts { post.includes(order) }
+}
+
+// Is true if the rules allow this order, whatever its force.
+spec fn is_allowed(job: Job, order: TugOrder) -> Bool {
+  tug_keeps_limits(job, TugOrder { ..order, effort: Effort { ..order.effort, force: 0 } })
+}
+
 pub fn all_posts(job: Job) -> List<Post> {
+  // The search is offered every station, action and heading that the rules allow, and no other.
+  claim every order: TugOrder { offers(result, order) == is_allowed(job, order) }
+
   var posts = List<Post>()
   for tug in 0..job.tugs.size {
+    invariant every order: TugOrder {
+      offers(posts, order) == (order.tug < tug and is_allowed(job, order))
+    }
+
     for station in 0..job.ship.stations.size {
-      for action in Action.all { posts.append(posts_at(job, tug, station, action)) }
+      invariant every order: TugOrder {
+        is_done = order.tug < tug or (order.tug == tug and order.station < station)
+        offers(posts, order) == (is_done and is_allowed(job, order))
+      }
+
+      posts.append(posts_at(job, tug, station, :pull))
+      posts.append(posts_at(job, tug, station, :push))
     }
   }
 
@@ -52,14 +82,34 @@ pub fn all_posts(job: Job) -> List<Post> {
 }
 
 fn posts_at(job: Job, tug: Size, station: Size, action: Action) -> List<Post> {
-  fitting = job.ship.stations[station].fitting(action) else return []
-  limit_t = F64(min(job.tugs[tug].pull_t, fitting.rating_t))
-  var posts = List<Post>()
-  for arc in job.tugs[tug].arcs_at(job.ship.stations[station], action) {
-    for sector in angles.common_sectors(fitting.angles, arc) {
-      posts.push_unique(Post { tug, station, action, sector, limit_t })
-    }
+  require tug < job.tugs.size, station < job.ship.stations.size
+
+  claim every order: TugOrder {
+    is_here = order.tug == tug and order.station == station and order.action == action
+    offers(result, order) == (is_here and is_allowed(job, order))
   }
 
-  posts
+  fitting = job.ship.stations[station].fitting(action) else return []
+  limit_t = F64(min(job.tugs[tug].pull_t, fitting.rating_t))
+  arcs = job.tugs[tug].arcs_at(job.ship.stations[station], action)
+  sectors_within(fitting.angles, arcs).map(sector => Post { tug, station, action, sector, limit_t })
+}
+
+fn sectors_within(outer: Arc, arcs: [Arc]) -> List<Sector> {
+  claim every heading: Heading {
+    (any sector in result { sector.covers(heading) })
+      == (outer.allows(heading) and any arc in arcs { arc.allows(heading) })
+  }
+
+  var sectors = List<Sector>()
+  for at, arc in arcs {
+    invariant every heading: Heading {
+      (any sector in sectors { sector.covers(heading) })
+        == (outer.allows(heading) and any done in arcs[..at] { done.allows(heading) })
+    }
+
+    sectors.append(angles.common_sectors(outer, arc).filter(sector => not sectors.has(sector)))
+  }
+
+  sectors
 }
