@@ -29,6 +29,10 @@ pub data Answer { work: List<Work>, thrusts: List<Force>, wind: Flow, load: F64,
 // A tenth of a kilogram.
 const negligible_t = 1e-4
 
+// A gram. Less is the solver's noise, and any more counts as work, since forces that are each
+// negligible can add up to one that isn't.
+const smallest_work_t = 1e-6
+
 pub fn Answer.is_held(self) -> Bool { @unbalanced_t <= negligible_t }
 
 // What a column stands for. One unit of a tug's or a thruster's column is `force`.
@@ -246,7 +250,7 @@ fn Program.answer(self, optimum: simplex.Optimum<Unknown>) -> Answer {
 
   work = List.filled_by(@posts.size, index => Work { post: @posts[index], force: forces[index] })
   Answer {
-    work: work.filter(one => one.force.length() > negligible_t),
+    work: work.filter(one => one.force.length() > smallest_work_t),
     thrusts,
     wind: Flow { ..@question.wind, speed_kn: @question.wind.speed_kn * wind_share.sqrt() },
     load,

@@ -92,6 +92,12 @@ fn nearest_to_zero(corners: [Vector]) -> Mix {
   if weights.all(weight => weight * total > 0.0) {
     var point = Vector.zero()
     for index, corner in corners { point += corner * (weights[index] / total) }
+
+    // The weights of a very thin triangle are rough, so put the point back on its normal.
+    if corners is [a, b, c] and (b - a).cross(c - a).normalize() is some(normal) {
+      point = normal * normal.dot(point)
+    }
+
     return Mix { point, corners: copy corners }
   }
 

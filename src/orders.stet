@@ -122,6 +122,8 @@ pub fn Orders.hold_the_ship(self, job: Job, wind: Flow) -> Bool {
   @unbalanced(job, wind).tonnes(job.ship.length_m) <= rounding
 }
 
+pub fn Orders.have_tugs_working(self) -> Bool { @tugs.any(order => order.effort.force > 0) }
+
 // Returns the share of its pull that the order asks of its tug.
 pub fn TugOrder.load(self, job: Job) -> F64 { F64(@effort.force) / F64(job.tugs[@tug].pull_t) }
 

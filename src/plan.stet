@@ -15,12 +15,25 @@ pub fn make(job: Job) -> Plan {
   claim if result.is_held { result.orders.hold_the_ship(job, job.wind) }
 
   available = posts.all_posts(job)
-  found = search.lightest_load(job, available) else search.least_unbalanced(job, available)
-  answer = without_waste(job, found)
+  holding = holding_answer(job, available)
+  answer = without_waste(job, holding else search.least_unbalanced(job, available))
   var given = orders_of(answer)
+
+  // Tugs that are needed mustn't all seem idle, so the largest force is at least a kilogram.
+  if answer.work.find_max_by(one => one.force.length()) is some(busiest) {
+    edit effort = given.tugs[busiest].effort
+    effort.force = max(effort.force, 0.001)
+  }
+
   given.tugs.append(standing_by(job, given.tugs))
   given.tugs.sort_by(order => order.tug)
-  checked(job, job.wind, Plan { orders: given, is_held: answer.is_held() })
+  checked(job, job.wind, Plan { orders: given, is_held: holding is not none })
+}
+
+// Decides whether these posts can hold the job's own weather. The solver would use tugs to cancel
+// even a negligible force, so this first tries doing without them.
+pub fn holding_answer(job: Job, available: [Post]) -> Answer? {
+  search.lightest_load(job, []) else search.lightest_load(job, available)
 }
 
 // Gives the tugs that have no work the free stations that would help most if the wind rose, and
@@ -60,7 +73,10 @@ fn without_waste(job: Job, found: Answer) -> Answer {
   chosen = found.work.map(one => one.post)
   lightest = balance.solve(job, chosen, Question { goal: :lightest_load, wind: job.wind })
   max_load = min(lightest.load, 1.0)
-  balance.solve(job, chosen, Question { goal: :least_effort, wind: job.wind, max_load })
+  eased = balance.solve(job, chosen, Question { goal: :least_effort, wind: job.wind, max_load })
+
+  // A tiny `max_load` can be lost in the solver's noise.
+  if found.is_held() and not eased.is_held() { found } else { eased }
 }
 
 // It's better to stop than to give a pilot an answer that breaks a rule.

@@ -149,3 +149,32 @@ test "nor does it with tugs and thrusters all at work in a current" (seed: Int) 
   fit_weather(edit sample, random_orders(sample, edit rng))
   expect_best_by_the_model(sample)
 }
+
+test "a load of less than a kilogram is held, by tugs that are given work" {
+  plan = make(samples.off_center(each(0.8, 1.0, 1.5, 2.0)))
+  expect plan.is_held and plan.orders.have_tugs_working()
+}
+
+fn expect_verdict_by_the_model(sample: Job) {
+  plan = make(sample)
+
+  // The verdict turns at 0.0001 t.
+  for (placings, is_held) in [
+    (every_placing(sample), plan.is_held),
+    (
+      every_placing(Job { ..sample, tugs: [] }),
+      plan.is_held and not plan.orders.have_tugs_working(),
+    ),
+  ] {
+    slack_t = if is_held { 0.00011 } else { 0.00008 }
+    expect can_hold(sample, placings, sample.wind, slack_t: slack_t) == is_held
+  }
+}
+
+test "in very light weather, the model agrees on whether she's held and needs tugs" (seed: Int) {
+  expect_verdict_by_the_model(samples.drawn_light(seed, 3, 4))
+}
+
+test "a job that once left the model undecided" {
+  expect_verdict_by_the_model(samples.drawn_light(-187765455, 3, 4))
+}

@@ -73,6 +73,25 @@ pub fn drawn(seed: Int, max_tugs: Int, max_stations: Int) -> Job {
   sample
 }
 
+// A drawn job whose weather is anything from a few grams to a few tonnes.
+pub fn drawn_light(seed: Int, max_tugs: Int, max_stations: Int) -> Job {
+  var rng = random.stream(seed, 1), sample = drawn(seed, max_tugs, max_stations)
+  sample.wind.speed_kn = F64(rng.below(20)).powi(2) / 100.0
+  sample.current.speed_kn = F64(rng.below(4)).powi(3) / 1000.0
+  for edit thruster in sample.ship.thrusters { thruster.at.y_m += F64(rng.below(2)) * 4.0 }
+  sample
+}
+
+// The example in a head wind and no current. Her engine is off the centerline, so it turns her a
+// little, and at 1 knot the tugs have less than a kilogram to hold.
+pub fn off_center(speed_kn: loads.Knots) -> Job {
+  var sample = example()
+  sample.wind = Flow { from: 0, speed_kn }
+  sample.current.speed_kn = 0.0
+  sample.ship.thrusters[1].at.y_m = 4.0
+  sample
+}
+
 pub fn drawn_thruster(edit rng: random.Rng, kind: job.ThrusterKind) -> Thruster {
   Thruster {
     name: kind.name,
