@@ -32,7 +32,7 @@ pub fn Arc.allows(self, heading: Heading) -> Bool {
 // so of a wider arc, where two forces could add up to a towline that pushes.
 pub data Sector { start: Int, end: Int } where 0 <= start <= end <= 720, end - start <= 180
 
-pub spec fn Sector.covers(self, heading: Heading) -> Bool {
+pub fn Sector.covers(self, heading: Heading) -> Bool {
   @start * 1000 <= heading <= @end * 1000
     or @start * 1000 <= heading + 360_000 <= @end * 1000
     or @start * 1000 <= heading + 720_000 <= @end * 1000

@@ -1,13 +1,8 @@
 import ./posts { all_posts }
-import ./samples { barge, drawn, every_placing, line, tugs_of }
+import ./samples { add_current, barge, drawn, every_placing, line, tugs_of }
 
 fn beam_limit(sample: Job) -> F64? {
   wind_limit(sample, all_posts(sample), 90).map(speed => speed.round_to(1))
-}
-
-// Sets a current that moves the barge to starboard with this force.
-fn add_current(edit sample: Job, tonnes: F64) {
-  sample.current = Flow { from: 270, speed_kn: 30.0 * (tonnes / 60.0 * 1.225 / 1025.0).sqrt() }
 }
 
 test "four times the pull holds twice the wind" {

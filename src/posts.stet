@@ -41,14 +41,14 @@ pub fn outranks(job: Job, posts: [Post], tug: Size, other: Size) -> Bool {
   can_replace(job, posts, tug, other) and (tug < other or not can_replace(job, posts, other, tug))
 }
 
-spec fn Post.includes(self, order: TugOrder) -> Bool {
+pub fn Post.includes(self, order: TugOrder) -> Bool {
   @tug == order.tug
     and @station == order.station
     and @action == order.action
     and @sector.covers(order.effort.heading)
 }
 
-spec fn offers(posts: [Post], order: TugOrder) -> Bool {
+pub spec fn offers(posts: [Post], order: TugOrder) -> Bool {
   any post in posts { post.includes(order) }
 }
 

@@ -39,6 +39,11 @@ pub fn barge(stations: [Station], tugs: [Tug]) -> Job {
   }
 }
 
+// Sets a current that moves the barge to starboard with this force.
+pub fn add_current(edit sample: Job, tonnes: F64) {
+  sample.current = Flow { from: 270, speed_kn: 30.0 * (tonnes / 60.0 * 1.225 / 1025.0).sqrt() }
+}
+
 // A fitting on the centerline for a towline.
 pub fn line(x_m: F64, from: Degrees = 0, to: Degrees = 360, rating_t: Limit = 500) -> Station {
   Station {
