@@ -35,6 +35,8 @@ const smallest_work_t = 1e-6
 
 pub fn Answer.is_held(self) -> Bool { @unbalanced_t <= negligible_t }
 
+pub fn Answer.posts(self) -> List<Post> { @work.map(one => one.post) }
+
 // What a column stands for. One unit of a tug's or a thruster's column is `force`.
 type Unknown = tug(post: Size, force: Force) | thruster(index: Size, force: Force) | load | wind
 
@@ -243,10 +245,12 @@ fn Program.answer(self, optimum: simplex.Optimum<Unknown>) -> Answer {
       :tug(index, force) => forces[index] += force * value
       :thruster(index, force) => thrusts[index] += force * value
       :load => load = value
-      // The solver may overshoot a little.
-      :wind => wind_share = min(value / @wind_units, 1.0)
+      :wind => wind_share = value / @wind_units
     }
   }
+
+  // The solver may miss the wind that was asked for by a little, either way.
+  if wind_share > 1.0 - 1e-8 { wind_share = 1.0 }
 
   work = List.filled_by(@posts.size, index => Work { post: @posts[index], force: forces[index] })
   Answer {

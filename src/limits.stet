@@ -1,10 +1,11 @@
 // The strongest wind that the tugs can withstand, along with the job's current.
 import ./angles { Degrees }
-import ./balance { Question }
+import ./balance { Answer, Question }
 import ./job { Job }
 import ./loads { Flow, Knots }
-import ./plan { Plan }
+import ./plan
 import ./posts { Post, outranks }
+import ./ranges { Case, Hold, Range, holds_between }
 import ./search { speed_tolerance_kn }
 
 // Returns the speed up to which every wind from this direction can be held. Returns none if
@@ -14,27 +15,59 @@ import ./search { speed_tolerance_kn }
 // be gaps among the speeds that can be held. One choice of posts holds an unbroken range of them.
 // So this works down to a calm a range at a time, and lowers the limit at each gap.
 pub fn wind_limit(job: Job, posts: [Post], from: Degrees) -> Knots? {
-  _ = try held_range(job, posts, Flow { from, speed_kn: 0.0 })
-  var range = try held_range(job, posts, Flow { from, speed_kn: loads.top_speed_kn })
-  var limit = range.highest
-  while range.lowest > speed_tolerance_kn {
-    just_below = range.lowest - speed_tolerance_kn
-    range = try held_range(job, posts, Flow { from, speed_kn: just_below })
-    if range.highest < just_below - speed_tolerance_kn { limit = range.highest }
+  claim if result is some(limit) { holds_between(Case { job, posts, from }, 0.0, limit) }
+
+  case = Case { job, posts, from }
+  _ = try search.strongest_wind(job, posts, case.wind(0.0))
+  strongest = try search.strongest_wind(job, posts, case.wind(loads.top_speed_kn))
+  var limit = strongest.wind.speed_kn
+  var lowest = lowest_held(case, strongest, hold_of(strongest))
+  var step = speed_tolerance_kn
+  while lowest > 0.0 {
+    invariant holds_between(case, lowest, limit)
+
+    just_below = max(lowest - step, 0.0)
+    next = try search.strongest_wind(job, posts, case.wind(just_below))
+    if hold_at(case, next.posts(), lowest) is some(joint) {
+      lowest = lowest_held(case, next, joint)
+    } else if next.wind.speed_kn < just_below or step < smallest_step_kn {
+      limit = next.wind.speed_kn
+      lowest = lowest_held(case, next, hold_of(next))
+    } else {
+      // The step has passed over something narrow, which may be a gap or another range.
+      step /= 4.0
+      continue
+    }
+
+    step = speed_tolerance_kn
   }
 
   limit
 }
 
-data Range { lowest: Knots, highest: Knots }
+const smallest_step_kn = 1e-6
 
-// Finds the strongest wind up to `top` that can be held, and how far down the same posts hold.
-fn held_range(job: Job, posts: [Post], top: Flow) -> Range? {
-  strongest = try search.strongest_wind(job, posts, top)
-  _ = plan.checked(job, strongest.wind, Plan { orders: plan.orders_of(strongest), is_held: true })
-  chosen = strongest.work.map(one => one.post)
-  weakest = balance.solve(job, chosen, Question { goal: :weakest_wind, wind: strongest.wind })
-  Range { lowest: weakest.wind.speed_kn, highest: strongest.wind.speed_kn }
+fn hold_of(answer: Answer) -> Hold {
+  Hold { speed_kn: answer.wind.speed_kn, orders: plan.orders_of(answer) }
+}
+
+fn hold_at(case: Case, chosen: [Post], speed_kn: Knots) -> Hold? {
+  question = Question { goal: :least_unbalanced, wind: case.wind(speed_kn) }
+  answer = balance.solve(case.job, chosen, question)
+  if answer.is_held() { Hold { speed_kn, orders: plan.orders_of(answer) } } else { none }
+}
+
+// Returns how far the wind can drop from `highest` before the tugs need other posts than those in
+// `found`. That's never above the wind of `found`.
+fn lowest_held(case: Case, found: Answer, highest: Hold) -> Knots {
+  claim holds_between(case, result, highest.speed_kn)
+
+  chosen = found.posts()
+  weakest = Question { goal: :weakest_wind, wind: found.wind }
+  lowest = hold_at(case, chosen, 0.0) else hold_of(balance.solve(case.job, chosen, weakest))
+  range = Range { posts: copy chosen, lowest, highest }
+  if not range.is_safe(case) { panic("the solver's range of winds breaks a rule") }
+  range.lowest.speed_kn
 }
 
 // The limit when the tug that would be missed most is lost.

@@ -1,3 +1,4 @@
+import ./model { can_hold }
 import ./posts { all_posts }
 import ./samples { add_current, barge, drawn, every_placing, line, tugs_of }
 
@@ -44,6 +45,16 @@ test "a limit stops at a gap, though stronger winds can be held" {
   expect plan.make(sample).is_held
 }
 
+test "a limit stops at a gap that's narrower than the search's tolerance" {
+  var sample = samples.with_narrow_gap()
+  expect not plan.make(sample).is_held
+  expect wind_limit(sample, all_posts(sample), 90) is some(limit) and limit.is_near(29.9975, 0.0001)
+
+  // A second station bridges just that gap.
+  sample.ship.stations.push(line(0.0, 315, 45, 0.02))
+  expect wind_limit(sample, all_posts(sample), 90) is some(bridged) and bridged.is_near(60.0, 0.001)
+}
+
 test "the worst loss needn't be of the strongest tug" {
   sample = barge([line(100.0), line(90.0), line(-100.0)], tugs_of([90, 80, 30]))
   placed = all_posts(sample).filter(post => post.tug == post.station)
@@ -57,6 +68,11 @@ fn is_held(sample: Job, placings: [List<Post>], speed_kn: Knots) -> Bool {
   placings.any(placing => balance.solve(sample, placing, question).is_held())
 }
 
+// A limit may stop at a narrow gap, so this lists many speeds, all within 0.03 knots above it.
+fn just_above(limit: Knots) -> List<F64> {
+  List.filled_by(1000, step => limit + 0.03 * (1.0 - F64(step) / 1000.0).powi(2))
+}
+
 test "winds up to the limit are held by some placing, and one just above by none" (seed: Int) {
   sample = drawn(seed, 3, 3)
   placings = every_placing(sample)
@@ -68,7 +84,9 @@ test "winds up to the limit are held by some placing, and one just above by none
   for eighth in 0..=8 { expect is_held(sample, placings, limit * F64(eighth) / 8.0) }
 
   // A wind of almost nothing is held to within the solver's tolerance.
-  if 1.0 < limit < 199.0 { expect not is_held(sample, placings, limit + 0.03) }
+  if 1.0 < limit < 199.0 {
+    expect just_above(limit).any(speed => not is_held(sample, placings, speed))
+  }
 }
 
 test "no tug's loss is worse than the worst" (seed: Int) {
@@ -84,4 +102,29 @@ test "no tug's loss is worse than the worst" (seed: Int) {
     limit = wind_limit(sample, available.filter(post => post.tug != tug), sample.wind.from)
     expect limit is some(speed) and speed >= lowest - 0.02
   }
+}
+
+fn expect_limit_by_the_model(sample: Job) {
+  placings = every_placing(sample)
+  limit = wind_limit(sample, all_posts(sample), sample.wind.from) else {
+    expect not can_hold(sample, placings, Flow { ..sample.wind, speed_kn: 0.0 })
+    return
+  }
+
+  for eighth in 0..=8 {
+    lighter = Flow { ..sample.wind, speed_kn: limit * F64(eighth) / 8.0 }
+    expect can_hold(sample, placings, lighter, slack_t: 0.0002)
+  }
+
+  // The model counts 10 grams as nothing, and the wind just above a very low limit adds no more.
+  if 1.0 < limit < 199.0 {
+    expect just_above(limit)
+      .any(speed_kn => not can_hold(sample, placings, Flow { ..sample.wind, speed_kn }))
+  }
+}
+
+test "the model holds the winds up to a limit, and not one just above" (seed: Int, is_light: Bool) {
+  expect_limit_by_the_model(
+    if is_light { samples.drawn_light(seed, 3, 4) } else { drawn(seed, 3, 4) }
+  )
 }

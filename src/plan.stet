@@ -44,7 +44,7 @@ fn standing_by(job: Job, working: [TugOrder]) -> List<TugOrder> {
   gale = Flow { ..job.wind, speed_kn: loads.top_speed_kn }
   var wanted = List<Post>()
   if search.strongest_wind(job, posts_on_station(job, working) + free, gale) is some(strongest) {
-    wanted = strongest.work.map(one => one.post).filter(post => free.has(post))
+    wanted = strongest.posts().filter(post => free.has(post))
   }
 
   var waiting = List<TugOrder>()
@@ -70,7 +70,7 @@ pub fn posts_on_station(job: Job, given: [TugOrder]) -> List<Post> {
 
 // The search only cares about the hardest-worked tug, so the others may be fighting each other.
 fn without_waste(job: Job, found: Answer) -> Answer {
-  chosen = found.work.map(one => one.post)
+  chosen = found.posts()
   lightest = balance.solve(job, chosen, Question { goal: :lightest_load, wind: job.wind })
   max_load = min(lightest.load, 1.0)
   eased = balance.solve(job, chosen, Question { goal: :least_effort, wind: job.wind, max_load })
@@ -80,7 +80,7 @@ fn without_waste(job: Job, found: Answer) -> Answer {
 }
 
 // It's better to stop than to give a pilot an answer that breaks a rule.
-pub fn checked(job: Job, wind: Flow, take plan: Plan) -> Plan {
+fn checked(job: Job, wind: Flow, take plan: Plan) -> Plan {
   claim orders.keeps_rules(job, result.orders)
   claim if result.is_held { result.orders.hold_the_ship(job, wind) }
 

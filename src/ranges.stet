@@ -39,6 +39,17 @@ pub spec fn is_sound(case: Case, range: Range) -> Bool {
     and is_sound_end(case, range.posts, range.highest)
 }
 
+// Every wind from `low` to `high` is inside some sound range.
+pub spec fn holds_between(case: Case, low: Knots, high: Knots) -> Bool {
+  every speed: Knots {
+    if low <= speed <= high {
+      any range: Range {
+        is_sound(case, range) and range.lowest.speed_kn <= speed <= range.highest.speed_kn
+      }
+    }
+  }
+}
+
 pub fn Range.is_safe(self, case: Case) -> Bool {
   claim result == is_sound(case, self)
 

@@ -44,6 +44,15 @@ pub fn add_current(edit sample: Job, tonnes: F64) {
   sample.current = Flow { from: 270, speed_kn: 30.0 * (tonnes / 60.0 * 1.225 / 1025.0).sqrt() }
 }
 
+// A barge that can be held in beam winds of up to 60 knots, except from 29.9975 to 30.0025. Those
+// all but cancel her current, and leave 10 kg astern that her line can't lead ahead to hold.
+pub fn with_narrow_gap() -> Job {
+  var sample = barge([line(0.0, 45, 315)], tugs_of([180]))
+  add_current(edit sample, 60.0)
+  sample.ship.below_water.coefficients[1].cx = -0.001
+  sample
+}
+
 // A fitting on the centerline for a towline.
 pub fn line(x_m: F64, from: Degrees = 0, to: Degrees = 360, rating_t: Limit = 500) -> Station {
   Station {

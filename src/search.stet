@@ -86,9 +86,9 @@ fn Search.is_promising(self, bound: Answer) -> Bool {
       (speed, known_speed) = (bound.wind.speed_kn, known.wind.speed_kn)
 
       // Falling short of the speed that was asked for would be taken for a gap below the limit.
-      may_reach_top = speed >= @question.wind.speed_kn - speed_tolerance_kn
+      if speed == @question.wind.speed_kn { return speed > known_speed }
       speed > known_speed + speed_tolerance_kn
-        and (is_patient or may_reach_top or speed > known_speed * clear_speed_ratio)
+        and (is_patient or speed > known_speed * clear_speed_ratio)
     }
     :least_effort | :weakest_wind => panic("these are only asked once the posts are chosen")
   }
