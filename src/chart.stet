@@ -17,19 +17,36 @@ pub fn Row.limit_after_loss(self) -> Knots? {
   min(try loss.limit, try @limit)
 }
 
+// Neither of the limits that are printed for this row is overstated.
+pub spec fn is_backed(job: Job, posts: [Post], row: Row) -> Bool {
+  limits.withstands(job, posts, row.from, row.limit)
+    and limits.withstands_a_loss(job, posts, row.from, row.limit_after_loss())
+}
+
 pub type Step = Int where 1 <= it <= 360
 
 // Has a row every `step` degrees, and one for the job's own wind.
 pub fn make(job: Job, posts: [Post], step: Step) -> List<Row> {
+  claim every one in result { is_backed(job, posts, one) }
+
   var directions = List<Degrees>()
   for from in 0..360 {
     if from % step == 0 or from == job.wind.from % 360 { directions.push(from) }
   }
 
-  parallel.map(directions, from => row(job, posts, from))
+  rows = parallel.map(directions, from => row(job, posts, from))
+  prove every i in 0..rows.size { is_backed(job, posts, row(job, posts, directions[i])) }
+  rows
 }
 
 pub fn row(job: Job, posts: [Post], from: Degrees) -> Row {
+  claim result.from == from and is_backed(job, posts, result)
+
   limit = limits.wind_limit(job, posts, from) else return Row { from, limit: none, loss: none }
-  Row { from, limit, loss: limits.worst_loss(job, posts, from) }
+  found = Row { from, limit, loss: limits.worst_loss(job, posts, from) }
+  if found.loss is some(loss) {
+    proof limits.lower_is_withstood(job, posts, from, found.limit_after_loss(), loss.limit)
+  }
+
+  found
 }

@@ -15,7 +15,7 @@ import ./search { speed_tolerance_kn }
 // be gaps among the speeds that can be held. One choice of posts holds an unbroken range of them.
 // So this works down to a calm a range at a time, and lowers the limit at each gap.
 pub fn wind_limit(job: Job, posts: [Post], from: Degrees) -> Knots? {
-  claim if result is some(limit) { holds_between(Case { job, posts, from }, 0.0, limit) }
+  claim withstands(job, posts, from, result)
 
   case = Case { job, posts, from }
   _ = try search.strongest_wind(job, posts, case.wind(0.0))
@@ -73,17 +73,51 @@ fn lowest_held(case: Case, found: Answer, highest: Hold) -> Knots {
 // The limit when the tug that would be missed most is lost.
 pub data Loss { tug: Size, limit: Knots? }
 
+// Lists the tugs that have a post, apart from any whose loss is no worse than a better tug's.
+fn tugs_to_lose(job: Job, posts: [Post]) -> List<Size> {
+  tugs = List
+    .filled_by(job.tugs.size, tug => Size(tug))
+    .filter(tug => posts.any(post => post.tug == tug))
+  tugs.filter(tug => not tugs.any(other => outranks(job, posts, other, tug)))
+}
+
+pub spec fn withstands(job: Job, posts: [Post], from: Degrees, limit: Knots?) -> Bool {
+  if limit is some(speed) { holds_between(Case { job, posts, from }, 0.0, speed) }
+}
+
+pub spec fn withstands_a_loss(job: Job, posts: [Post], from: Degrees, limit: Knots?) -> Bool {
+  every tug in tugs_to_lose(job, posts) {
+    withstands(job, posts.filter(post => post.tug != tug), from, limit)
+  }
+}
+
+// No limit at all is the lowest.
+pub spec fn is_at_most(low: Knots?, high: Knots?) -> Bool {
+  if low is some(speed) { high is some(top) and speed <= top }
+}
+
+pub proof fn lower_is_withstood(job: Job, posts: [Post], from: Degrees, low: Knots?, high: Knots?) {
+  require is_at_most(low, high)
+
+  claim if withstands(job, posts, from, high) { withstands(job, posts, from, low) }
+  claim if withstands_a_loss(job, posts, from, high) { withstands_a_loss(job, posts, from, low) }
+}
+
 // Returns none if no tug has a post.
 pub fn worst_loss(job: Job, posts: [Post], from: Degrees) -> Loss? {
-  tugs = List.filled_by(job.tugs.size, tug => tug).filter(tug => posts.any(post => post.tug == tug))
-  var worst: Loss? = none, lowest = F64.infinity()
-  for tug in tugs {
-    // Losing the better tug would be at least as bad.
-    if tugs.any(other => outranks(job, posts, other, tug)) { continue }
-    limit = wind_limit(job, posts.filter(post => post.tug != tug), from)
-      else return Loss { tug, limit: none }
-    if limit < lowest { (worst, lowest) = (Loss { tug, limit }, limit) }
+  claim if result is some(loss) {
+    withstands_a_loss(job, posts, from, loss.limit)
+  } else {
+    tugs_to_lose(job, posts).is_empty()
   }
 
-  worst
+  var losses = List<(Size, Knots)>()
+  for tug in tugs_to_lose(job, posts) {
+    limit = wind_limit(job, posts.filter(post => post.tug != tug), from)
+      else return Loss { tug, limit: none }
+    losses.push((tug, limit))
+  }
+
+  (tug, limit) = try losses.min_by(loss => loss.1)
+  Loss { tug, limit }
 }

@@ -41,6 +41,7 @@ pub spec fn is_sound(case: Case, range: Range) -> Bool {
 
 // Every wind from `low` to `high` is inside some sound range.
 pub spec fn holds_between(case: Case, low: Knots, high: Knots) -> Bool {
+  opaque
   every speed: Knots {
     if low <= speed <= high {
       any range: Range {

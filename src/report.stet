@@ -162,10 +162,15 @@ fn wind_chart(job: Job, title: Str, rows: [Row]) -> Text {
 }
 
 // Rounds down, so that a limit isn't overstated.
+fn printed_limit(speed: Knots) -> Tenths {
+  claim F64(result.units) <= speed * 10.0 < F64(result.units) + 1.0
+
+  Tenths.units((speed * 10.0).floor().to_int() else panic("a speed is finite"))
+}
+
 fn limit_text(limit: Knots?) -> Text {
   speed = limit else return "-"
-  if speed > loads.top_speed_kn - 1e-6 { return "{loads.top_speed_kn}+" }
-  ((speed * 10.0).floor() / 10.0).to_fixed(1)
+  if speed == loads.top_speed_kn { "{speed}+" } else { "{printed_limit(speed)}" }
 }
 
 // An arrowhead shows that the bar runs off the scale.
