@@ -31,7 +31,7 @@ pub fn make(job: Job, posts: [Post], step: Step) -> List<Row> {
 
   var directions = List<Degrees>()
   for from in 0..360 {
-    if from % step == 0 or from == job.wind.from % 360 { directions.push(from) }
+    if from % step == 0 or job.is_forecast_from(from) { directions.push(from) }
   }
 
   rows = parallel.map(directions, from => row(job, posts, from))

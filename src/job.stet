@@ -94,6 +94,8 @@ pub fn Job.current_load(self) -> Load {
 
 pub fn Job.weather_load(self, wind: Flow) -> Load { @wind_load(wind).plus(@current_load()) }
 
+pub fn Job.is_forecast_from(self, from: angles.Degrees) -> Bool { from % 360 == @wind.from % 360 }
+
 pub data Mistake { message: Text }
 
 pub fn Job.keep_tugs(edit self, names: [Text]) {

@@ -10,16 +10,37 @@ import ./search { speed_tolerance_kn }
 
 // Returns the speed up to which every wind from this direction can be held. Returns none if
 // the current can't be held in a calm.
-//
-// A wind can help against the current, and a tug can't work every way from every post, so there may
-// be gaps among the speeds that can be held. One choice of posts holds an unbroken range of them.
-// So this works down to a calm a range at a time, and lowers the limit at each gap.
 pub fn wind_limit(job: Job, posts: [Post], from: Degrees) -> Knots? {
   claim withstands(job, posts, from, result)
 
   case = Case { job, posts, from }
-  _ = try search.strongest_wind(job, posts, case.wind(0.0))
-  strongest = try search.strongest_wind(job, posts, case.wind(loads.top_speed_kn))
+  limit = try unbroken_limit(case)
+  if job.is_forecast_from(from) and reaches_forecast(case, limit) {
+    job.wind.speed_kn
+  } else {
+    limit
+  }
+}
+
+// The search for a limit may stop a little short, and unlike the verdict it leaves not even a
+// negligible force unbalanced. So a forecast above the limit may be held, with no gap below it.
+fn reaches_forecast(case: Case, limit: Knots) -> Bool {
+  claim if result { holds_between(case, limit, case.job.wind.speed_kn) }
+
+  forecast = case.job.wind.speed_kn
+  if forecast <= limit { return false }
+  found = plan.holding_answer(case.job, case.posts) else return false
+  lowest_held(case, found, Hold { speed_kn: forecast, orders: plan.orders_of(found) }) <= limit
+}
+
+// A wind can help against the current, and a tug can't work every way from every post, so there may
+// be gaps among the speeds that can be held. One choice of posts holds an unbroken range of them.
+// So this works down to a calm a range at a time, and lowers the limit at each gap.
+fn unbroken_limit(case: Case) -> Knots? {
+  claim if result is some(limit) { holds_between(case, 0.0, limit) }
+
+  _ = try strongest_up_to(case, 0.0)
+  strongest = try strongest_up_to(case, loads.top_speed_kn)
   var limit = strongest.wind.speed_kn
   var lowest = lowest_held(case, strongest, hold_of(strongest))
   var step = speed_tolerance_kn
@@ -27,7 +48,7 @@ pub fn wind_limit(job: Job, posts: [Post], from: Degrees) -> Knots? {
     invariant holds_between(case, lowest, limit)
 
     just_below = max(lowest - step, 0.0)
-    next = try search.strongest_wind(job, posts, case.wind(just_below))
+    next = try strongest_up_to(case, just_below)
     if hold_at(case, next.posts(), lowest) is some(joint) {
       lowest = lowest_held(case, next, joint)
     } else if next.wind.speed_kn < just_below or step < smallest_step_kn {
@@ -46,6 +67,10 @@ pub fn wind_limit(job: Job, posts: [Post], from: Degrees) -> Knots? {
 }
 
 const smallest_step_kn = 1e-6
+
+fn strongest_up_to(case: Case, top: Knots) -> Answer? {
+  search.strongest_wind(case.job, case.posts, case.wind(top))
+}
 
 fn hold_of(answer: Answer) -> Hold {
   Hold { speed_kn: answer.wind.speed_kn, orders: plan.orders_of(answer) }

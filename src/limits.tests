@@ -55,6 +55,18 @@ test "a limit stops at a gap that's narrower than the search's tolerance" {
   expect wind_limit(sample, all_posts(sample), 90) is some(bridged) and bridged.is_near(60.0, 0.001)
 }
 
+test "a limit reaches a forecast that's only just held" {
+  var sample = barge([line(0.0)], tugs_of([60]))
+  sample.wind.speed_kn = each(30.0, 30.00002)
+  expect plan.make(sample).is_held
+  expect wind_limit(sample, all_posts(sample), 90) is some(limit) and limit >= sample.wind.speed_kn
+}
+
+test "a limit reaches a forecast that's too light to need tugs" {
+  expect wind_limit(samples.off_center(0.4), [], 0) == 0.4
+  expect wind_limit(samples.off_center(1.0), [], 0) is some(limit) and limit < 0.5
+}
+
 test "the worst loss needn't be of the strongest tug" {
   sample = barge([line(100.0), line(90.0), line(-100.0)], tugs_of([90, 80, 30]))
   placed = all_posts(sample).filter(post => post.tug == post.station)

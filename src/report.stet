@@ -146,7 +146,7 @@ const chart_key = """
 fn wind_chart(job: Job, title: Str, rows: [Row]) -> Text {
   var lines: List<List<Text>> = [["From", "All tugs", "One lost", "Worst loss", bar_scale]]
   for row in rows {
-    mark = if row.from == job.wind.from % 360 { "*" } else { "" }
+    mark = if job.is_forecast_from(row.from) { "*" } else { "" }
     with_loss = row.limit_after_loss()
     lost = if row.loss is some(loss) { job.tugs[loss.tug].name } else { "" }
     lines.push([
