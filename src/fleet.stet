@@ -2,7 +2,8 @@
 import parallel
 import ./chart { Row }
 import ./job { Job, Name }
-import ./plan
+import ./orders { Orders }
+import ./plan { Plan }
 import ./posts
 import ./search
 
@@ -10,12 +11,44 @@ import ./search
 // that their own plan gives them.
 pub data Team { names: List<Name>, hardest_load: F64, limits: Row }
 
+// Some number of tugs holds her just when the plan does, and then so does any greater number. That
+// number is 0 just when the plan has no work for them.
+pub spec fn agrees_with(best: Plan, teams: [Team?]) -> Bool {
+  teams.size > 0
+    and (any team in teams { team is not none }) == best.is_held
+    and (teams[0] is not none) == (best.is_held and not best.orders.have_tugs_working())
+    and every count in 1..teams.size { teams[count - 1] is none or teams[count] is not none }
+}
+
 // Returns the best team of no tugs, of one tug, and so on, or none for a number that can't hold.
-pub fn best_teams(job: Job) -> List<Team?> {
+// `best` is the plan for all of the job's tugs.
+pub fn best_teams(job: Job, best: Plan) -> List<Team?> {
+  require best.orders.are_safe(job)
+
+  claim result.size == job.tugs.size + 1 and agrees_with(best, result)
+
+  if not best.is_held { return List.filled(job.tugs.size + 1, none) }
   choices = choices_worth_trying(job)
-  parallel.filled_by(job.tugs.size + 1, count => {
-    best_team(job, choices.filter(choice => choice.size == count))
+  var teams = parallel.filled_by(job.tugs.size, count => {
+    if count == 0 {
+      none
+    } else {
+      best_team(job, choices.filter(choice => choice.size == count))
+    }
   })
+
+  teams.push(team_of(job, best.orders))
+  if not best.orders.have_tugs_working() {
+    teams[0] = team_of(Job { ..job, tugs: [] }, Orders { ..best.orders, tugs: [] })
+  }
+
+  // If she's only just held, two searches may decide differently. An extra tug can always stand
+  // off.
+  for count in 1..teams.size {
+    if teams[count] is none { teams[count] = teams[count - 1] }
+  }
+
+  teams
 }
 
 pub fn Team.survives_a_loss(self, job: Job) -> Bool {
@@ -33,11 +66,15 @@ fn best_team(job: Job, choices: [List<Size>]) -> Team? {
   }
 
   chosen = try best
-  given = plan.make(chosen).orders
+  own = plan.make(chosen)
+  if own.is_held { team_of(chosen, own.orders) } else { none }
+}
+
+fn team_of(chosen: Job, given: Orders) -> Team {
   Team {
     names: chosen.tugs.map(tug => tug.name),
     hardest_load: given.hardest_load(chosen),
-    limits: chart.row(chosen, plan.posts_on_station(chosen, given.tugs), job.wind.from),
+    limits: chart.row(chosen, plan.posts_on_station(chosen, given.tugs), chosen.wind.from),
   }
 }
 

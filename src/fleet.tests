@@ -1,28 +1,30 @@
 import ./job { Attachment }
 import ./samples { barge, drawn, line, tugs_of }
 
+fn teams_for(sample: Job) -> List<Team?> { best_teams(sample, plan.make(sample)) }
+
 fn names_of(teams: [Team?]) -> List<Text> { teams.map(team => team?.names.join(" ") else "none") }
 
 test "the strongest tugs are ordered first" {
-  teams = best_teams(barge([line(100.0), line(0.0), line(-100.0)], tugs_of([20, 40, 50])))
+  teams = teams_for(barge([line(100.0), line(0.0), line(-100.0)], tugs_of([20, 40, 50])))
   expect names_of(teams) == ["none", "none", "T2 T3", "T1 T2 T3"]
 }
 
 test "a weaker tug is ordered if the stronger one can't reach the right station" {
   var sample = barge([line(100.0), line(0.0)], tugs_of([90, 60]))
   sample.tugs[0].attachments = [Attachment { station: "Line at 100", only: none }]
-  expect names_of(best_teams(sample)) == ["none", "T2", "T1 T2"]
+  expect names_of(teams_for(sample)) == ["none", "T2", "T1 T2"]
 }
 
 test "it takes a spare tug to survive a loss" {
   var sample = barge([line(0.0), line(0.0)], tugs_of([70, 70]))
   sample.ship.stations[1].name = "Beside it"
-  expect best_teams(sample).map(team => team?.survives_a_loss(sample)) == [none, false, true]
+  expect teams_for(sample).map(team => team?.survives_a_loss(sample)) == [none, false, true]
 }
 
-test "no other tugs of the same number do better" (seed: Int) {
-  sample = drawn(seed, 4, 5)
-  teams = best_teams(sample)
+test "no other tugs of the same number do better" (seed: Int, is_light: Bool) {
+  sample = if is_light { samples.drawn_light(seed, 4, 5) } else { drawn(seed, 4, 5) }
+  teams = teams_for(sample)
   for mask in 0..1 << sample.tugs.size {
     var smaller = Job { ..sample, tugs: [] }
     for index, tug in sample.tugs {

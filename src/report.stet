@@ -16,7 +16,7 @@ pub fn whole(job: Job, best: Plan, step: chart.Step) -> Text {
   sections = [
     weather(job),
     placements(job, best),
-    how_many(job, fleet.best_teams(job)),
+    how_many(job, fleet.best_teams(job, best)),
     wind_chart(job, "Limiting winds if the tugs stay on these stations", on_station),
     wind_chart(job, "Limiting winds if the tugs move to the best stations for each case", moved),
     chart_key,

@@ -53,7 +53,9 @@ test "a chart rounds its limits down, and marks what's off the scale or not held
     """
 }
 
-fn advice(sample: Job) -> Text { how_many(sample, fleet.best_teams(sample)).lines()[0] }
+fn advice(sample: Job) -> Text {
+  how_many(sample, fleet.best_teams(sample, plan.make(sample))).lines()[0]
+}
 
 test "the advice on how many tugs to order" {
   expect advice(barge([line(0.0)], tugs_of([50]))) == "No choice of these tugs can hold her."
