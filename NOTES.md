@@ -19,6 +19,9 @@
 5. Conditions that can't be held are never called held, and the force left over is reported.
 6. A limiting wind is never overstated: that wind can be held, and so can every lighter one from
    the same direction.
+7. The parts of a report agree. Tugs are advised only if she's held, and "no work for the tugs" goes
+   with "no tugs are needed". If she isn't held, the limits from that direction are below the
+   forecast. Neither losing a tug nor keeping the tugs on station raises a limit.
 
 ## Other rules
 - "Noticeably" in rule 4 is 0.05% of a tug's pull. Limits are found to about 0.02 kn and printed

@@ -14,13 +14,41 @@ pub fn Row.limit_after_loss(self) -> Knots? {
   loss = @loss else return @limit
 
   // The two searches have their own tolerances, but losing a tug should never seem to help.
-  min(try loss.limit, try @limit)
+  lower(loss.limit, @limit)
+}
+
+fn lower(a: Knots?, b: Knots?) -> Knots? { min(try a, try b) }
+
+pub spec fn Row.is_within(self, ceiling: Row) -> Bool {
+  limits.is_at_most(@limit, ceiling.limit)
+    and limits.is_at_most(@limit_after_loss(), ceiling.limit_after_loss())
+}
+
+pub fn Row.within(self, ceiling: Row) -> Row {
+  claim result.from == @from and result.is_within(self) and result.is_within(ceiling)
+
+  after_loss = ceiling.limit_after_loss()
+  loss = @loss else return Row { ..self, limit: lower(@limit, after_loss) }
+  Row {
+    from: @from,
+    limit: lower(@limit, ceiling.limit),
+    loss: Loss { ..loss, limit: lower(loss.limit, after_loss) },
+  }
 }
 
 // Neither of the limits that are printed for this row is overstated.
 pub spec fn is_backed(job: Job, posts: [Post], row: Row) -> Bool {
   limits.withstands(job, posts, row.from, row.limit)
     and limits.withstands_a_loss(job, posts, row.from, row.limit_after_loss())
+}
+
+pub proof fn lower_is_backed(job: Job, posts: [Post], low: Row, high: Row) {
+  require low.from == high.from, low.is_within(high), is_backed(job, posts, high)
+
+  claim is_backed(job, posts, low)
+
+  limits.lower_is_withstood(job, posts, low.from, low.limit, high.limit)
+  limits.lower_is_withstood(job, posts, low.from, low.limit_after_loss(), high.limit_after_loss())
 }
 
 pub type Step = Int where 1 <= it <= 360
@@ -37,6 +65,26 @@ pub fn make(job: Job, posts: [Post], step: Step) -> List<Row> {
   rows = parallel.map(directions, from => row(job, posts, from))
   prove every i in 0..rows.size { is_backed(job, posts, row(job, posts, directions[i])) }
   rows
+}
+
+// Has a row for each of those in `ceiling`, which is a chart for more posts than these.
+pub fn make_within(job: Job, posts: [Post], ceiling: [Row]) -> List<Row> {
+  claim every one in result { is_backed(job, posts, one) }
+  claim result.size == ceiling.size
+    and every i, one in result { one.from == ceiling[i].from and one.is_within(ceiling[i]) }
+
+  rows = parallel.map(ceiling, top => row_within(job, posts, top))
+  prove every i in 0..rows.size { is_backed(job, posts, row_within(job, posts, ceiling[i])) }
+  rows
+}
+
+fn row_within(job: Job, posts: [Post], ceiling: Row) -> Row {
+  claim is_backed(job, posts, result) and result.from == ceiling.from and result.is_within(ceiling)
+
+  found = row(job, posts, ceiling.from)
+  lowered = found.within(ceiling)
+  proof lower_is_backed(job, posts, lowered, found)
+  lowered
 }
 
 pub fn row(job: Job, posts: [Post], from: Degrees) -> Row {

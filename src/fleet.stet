@@ -71,6 +71,8 @@ fn best_team(job: Job, choices: [List<Size>]) -> Team? {
 }
 
 fn team_of(chosen: Job, given: Orders) -> Team {
+  claim chart.is_backed(chosen, plan.posts_on_station(chosen, given.tugs), result.limits)
+
   Team {
     names: chosen.tugs.map(tug => tug.name),
     hardest_load: given.hardest_load(chosen),

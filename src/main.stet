@@ -6,9 +6,9 @@ import io
 import system
 import ./angles
 import ./chart
+import ./findings
 import ./job
 import ./loads
-import ./plan
 import ./report
 
 // Finds how tugs should push and pull to hold a ship against wind and current.
@@ -56,11 +56,11 @@ fn main() -> u8 {
     }
   }
 
-  best = plan.make(berthing)
-  text = report.whole(berthing, best, options.step)
+  found = findings.make(berthing, options.step)
+  text = report.whole(berthing, found)
   io.with_stdout(print => print(text)) catch e {
     return complain(exit_output_lost, "the output is incomplete: {e}")
   }
 
-  if best.is_held { 0 } else { exit_not_held }
+  if found.plan.is_held { 0 } else { exit_not_held }
 }

@@ -61,3 +61,15 @@ test "--tug plans for the tugs that are named" with scenarios {
       == CommandResult { exit_code: 2, stderr: "tugs: there's no tug Zeus\n" }
   })
 }
+
+test "a very light load is held, by the tugs that the report says to order" with scenarios {
+  off_center = example_text
+    .replace(`"speed_kn": 0.8`, `"speed_kn": 0`)
+    .replace(`"x_m": -138`, `"x_m": -138, "y_m": 4`)
+  with_tool(() => {
+    result = run_command("- --wind 1 --from 0 --step 360", input: off_center)
+    expect result.exit_code == 0
+    expect result.stdout.contains("\nHELD, with the hardest-worked tug at 0% of its pull.\n")
+    expect result.stdout.contains("\nOrder at least 1 tug. Order 2 to withstand this wind")
+  })
+}

@@ -2,23 +2,24 @@
 import unicode
 import ./angles { Heading }
 import ./chart { Row }
+import ./findings { Findings }
 import ./fleet { Team }
 import ./job { Job, Tonnes }
 import ./loads { Flow, Knots, Load }
 import ./orders { Effort, TugOrder }
 import ./plan { Plan }
-import ./posts
 
-// `step` is the number of degrees between the charts' rows.
-pub fn whole(job: Job, best: Plan, step: chart.Step) -> Text {
-  on_station = chart.make(job, plan.posts_on_station(job, best.orders.tugs), step)
-  moved = chart.make(job, posts.all_posts(job), step)
+pub fn whole(job: Job, found: Findings) -> Text {
   sections = [
     weather(job),
-    placements(job, best),
-    how_many(job, fleet.best_teams(job, best)),
-    wind_chart(job, "Limiting winds if the tugs stay on these stations", on_station),
-    wind_chart(job, "Limiting winds if the tugs move to the best stations for each case", moved),
+    placements(job, found.plan),
+    how_many(job, found.teams),
+    wind_chart(job, "Limiting winds if the tugs stay on these stations", found.on_station),
+    wind_chart(
+      job,
+      "Limiting winds if the tugs move to the best stations for each case",
+      found.moved,
+    ),
     chart_key,
   ]
   sections.join("\n")

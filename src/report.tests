@@ -73,12 +73,12 @@ const tiny_gain: Str = embed "../test/jobs/tiny-gain.json"
 
 test "jobs that once stopped the solver" {
   sample = job.read(each(cycling, tiny_gain))
-  expect whole(sample, plan.make(sample), 30).ends_with(chart_key)
+  expect whole(sample, findings.make(sample, 30)).ends_with(chart_key)
 }
 
 // Each plan and each limit is checked as it's made, so getting to the end says a good deal.
 test "any job gets a whole report, however lopsided its forces" (seed: Int, pulls: List<Limit>) {
   var sample = drawn(seed, 4, 6)
   for index, pull_t in pulls.first_items(sample.tugs.size) { sample.tugs[index].pull_t = pull_t }
-  expect whole(sample, plan.make(sample), 90).ends_with(chart_key)
+  expect whole(sample, findings.make(sample, 90)).ends_with(chart_key)
 }
