@@ -75,9 +75,9 @@ test "the worst loss needn't be of the strongest tug" {
   expect worst_loss(sample, [], 90) is none
 }
 
-fn is_held(sample: Job, placings: [List<Post>], speed_kn: Knots) -> Bool {
+fn is_held(sample: Job, placings: [List<Post>], speed_kn: Knots, slack_t: F64 = 1e-4) -> Bool {
   question = Question { goal: :least_unbalanced, wind: Flow { ..sample.wind, speed_kn } }
-  placings.any(placing => balance.solve(sample, placing, question).is_held())
+  placings.any(placing => balance.solve(sample, placing, question).unbalanced_t <= slack_t)
 }
 
 // A limit may stop at a narrow gap, so this lists many speeds, all within 0.03 knots above it.
@@ -85,8 +85,7 @@ fn just_above(limit: Knots) -> List<F64> {
   List.filled_by(1000, step => limit + 0.03 * (1.0 - F64(step) / 1000.0).powi(2))
 }
 
-test "winds up to the limit are held by some placing, and one just above by none" (seed: Int) {
-  sample = drawn(seed, 3, 3)
+fn expect_limit_by_every_placing(sample: Job) {
   placings = every_placing(sample)
   limit = wind_limit(sample, all_posts(sample), sample.wind.from) else {
     expect not is_held(sample, placings, 0.0)
@@ -97,8 +96,16 @@ test "winds up to the limit are held by some placing, and one just above by none
 
   // A wind of almost nothing is held to within the solver's tolerance.
   if 1.0 < limit < 199.0 {
-    expect just_above(limit).any(speed => not is_held(sample, placings, speed))
+    expect just_above(limit).any(speed => not is_held(sample, placings, speed, slack_t: 1e-6))
   }
+}
+
+test "winds up to the limit are held by some placing, and one just above by none" (seed: Int) {
+  expect_limit_by_every_placing(drawn(seed, 3, 3))
+}
+
+test "a limit may be one where 0.03 knots more leaves only 60 grams unbalanced" {
+  expect_limit_by_every_placing(drawn(132712516703735168, 3, 3))
 }
 
 test "no tug's loss is worse than the worst" (seed: Int) {
