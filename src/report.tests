@@ -1,5 +1,7 @@
+import random
 import ./job { Limit }
 import ./limits { Loss }
+import ./printed { expect_sound_orders }
 import ./samples { barge, drawn, line, tugs_of }
 
 fn placements_of(sample: Job) -> Text { placements(sample, plan.make(sample)) }
@@ -80,5 +82,38 @@ test "jobs that once stopped the solver" {
 test "any job gets a whole report, however lopsided its forces" (seed: Int, pulls: List<Limit>) {
   var sample = drawn(seed, 4, 6)
   for index, pull_t in pulls.first_items(sample.tugs.size) { sample.tugs[index].pull_t = pull_t }
-  expect whole(sample, findings.make(sample, 90)).ends_with(chart_key)
+  text = whole(sample, findings.make(sample, 90))
+  expect text.ends_with(chart_key)
+  expect_sound_orders(sample, text)
+}
+
+fn expect_sound_report(sample: Job) {
+  expect_sound_orders(sample, whole(sample, findings.make(sample, 360)))
+}
+
+test "the example's printed orders keep the rules and balance, in winds from all round" {
+  var sample = samples.example()
+  sample.wind = Flow { from: each(0..8) * 45, speed_kn: each(1.0, 30.0, 60.0) }
+  expect_sound_report(sample)
+}
+
+test "any job's printed orders keep the rules and balance" (seed: Int, is_light: Bool) {
+  expect_sound_report(if is_light { samples.drawn_light(seed, 4, 6) } else { drawn(seed, 4, 6) })
+}
+
+test "so they do if all the tugs list attachments, and rounding up would pass a limit" (seed: Int) {
+  var sample = drawn(seed, 4, 6), rng = random.stream(seed, 1)
+  sample.ship.thrusters = job.ThrusterKind.all.map(kind => samples.drawn_thruster(edit rng, kind))
+  for edit thruster in sample.ship.thrusters { thruster.thrust_t -= 0.001 }
+  for edit tug in sample.tugs {
+    tug.pull_t -= 0.001
+    tug.attachments =
+      samples.drawn_attachments(edit rng, sample.ship.stations + sample.ship.stations)
+  }
+
+  for edit station in sample.ship.stations {
+    if edit station.pull is some(fitting) { fitting.rating_t -= 0.001 }
+  }
+
+  expect_sound_report(sample)
 }

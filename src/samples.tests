@@ -146,6 +146,10 @@ fn drawn_station(edit rng: random.Rng, name: Text) -> Station {
 fn drawn_tug(edit rng: random.Rng, name: Text, stations: [Station]) -> Tug {
   pull_t = Tonnes(rng.between(2, 4) * 20)
   if rng.chance(0.7) { return Tug { name, pull_t, attachments: none } }
+  Tug { name, pull_t, attachments: drawn_attachments(edit rng, stations) }
+}
+
+pub fn drawn_attachments(edit rng: random.Rng, stations: [Station]) -> List<Attachment> {
   var attachments = List<Attachment>()
   for station in stations {
     if rng.chance(0.3) { continue }
@@ -153,7 +157,7 @@ fn drawn_tug(edit rng: random.Rng, name: Text, stations: [Station]) -> Tug {
     attachments.push(Attachment { station: station.name, only, angles: drawn_arc(edit rng) })
   }
 
-  Tug { name, pull_t, attachments }
+  attachments
 }
 
 // Every way to give the tugs from `first_tug` on at most one post each, at different stations.
