@@ -1,10 +1,10 @@
 // Lays out the results for a pilot to read.
 import unicode
-import ./angles { Heading }
+import ./angles { Degrees }
 import ./chart { Row }
 import ./findings { Findings }
 import ./fleet { Team }
-import ./job { Job, Tonnes }
+import ./job { Job, Thruster, Tonnes }
 import ./loads { Flow, Knots, Load }
 import ./orders { Effort, TugOrder }
 import ./plan { Plan }
@@ -48,7 +48,7 @@ fn placements(job: Job, plan: Plan) -> Text {
   }
 
   for index, effort in plan.orders.thrusters {
-    rows.push(thruster_row(job.ship.thrusters[index].name, effort))
+    rows.push(thruster_row(job.ship.thrusters[index], effort))
   }
 
   "{verdict(job, plan)}\n\n"
@@ -69,24 +69,72 @@ fn verdict(job: Job, plan: Plan) -> Text {
 }
 
 fn tug_row(job: Job, order: TugOrder) -> List<Text> {
+  claim result.size >= 3
+    and result[0] == job.tugs[order.tug].name
+    and result[1] == job.ship.stations[order.station].name
+  claim if order.effort.force != 0 {
+    result[2] == order.action.name and shows(result, order.effort)
+  }
+
   (tug, station) = (job.tugs[order.tug], job.ship.stations[order.station])
   if order.effort.force == 0 { return [tug.name, station.name, "stand by"] }
   fitting = station.fitting(order.action) else panic("the orders were checked")
+  shown = rounded(order.effort)
   [
     tug.name,
     station.name,
     order.action.name,
-    heading_text(order.effort.heading),
-    "{printed_force(order.effort.force)} t",
+    shown.heading_text(),
+    shown.force_text(),
     percent(order.load(job)),
     percent(F64(order.effort.force) / F64(fitting.rating_t)),
   ]
 }
 
-fn thruster_row(name: Str, effort: Effort) -> List<Text> {
-  if effort.force == 0 { return [name, "", "stop"] }
-  [name, "", "thrust", heading_text(effort.heading), "{printed_force(effort.force)} t"]
+fn thruster_row(thruster: Thruster, effort: Effort) -> List<Text> {
+  claim if effort.force != 0 { shows(result, effort) }
+
+  if effort.force == 0 { return [thruster.name, "", "stop"] }
+  shown = rounded(effort)
+  [thruster.name, "", "thrust", shown.heading_text(), shown.force_text()]
 }
+
+spec fn shows(row: [Text], effort: Effort) -> Bool {
+  effort.force >= 0
+    and row.size >= 5
+    and row[3] == rounded(effort).heading_text()
+    and row[4] == rounded(effort).force_text()
+}
+
+// An effort as it's printed.
+data Rounded { degrees: Degrees, force: Tenths }
+
+fn rounded(effort: Effort) -> Rounded {
+  // Rounding never takes a tug or a thruster outside its angles, or past a limit.
+  claim every job: Job {
+    every order: TugOrder {
+      if order.effort == effort and orders.tug_keeps_limits(job, order) {
+        orders.tug_keeps_limits(job, TugOrder { ..order, effort: result.as_obeyed() })
+      }
+    }
+  }
+
+  claim every thruster: Thruster {
+    if orders.thruster_keeps_limits(thruster, effort) {
+      orders.thruster_keeps_limits(thruster, result.as_obeyed())
+    }
+  }
+
+  Rounded { degrees: angles.nearest_degree(effort.heading), force: printed_force(effort.force) }
+}
+
+// What a tug or a thruster does if it follows the printed figures exactly.
+fn Rounded.as_obeyed(self) -> Effort {
+  Effort { heading: @degrees * 1000, force: Tonnes.units(@force.units * 100) }
+}
+
+fn Rounded.heading_text(self) -> Text { degrees_text(@degrees) }
+fn Rounded.force_text(self) -> Text { "{@force} t" }
 
 type Tenths = Decimal(1)
 
@@ -183,8 +231,6 @@ fn bar(with_all: Knots, with_loss: Knots) -> Text {
 }
 
 fn percent(share: F64) -> Text { "{(share * 100.0).to_fixed(0)}%" }
-
-fn heading_text(heading: Heading) -> Text { degrees_text(angles.nearest_degree(heading)) }
 
 fn load_row(label: Text, load: Load) -> List<Text> { [label] + load_cells(load) }
 
