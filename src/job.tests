@@ -16,6 +16,15 @@ test "a tug works only where and how its attachments say" {
   expect dolly.arcs_at(port_shoulder, :pull).is_empty() and dolly.arcs_at(stern, :pull).is_empty()
 }
 
+// By hand, the pressures are 134.87 Pa on 9000 m² at a cy of 0.9, and 132.33 Pa on 3480 m² at 1.65.
+test "the loads use the densities that were entered" {
+  var sample =
+    read(example_text.replace(`"tugs":`, `"air_density": 1.3, "water_density": 1000, "tugs":`))
+  sample.current = Flow { from: 90, speed_kn: 1.0 }
+  expect sample.wind_load(Flow { from: 90, speed_kn: 28.0 }).starboard.round_to(1) == -111.4
+  expect sample.current_load().starboard.round_to(1) == -77.5
+}
+
 test "a bad value is reported with its place" {
   expect complaint(`"pull_t": 70`, `"pull_t": -70`)
     == `"tugs[0].pull_t": must be above 0, and at most 10000`
