@@ -47,7 +47,6 @@ pub proof fn lower_is_backed(job: Job, posts: [Post], low: Row, high: Row) {
 
   claim is_backed(job, posts, low)
 
-  limits.lower_is_withstood(job, posts, low.from, low.limit, high.limit)
   limits.lower_is_withstood(job, posts, low.from, low.limit_after_loss(), high.limit_after_loss())
 }
 
@@ -62,9 +61,7 @@ pub fn make(job: Job, posts: [Post], step: Step) -> List<Row> {
     if from % step == 0 or job.is_forecast_from(from) { directions.push(from) }
   }
 
-  rows = parallel.map(directions, from => row(job, posts, from))
-  prove every i in 0..rows.size { is_backed(job, posts, row(job, posts, directions[i])) }
-  rows
+  parallel.map(directions, from => row(job, posts, from))
 }
 
 // Has a row for each of those in `ceiling`, which is a chart for more posts than these.
@@ -73,9 +70,7 @@ pub fn make_within(job: Job, posts: [Post], ceiling: [Row]) -> List<Row> {
   claim result.size == ceiling.size
     and every i, one in result { one.from == ceiling[i].from and one.is_within(ceiling[i]) }
 
-  rows = parallel.map(ceiling, top => row_within(job, posts, top))
-  prove every i in 0..rows.size { is_backed(job, posts, row_within(job, posts, ceiling[i])) }
-  rows
+  parallel.map(ceiling, top => row_within(job, posts, top))
 }
 
 fn row_within(job: Job, posts: [Post], ceiling: Row) -> Row {

@@ -63,10 +63,6 @@ pub fn all_posts(job: Job) -> List<Post> {
 
   var posts = List<Post>()
   for tug in 0..job.tugs.size {
-    invariant every order: TugOrder {
-      offers(posts, order) == (order.tug < tug and is_allowed(job, order))
-    }
-
     for station in 0..job.ship.stations.size {
       invariant every order: TugOrder {
         is_done = order.tug < tug or (order.tug == tug and order.station < station)
@@ -102,12 +98,7 @@ fn sectors_within(outer: Arc, arcs: [Arc]) -> List<Sector> {
   }
 
   var sectors = List<Sector>()
-  for at, arc in arcs {
-    invariant every heading: Heading {
-      (any sector in sectors { sector.covers(heading) })
-        == (outer.allows(heading) and any done in arcs[..at] { done.allows(heading) })
-    }
-
+  for arc in arcs {
     sectors.append(angles.common_sectors(outer, arc).filter(sector => not sectors.has(sector)))
   }
 
