@@ -28,7 +28,8 @@
   rounded down. A limit stops at the first wind that can't be held, however narrow the gap.
   A very long search settles for 1% of the pull, 1% of the wind speed, or 1 t left unbalanced.
 - The ship counts as held if at most 0.1 kg is left unbalanced. Any more needs a tug, even though
-  its force may be printed as 0.0 t.
+  its force may be printed as 0.0 t. A limit uses that allowance to reach the forecast, and
+  otherwise stops where the exact balance does.
 - Once the stations are chosen, the tugs and thrusters use the least total force that doesn't work
   the hardest-worked tug harder.
 - The placing is chosen for the forecast, and not for the loss of a tug. Among equally good ones

@@ -72,26 +72,50 @@ q × side area × length × `cn`, bow to starboard. So a wind from starboard has
 
 With each tug's station and sector chosen, the balance is a linear program (src/balance.stet). A
 branch-and-bound search makes that choice (src/search.stet), and a separate check judges the answer
-(src/orders.stet). The example takes about 10 ms. Eight tugs of different pulls at twelve stations
-can take several seconds. Nine or more that are heavily loaded can take over a minute.
+(src/orders.stet). Another judges the ranges of winds behind each limit (src/ranges.stet), and
+src/findings.stet gathers the results for the report. The example takes about 10 ms. Eight tugs of
+different pulls at twelve stations can take several seconds. Nine or more that are heavily loaded
+can take over a minute.
 
 ## What's proved, checked and tested
 
 **Checked on every run, by a check that's proved to match the rule.** The command stops with exit
-code 101 before it would print orders that break one of these:
+code 101 before it would print orders, or rest a limit on orders, that break one of these:
 - No tug takes two stations, and no station holds two tugs.
 - No force is negative, outside the station's or the tug's working angles, or above the fitting's
   rating or the tug's pull. No thruster works off its axis or above its thrust.
 
 **Checked on every run, by arithmetic that's only tested.** When the ship is called held, the orders
-cancel the weather to within a few kilograms each. Each limiting wind has such orders behind it.
+cancel the weather to within a few kilograms each. So do the orders at both ends of each range of
+winds behind a limit, with each tug kept to one station, one kind of work and one sector.
 
 **Proved.**
-- Cutting working angles into sectors for the solver neither adds a direction nor loses one.
-- Rounding a heading for print keeps it inside its working angles, and rounding a force never
-  raises it.
+- Every wind from a calm up to a charted limit is inside one of those checked ranges, with no gap.
+  That the winds inside a range can be held if its ends can is argued in src/ranges.stet, and
+  tested.
+- The same goes for a chart's "One lost", without each tug whose loss is tried. A tug isn't tried if
+  a better one could do all its work, and that this skips no worse loss is only tested.
+- Some number of tugs is found to hold her just when she's called held, and then so is every greater
+  number. That number is 0 just when the orders have no work for the tugs.
+- If she isn't held, both charts' limits from that direction are below the forecast. No limit on
+  station is above the one for tugs that may move. A limit is lowered where these need it.
+- The search is offered every station, kind of work and heading that the rules allow, and no other.
+- A tug's row has its own name, station and work. Its heading and force, and a thruster's, still
+  keep the rules once they're rounded for print. Rounding never raises a force or a limit.
 
-**Only tested.** The loads of wind and current, against calculations by hand. That the placing is
-the best, that "not held" is true, and that every wind below a limit can be held, against trying
-every placing and against weather that's made to fit known orders. The number of tugs, the reading
-of the file and the layout of the report.
+The proofs stop at those figures and cells. Writing numbers as text, and putting the rows and
+sections together, is only tested.
+
+**Only tested.**
+- That the placing is the best, that "not held" is true, that the least is left unbalanced, and that
+  a limit isn't too low. Random jobs of up to three tugs and four stations, with thrusters and a
+  current, are set against a model that has no search or linear program (src/model.tests). Those of
+  up to four tugs and six stations are set against weather that's made to fit known orders.
+- The printed orders. Those of random jobs, with attachments and thrusters, are read back from the
+  text and held to the rules and the balance (src/printed.tests).
+- That no fewer tugs would do, which tugs are best, and the loads and limits in their table.
+- That a limit reaches a forecast that's held, if there's no current. With one, a lighter wind may
+  be impossible to hold, and then the limit is rightly below the forecast.
+- The loads of wind and current, against calculations by hand. The solver, the checks and the model
+  all share them.
+- The reading of the file, and the layout of the report.
