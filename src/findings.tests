@@ -1,5 +1,5 @@
 import ./loads { Knots }
-import ./samples { drawn, drawn_light, off_center }
+import ./samples { barge, drawn, drawn_light, line, off_center, pieces, tugs_of }
 
 fn speeds(row: Row) -> [F64; 2] { [row.limit else -1.0, row.limit_after_loss() else -1.0] }
 
@@ -69,4 +69,24 @@ test "the parts agree on both sides of the very wind at which the verdict turns"
     sample.wind.speed_kn = speed_kn
     expect_agreement(sample)
   }
+}
+
+// Three tugs that can each hold 70 t against the beam wind, and list the same angles in three
+// pieces, two and one.
+fn equal_tugs_in_pieces() -> Job {
+  stations = ["A", "B", "C"].map(name => job.Station { ..line(0.0), name })
+  var sample = barge(stations, tugs_of([70, 70, 70]))
+  sample.tugs[0].attachments = stations.flat_map(station => pieces(station, [70, 80, 100, 110]))
+  sample.tugs[1].attachments = stations.flat_map(station => pieces(station, [70, 90, 110]))
+  sample.tugs[2].attachments = stations.flat_map(station => pieces(station, [70, 110]))
+  sample
+}
+
+test "losing one of three equal tugs lowers the limit, however their angles are listed" {
+  beam = make(equal_tugs_in_pieces(), 90).moved[1]
+  expect speeds(beam).map(speed => speed.round_to(1)) == [56.1, 45.8]
+}
+
+test "one of those tugs is enough" {
+  expect make(equal_tugs_in_pieces(), 90).teams.find_where(team => team is not none) == 1
 }

@@ -68,6 +68,15 @@ pub fn tugs_of(pulls: [Limit]) -> List<Tug> {
   List.filled_by(pulls.size, i => Tug { name: "T{i + 1}", pull_t: pulls[i], attachments: none })
 }
 
+// Attachments for a station, with one from each of these angles to the next.
+pub fn pieces(station: Station, cuts: [Degrees]) -> List<Attachment> {
+  List.filled_by(cuts.size - 1, i => Attachment {
+    station: station.name,
+    only: none,
+    angles: Arc { from: cuts[i], to: cuts[i + 1] },
+  })
+}
+
 // The example's hull, with fittings, thrusters, tugs and weather that are drawn from a seed. Round
 // numbers are common, because ties are where a solver goes wrong.
 pub fn drawn(seed: Int, max_tugs: Int, max_stations: Int) -> Job {
