@@ -1,4 +1,6 @@
-import ./loads { Knots }
+import random
+import ./angles { Degrees }
+import ./loads { Flow, Knots }
 import ./samples { barge, drawn, drawn_light, line, off_center, pieces, tugs_of }
 
 fn speeds(row: Row) -> [F64; 2] { [row.limit else -1.0, row.limit_after_loss() else -1.0] }
@@ -89,4 +91,31 @@ test "losing one of three equal tugs lowers the limit, however their angles are 
 
 test "one of those tugs is enough" {
   expect make(equal_tugs_in_pieces(), 90).teams.find_where(team => team is not none) == 1
+}
+
+// Tugs and teams are skipped by comparing the tugs' angles, which mustn't depend on their form.
+test "listing a tug's angles in pieces changes no limit, and no team's load" (seed: Int) {
+  var whole = samples.example(), rng = random.new(seed)
+  whole.wind = Flow { from: rng.below(360), speed_kn: F64(rng.below(30)) }
+  whole.tugs = tugs_of([60, 60, 60, if rng.chance(0.5) { 60 } else { 40 }])
+
+  var cut = copy whole
+  for edit tug in cut.tugs {
+    first = rng.between(1, 60)
+    cuts: List<Degrees> = [0, first, 2 * first, 360 - 2 * first, 360 - first, 360]
+    kept = cuts.filter(angle => angle % 360 == 0 or rng.chance(0.5))
+    tug.attachments = whole.ship.stations.flat_map(station => pieces(station, kept))
+  }
+
+  (expected, found) = (make(whole, 180), make(cut, 180))
+  for index, row in expected.moved {
+    for at, speed in speeds(row) { expect speeds(found.moved[index])[at].is_near(speed, 0.03) }
+  }
+
+  for count, team in expected.teams {
+    expect (found.teams[count]?.hardest_load else -1.0).is_near(
+      team?.hardest_load else -1.0,
+      0.0011,
+    )
+  }
 }

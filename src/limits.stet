@@ -4,7 +4,7 @@ import ./balance { Answer, Question }
 import ./job { Job }
 import ./loads { Flow, Knots }
 import ./plan
-import ./posts { Post, outranks }
+import ./posts { Post, outranks, stands_in_for }
 import ./ranges { Case, Hold, Range, holds_between }
 import ./search { speed_tolerance_kn }
 
@@ -100,6 +100,12 @@ pub data Loss { tug: Size, limit: Knots? }
 
 // Lists the tugs that have a post, apart from any whose loss is no worse than a better tug's.
 fn tugs_to_lose(job: Job, posts: [Post]) -> List<Size> {
+  claim every lost in 0..job.tugs.size {
+    if posts.any(post => post.tug == lost) {
+      any tug in result { tug == lost or stands_in_for(job, posts, tug, lost) }
+    }
+  }
+
   tugs = List
     .filled_by(job.tugs.size, tug => Size(tug))
     .filter(tug => posts.any(post => post.tug == tug))

@@ -13,8 +13,16 @@ pub fn Post.clashes_with(self, other: Post) -> Bool {
   self != other and (@tug == other.tug or @station == other.station)
 }
 
-// Is true if `tug` is as strong as `other`, and can do whatever it can at these posts.
+// `tug` is as strong as `other`, and can do whatever it can at these posts.
+pub spec fn stands_in_for(job: Job, posts: [Post], tug: Size, other: Size) -> Bool {
+  job.tugs[tug].pull_t >= job.tugs[other].pull_t and every order: TugOrder {
+    if order.tug == other and offers(posts, order) { offers(posts, TugOrder { ..order, tug }) }
+  }
+}
+
 pub fn can_replace(job: Job, posts: [Post], tug: Size, other: Size) -> Bool {
+  claim if result { stands_in_for(job, posts, tug, other) }
+
   if job.tugs[tug].pull_t < job.tugs[other].pull_t { return false }
   own = posts.filter(post => post.tug == tug)
   posts.all(post => post.tug != other or can_cover(own, post))
