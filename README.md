@@ -93,8 +93,9 @@ winds behind a limit, with each tug kept to one station, one kind of work and on
 - Every wind from a calm up to a charted limit is inside one of those checked ranges, with no gap.
   That the winds inside a range can be held if its ends can is argued in src/ranges.stet, and
   tested.
-- The same goes for a chart's "One lost", without each tug whose loss is tried. A tug isn't tried if
-  a better one could do all its work, and that this skips no worse loss is only tested.
+- The same goes for a chart's "One lost", without each tug whose loss is tried. A tug with a station
+  is only skipped if one that's tried is as strong and can do all its work. That its own loss is
+  then no worse is only tested.
 - Some number of tugs is found to hold her just when she's called held, and then so is every greater
   number. That number is 0 just when the orders have no work for the tugs.
 - If she isn't held, both charts' limits from that direction are below the forecast. No limit on

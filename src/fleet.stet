@@ -83,13 +83,11 @@ fn team_of(chosen: Job, given: Orders) -> Team {
 // Lists sets of tugs, apart from those that pass over a tug for one that's no better.
 fn choices_worth_trying(job: Job) -> List<List<Size>> {
   available = posts.all_posts(job)
-  tugs = List.filled_by(job.tugs.size, tug => Size(tug))
-  betters = tugs.map(tug => tugs.filter(other => posts.outranks(job, available, other, tug)))
+  ranked = posts.best_tugs_first(job, available)
   var choices: List<List<Size>> = [[]]
-
-  // In this order, each tug comes after all that outrank it.
-  for tug in tugs.sorted_by(tug => betters[tug].size) {
-    ready = choices.filter(choice => betters[tug].all(better => choice.has(better)))
+  for rank, tug in ranked {
+    betters = ranked[..rank].filter(better => posts.can_replace(job, available, better, tug))
+    ready = choices.filter(choice => betters.all(better => choice.has(better)))
     choices.append(ready.map(choice => choice + [tug]))
   }
 

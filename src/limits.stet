@@ -4,7 +4,7 @@ import ./balance { Answer, Question }
 import ./job { Job }
 import ./loads { Flow, Knots }
 import ./plan
-import ./posts { Post, outranks, stands_in_for }
+import ./posts { Post, best_tugs_first, can_replace, stands_in_for }
 import ./ranges { Case, Hold, Range, holds_between }
 import ./search { speed_tolerance_kn }
 
@@ -106,10 +106,17 @@ fn tugs_to_lose(job: Job, posts: [Post]) -> List<Size> {
     }
   }
 
-  tugs = List
-    .filled_by(job.tugs.size, tug => Size(tug))
-    .filter(tug => posts.any(post => post.tug == tug))
-  tugs.filter(tug => not tugs.any(other => outranks(job, posts, other, tug)))
+  ranked = best_tugs_first(job, posts).filter(tug => posts.any(post => post.tug == tug))
+  var tried = List<Size>()
+  for rank, tug in ranked {
+    invariant every lost in ranked[..rank] {
+      any better in tried { better == lost or stands_in_for(job, posts, better, lost) }
+    }
+
+    if not tried.any(better => can_replace(job, posts, better, tug)) { tried.push(tug) }
+  }
+
+  tried
 }
 
 pub spec fn withstands(job: Job, posts: [Post], from: Degrees, limit: Knots?) -> Bool {

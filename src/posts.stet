@@ -15,6 +15,7 @@ pub fn Post.clashes_with(self, other: Post) -> Bool {
 
 // `tug` is as strong as `other`, and can do whatever it can at these posts.
 pub spec fn stands_in_for(job: Job, posts: [Post], tug: Size, other: Size) -> Bool {
+  if max(tug, other) >= job.tugs.size { return false }
   job.tugs[tug].pull_t >= job.tugs[other].pull_t and every order: TugOrder {
     if order.tug == other and offers(posts, order) { offers(posts, TugOrder { ..order, tug }) }
   }
@@ -43,10 +44,15 @@ pub fn Post.shares_fitting(self, other: Post) -> Bool {
   @station == other.station and @action == other.action
 }
 
-// Is true if `tug` can replace `other` and is the better of the two. Of equals, the first is
-// better.
-pub fn outranks(job: Job, posts: [Post], tug: Size, other: Size) -> Bool {
-  can_replace(job, posts, tug, other) and (tug < other or not can_replace(job, posts, other, tug))
+// Lists all the tugs, starting with those that the fewest can replace. Only pass over a tug for one
+// that's earlier here. Comparing them in pairs isn't enough, since equal tugs may then each be
+// passed over for the next, in a ring.
+pub fn best_tugs_first(job: Job, posts: [Post]) -> List<Size> {
+  claim every tug in 0..job.tugs.size { result.has(tug) }
+
+  tugs = List.filled_by(job.tugs.size, tug => Size(tug))
+  replacements = tugs.map(tug => tugs.count(other => can_replace(job, posts, other, tug)))
+  tugs.sorted_by(tug => replacements[tug])
 }
 
 pub fn Post.includes(self, order: TugOrder) -> Bool {

@@ -16,11 +16,15 @@ test "a post is limited by the weaker of the tug and the fitting" {
   expect posts.map(post => (post.action, post.limit_t)) == [(:pull, 45.0), (:push, 70.0)]
 }
 
-test "a tug outranks one that's no stronger and can do no more" {
+test "a tug can replace, and comes before, one that's no stronger and can do no more" {
   var sample = example()
-  expect outranks(sample, all_posts(sample), 0, each(1, 2, 3))
-  expect outranks(sample, all_posts(sample), 1, 2) and not outranks(sample, all_posts(sample), 2, 1)
+  expect can_replace(sample, all_posts(sample), 0, each(1, 2, 3))
+  expect can_replace(sample, all_posts(sample), 1, 2)
+  expect best_tugs_first(sample, all_posts(sample)) == [0, 1, 2, 3]
+  backwards = Job { ..sample, tugs: sample.tugs.reversed() }
+  expect best_tugs_first(backwards, all_posts(backwards)) == [3, 1, 2, 0]
+
   sample.tugs[3].pull_t = 100
-  expect not outranks(sample, all_posts(sample), 3, 0)
-  expect not outranks(sample, all_posts(sample), 0, 3)
+  expect not can_replace(sample, all_posts(sample), 3, 0)
+  expect not can_replace(sample, all_posts(sample), 0, 3)
 }
