@@ -67,6 +67,14 @@ test "a limit reaches a forecast that's too light to need tugs" {
   expect wind_limit(samples.off_center(1.0), [], 0) is some(limit) and limit < 0.5
 }
 
+test "a limit is found if it takes a line at the very end of a half turn" {
+  var sample = samples.beside_the_thruster(loads.Point { x_m: 140.0, y_m: 0.1 }, angles.all_round)
+  sample.ship.thrusters.truncate(1)
+  sample.current.from = 270
+  sample.wind = Flow { from: 180, speed_kn: 38.0 }
+  expect_limit_by_the_model(sample)
+}
+
 test "the worst loss needn't be of the strongest tug" {
   sample = barge([line(100.0), line(90.0), line(-100.0)], tugs_of([90, 80, 30]))
   placed = all_posts(sample).filter(post => post.tug == post.station)

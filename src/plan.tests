@@ -178,3 +178,13 @@ test "in very light weather, the model agrees on whether she's held and needs tu
 test "a job that once left the model undecided" {
   expect_verdict_by_the_model(samples.drawn_light(-187765455, 3, 4))
 }
+
+test "she's held if that takes a line at the very end of a half turn" {
+  var sample = samples.beside_the_thruster(
+    loads.Point { x_m: 128.1, y_m: -16.0 },
+    angles.Arc { from: 90, to: 270 },
+  )
+  sample.wind.speed_kn = 0.0
+  expect can_hold(sample, every_placing(sample), sample.wind)
+  expect make(sample).is_held
+}

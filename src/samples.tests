@@ -115,6 +115,16 @@ pub fn off_center(speed_kn: loads.Knots) -> Job {
   sample
 }
 
+// The example in a faint beam current, with one tug on a line near the bow thruster. The two have
+// almost the same lever, so a fraction of a degree decides which way the line should lead.
+pub fn beside_the_thruster(at: Point, angles: Arc) -> Job {
+  var sample = example()
+  sample.current = Flow { from: 273, speed_kn: 0.01 }
+  sample.ship.stations = [Station { ..line(at.x_m, angles.from, angles.to), at }]
+  sample.tugs = tugs_of([20])
+  sample
+}
+
 pub fn drawn_thruster(edit rng: random.Rng, kind: job.ThrusterKind) -> Thruster {
   Thruster {
     name: kind.name,
