@@ -1,3 +1,4 @@
+import random
 import ./job { Thruster }
 import ./posts { all_posts }
 import ./samples { barge, line, tugs_of }
@@ -55,4 +56,25 @@ test "a thruster can stand in for a tug" {
 
   answer = in_line(sample, :lightest_load, sample.wind)
   expect answer.load.is_near(0.5, 1e-6) and answer.thrusts[0].y.is_near(30.0, 1e-6)
+}
+
+// The solver stops when the column that it's offered gains nothing, so that has to be the best one.
+// The choice is closest where the prices point along an end of the sector, or square to it.
+test "no force in a sector gains more than the one that's offered" (seed: Int) {
+  var rng = random.new(seed)
+  start = rng.below(360)
+  end = start + if rng.chance(0.5) { 180 } else { rng.below(180) }
+  sample = barge([line(0.0, start, end % 360)], tugs_of([50]))
+  available = all_posts(sample)
+  program = Program.new(sample, available, Question { goal: :least_unbalanced, wind: sample.wind })
+
+  past_start = if rng.chance(0.5) { rng.below(4) * 90 } else { rng.below(360) }
+  direction = (F64(start + past_start) + rng.float() * 2.0 - 1.0).to_radians()
+  var prices = Prices { rows: [direction.cos(), direction.sin()], cost_weight: 0.0 }
+  prices.rows.grow_to(program.targets().size, 0.0)
+
+  offered = program.best_column(prices)?.gain(prices) else 0.0
+  for degrees in start..=end {
+    expect program.column(:tug(0, compass[degrees] * 50.0)).gain(prices) <= offered + 1e-12
+  }
 }
