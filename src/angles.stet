@@ -63,14 +63,18 @@ fn sectors_between(start: Int, end: Int) -> List<Sector> {
   [Sector { start, end: middle }, Sector { start: middle, end }]
 }
 
-// Returns the whole degree in this sector that's closest to a direction.
-pub fn Sector.closest_to(self, degrees: Int) -> Int {
+// Returns the whole degree in this sector that's closest to a direction. Don't round the direction
+// first, since a fraction of a degree can decide which end is closer.
+pub fn Sector.closest_to(self, degrees: F64) -> Int {
+  require degrees.is_finite()
+
   claim @start <= result <= @end
 
-  past_start = (degrees - @start).floor_mod(360)
+  turns = (degrees - F64(@start)) / 360.0
+  past_start = (turns - turns.floor()) * 360.0
   width = @end - @start
-  if past_start <= width { return @start + past_start }
-  if past_start - width <= 360 - past_start { @end } else { @start }
+  if 360.0 - past_start < past_start - F64(width) { return @start }
+  @start + past_start.round().to_int_clamped(0, width)
 }
 
 // Returns the direction of a vector in degrees, from -180 to 180.

@@ -27,11 +27,15 @@ test "two arcs may meet in two places, or nowhere" {
 
 test "no degree in a sector is closer than the closest" (start: Degrees, width: u8, to: Degrees) {
   sector = Sector { start, end: start + Int(width) % 181 }
-  closest = F64(sector.closest_to(to) - to).to_radians().cos()
+  direction = F64(to) + each(0.0, 0.3, 0.7, -180.3)
+  closest = (F64(sector.closest_to(direction)) - direction).to_radians().cos()
   for other in sector.start..=sector.end {
-    expect F64(other - to).to_radians().cos() <= closest + 1e-12
+    expect (F64(other) - direction).to_radians().cos() <= closest + 1e-12
   }
 }
+
+expect Sector { start: 180, end: 360 }.closest_to(90.4) == 180
+expect Sector { start: 180, end: 360 }.closest_to(89.6) == 360
 
 expect heading_of(1.0, 0.0) == 0
 expect heading_of(0.0, 2.0) == 90_000

@@ -123,8 +123,8 @@ fn Program.effort_cost(self, tonnes: F64) -> F64 {
   if @question.goal == :least_effort { tonnes / @unit_t } else { 0.0 }
 }
 
-// What a tonne is worth at one point on the ship, and the whole degree where it's worth most.
-data Worth { per_tonne: Force, best_degree: Int }
+// What a tonne is worth at one point on the ship, and the direction in which it's worth most.
+data Worth { per_tonne: Force, best_degrees: F64 }
 
 const compass = List.filled_by(721, degrees => {
   vec2(F64(degrees).to_radians().cos(), F64(degrees).to_radians().sin())
@@ -134,13 +134,11 @@ fn Program.worth_at(self, point: Point, prices: Prices) -> Worth {
   turning = prices.rows[2] / (@job.ship.length_m / 2.0)
   per_tonne =
     vec2(prices.rows[0] - turning * point.y_m, prices.rows[1] + turning * point.x_m) / @unit_t
-  best_degree =
-    angles.direction_of(per_tonne.x, per_tonne.y).round().to_int() else panic("prices are finite")
-  Worth { per_tonne, best_degree }
+  Worth { per_tonne, best_degrees: angles.direction_of(per_tonne.x, per_tonne.y) }
 }
 
 fn Worth.best_force(self, sector: Sector, tonnes: F64) -> Force {
-  compass[sector.closest_to(@best_degree)] * tonnes
+  compass[sector.closest_to(@best_degrees)] * tonnes
 }
 
 fn Program.best_column(self, prices: Prices) -> Column<Unknown>? {
