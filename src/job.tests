@@ -41,6 +41,17 @@ test "a bad value is reported with its place" {
     == `"ship.thrusters[1]": only a propeller has astern_t`
 }
 
+// A wind on her starboard bow would set her 56 t to starboard, and only 11 t astern.
+test "a sideways coefficient of the wrong sign is refused, though the forward one is larger" {
+  expect complaint(`"cx": -0.62, "cy": -0.48`, `"cx": -0.62, "cy": 0.48`)
+    .contains("would draw the ship upstream")
+}
+
+// A hull acts as a wing, so a current on the bow may draw her ahead while it sets her sideways.
+test "a forward force from a current on the bow is accepted, if she's still set downstream" {
+  expect complaint(`"cx": -0.25, "cy": -0.85`, `"cx": 0.6, "cy": -0.85`) == "accepted"
+}
+
 test "parts that don't agree are refused" {
   expect complaint("Brage", "Atlas") == "two tugs are named Atlas"
   expect complaint(`"Stern"`, `"Bow"`) == "two stations are named Bow"
