@@ -1,3 +1,4 @@
+import random
 import ./samples { example, example_text }
 
 // Returns the complaint about the example, once a part of it has been changed.
@@ -50,6 +51,35 @@ test "a sideways coefficient of the wrong sign is refused, though the forward on
 // A hull acts as a wing, so a current on the bow may draw her ahead while it sets her sideways.
 test "a forward force from a current on the bow is accepted, if she's still set downstream" {
   expect complaint(`"cx": -0.25, "cy": -0.85`, `"cx": 0.6, "cy": -0.85`) == "accepted"
+}
+
+// A row and its opposite give opposite forces, so just one of them can be right.
+test "of any row and its opposite, the one that sets her downstream is accepted" (
+  seed: Int,
+  is_wind: Bool,
+) {
+  var rng = random.new(seed)
+  flow = Flow { from: rng.between(1, 359), speed_kn: 1.0 }
+  (cx, cy) = (rng.float() - 0.5, rng.float() - 0.5)
+  still = loads.Coefficients { from: 0, cx: 0.0, cy: 0.0, cn: 0.0 }
+  blank = loads.Coefficients { ..still, from: flow.from }
+  var sample = Job { ..example(), current: flow }
+  edit profile = if is_wind { sample.ship.above_water } else { sample.ship.below_water }
+  profile = Profile {
+    front_area_m2: F64(rng.between(1, 2000)),
+    side_area_m2: F64(rng.between(1, 10_000)),
+    coefficients: [still, blank, loads.Coefficients { ..still, from: 360 }],
+  }
+
+  accepted = [1.0, -1.0].filter_map(sign => {
+    row = "\{\"from\": {flow.from}, \"cx\": {sign * cx}, \"cy\": {sign * cy}, \"cn\": 0}"
+    read(json.encode(sample).replace(json.encode(blank), row)) catch _ { return none }
+  })
+
+  expect accepted.size == 1
+  load = if is_wind { accepted[0].wind_load(flow) } else { accepted[0].current_load() }
+  upstream = loads.force_at(Point { x_m: 0.0 }, F64(flow.from), 1.0)
+  expect load.forward * upstream.forward + load.starboard * upstream.starboard <= 0.0
 }
 
 test "parts that don't agree are refused" {
