@@ -45,7 +45,7 @@
 - Charts stop at 200 kn. A limit is a dash if the current can't be held in a calm, even if some
   wind would help to hold it.
 - Printed forces are rounded down to 0.1 t, and headings to the nearest degree.
-- A job is refused if it has an unknown field, a repeated name, a coefficient that would draw the
-  ship upstream, a position over 0.6 lengths from midships, or an attachment where its tug can do
-  nothing. So is a number far outside real life, such as a speed over 200 kn or a force over
-  10,000 t, and a force given more finely than to the kilogram.
+- A job is refused if it has an unknown field, a repeated name, a row of coefficients whose whole
+  force would draw the ship upstream, a position over 0.6 lengths from midships, or an attachment
+  where its tug can do nothing. So is a number far outside real life, such as a speed over 200 kn or
+  a force over 10,000 t, and a force given more finely than to the kilogram.

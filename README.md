@@ -67,6 +67,8 @@ points. So a tug on the port side pulls at about 270°, and pushes at about 90°
 They run from 0 to 360, or from 0 to 180 to be mirrored. With q = ½ × density × speed², the force is
 q × front area × `cx` forward and q × side area × `cy` to starboard. The moment about midships is
 q × side area × length × `cn`, bow to starboard. So a wind from starboard has a negative `cy`.
+A row whose force would draw her upstream is refused. That doesn't catch every wrong sign, and the
+sign of `cn` can't be checked at all.
 
 ## How it works
 

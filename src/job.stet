@@ -112,6 +112,8 @@ pub fn read(text: Str) -> Job {
   }
 
   ship = job.ship
+  check_signs("ship.above_water", ship.above_water)
+  check_signs("ship.below_water", ship.below_water)
   check_distinct("tugs", job.tugs.map(tug => tug.name))
   check_distinct("stations", ship.stations.map(station => station.name))
   check_distinct("thrusters", ship.thrusters.map(thruster => thruster.name))
@@ -123,6 +125,15 @@ pub fn read(text: Str) -> Job {
   }
 
   job
+}
+
+// Tables are published with either sign, and the wrong one would put the tugs on the wrong side.
+fn check_signs(field: Str, profile: Profile) {
+  row = profile.find_upstream_row() else return
+  fail Mistake {
+    message: "\"{field}.coefficients[{row}]\": would draw the ship upstream: "
+      + "cx is positive forward, and cy to starboard",
+  }
 }
 
 fn check_distinct(what: Str, names: [Name]) {

@@ -41,15 +41,7 @@ pub data Flow is Json { from: Degrees, speed_kn: Knots }
 
 pub type Coefficient = F64 where -100.0 <= it <= 100.0, "must be -100 to 100"
 
-// Tables are published with either sign, and the wrong one would put the tugs on the wrong side.
 pub data Coefficients is Json { from: Degrees, cx: Coefficient, cy: Coefficient, cn: Coefficient }
-  where pushes_downstream(from, cx, cy),
-    "would draw the ship upstream: cx is positive forward, and cy to starboard"
-
-fn pushes_downstream(from: Degrees, cx: F64, cy: F64) -> Bool {
-  angle = F64(from).to_radians()
-  cx * angle.cos() + cy * angle.sin() < 1e-9
-}
 
 pub type Table = List<Coefficients>
   where is_complete(it), "must rise from 0 to 180, or from 0 to 360"
@@ -78,6 +70,14 @@ pub fn Profile.load(self, flow: Flow, density: F64, length_m: F64) -> Load {
     starboard: pressure * @side_area_m2 * cy,
     moment: pressure * @side_area_m2 * length_m * cn,
   }
+}
+
+// Returns the position of the first row whose force has a part against its own flow.
+pub fn Profile.find_upstream_row(self) -> Size? {
+  @coefficients.find_where(row => {
+    angle = F64(row.from).to_radians()
+    @front_area_m2 * row.cx * angle.cos() + @side_area_m2 * row.cy * angle.sin() > 1e-6
+  })
 }
 
 // A table that ends at 180 is mirrored for the port side.

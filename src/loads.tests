@@ -6,10 +6,12 @@ const half_table = `
    {"from": 180, "cx": 0.6, "cy": 0, "cn": 0}]
   `
 
+fn profile_of(rows: Str) -> Profile {
+  Profile { front_area_m2: 1000.0, side_area_m2: 5000.0, coefficients: json.decode<Table>(rows) }
+}
+
 fn wind_load(rows: Str, from: Degrees, speed_kn: Knots) -> Load {
-  coefficients = json.decode<Table>(rows)
-  profile = Profile { front_area_m2: 1000.0, side_area_m2: 5000.0, coefficients }
-  profile.load(Flow { from, speed_kn }, 1.225, 200.0)
+  profile_of(rows).load(Flow { from, speed_kn }, 1.225, 200.0)
 }
 
 fn Load.rounded(self) -> (F64, F64, F64) {
@@ -35,16 +37,20 @@ test "a table that goes all round isn't mirrored" {
   expect wind_load(half_table.replace("]", rest), 270, 30.0).rounded() == (0.0, 37.2, 0.0)
 }
 
-test "a table that's incomplete, out of order or of the wrong sign is refused" {
+test "a table that's incomplete or out of order is refused" {
   rows = each(
     copy "[]",
     half_table.replace(`"from": 0,`, `"from": 5,`),
     half_table.replace("180", "170"),
     half_table.replace(`"from": 90`, `"from": 0`),
-    half_table.replace("-1.0", "1.0"),
-    half_table.replace("-0.8", "0.8"),
   )
   expect json.decode<Table>(rows) fails json.Error { .. }
+}
+
+test "a row of the wrong sign is found" {
+  expect profile_of(half_table).find_upstream_row() is none
+  expect profile_of(half_table.replace("-0.8", "0.8")).find_upstream_row() == 0
+  expect profile_of(half_table.replace("-1.0", "1.0")).find_upstream_row() == 1
 }
 
 test "a force turns the ship by where it acts" {
