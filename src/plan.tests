@@ -39,6 +39,20 @@ test "with no tugs or stations, only a calm is held" {
   expect make(sample).is_held
 }
 
+fn Plan.total_t(self) -> F64 {
+  F64(@orders.tugs.sum(order => order.effort.force) + @orders.thrusters.sum(effort => effort.force))
+}
+
+test "a tug with pull to spare doesn't fight the thruster, if its station lets it do better" {
+  var sample = samples.example()
+  sample.wind = Flow { from: 150, speed_kn: 20.0 }
+  sample.current = Flow { from: 170, speed_kn: 1.0 }
+  sample.ship.thrusters.truncate(1)
+  sample.ship.stations = [line(-70.0), line(128.0, 315, 285)]
+  sample.tugs = tugs_of([60, 60])
+  expect make(sample).total_t().is_near(46.7, 0.1)
+}
+
 test "in a calm, a tug stands by where it would help if the wind rose" {
   var sample = barge([line(100.0), line(0.0), line(-100.0)], tugs_of([50]))
   sample.wind.speed_kn = 0.0
