@@ -164,6 +164,22 @@ test "nor does it with tugs and thrusters all at work in a current" (seed: Int) 
   expect_best_by_the_model(sample)
 }
 
+test "no other work at the same stations holds her with less force in all" (seed: Int) {
+  var sample = drawn(seed, 4, 5), rng = random.new(seed)
+  sample.ship.thrusters = job.ThrusterKind.all.map(kind => samples.drawn_thruster(edit rng, kind))
+  fit_weather(edit sample, random_orders(sample, edit rng))
+  plan = make(sample)
+  holding = holding_answer(sample, posts.all_posts(sample)) else panic("the weather fits")
+  question = Question { goal: :least_effort, wind: sample.wind, max_load: min(holding.load, 1.0) }
+  placed = posts_on_station(sample, plan.orders.tugs)
+  for placing in every_placing(sample) {
+    if not placing.all(post => placed.has(post)) { continue }
+    other = balance.solve(sample, placing, question)
+    if other.unbalanced_t > 1e-7 { continue }
+    expect plan.total_t() <= Plan { orders: orders_of(other), is_held: true }.total_t() + 0.11
+  }
+}
+
 test "a load of less than a kilogram is held, by tugs that are given work" {
   plan = make(samples.off_center(each(0.8, 1.0, 1.5, 2.0)))
   expect plan.is_held and plan.orders.have_tugs_working()
