@@ -26,12 +26,13 @@
 ## Other rules
 - "Noticeably" in rule 4 is 0.05% of a tug's pull. Limits are found to about 0.02 kn and printed
   rounded down. A limit stops at the first wind that can't be held, however narrow the gap.
-  A very long search settles for 1% of the pull, 1% of the wind speed, or 1 t left unbalanced.
+  A very long search settles for 1% of the pull, 1% of the wind speed, or 1 t of force.
 - The ship counts as held if at most 0.1 kg is left unbalanced. Any more needs a tug, even though
   its force may be printed as 0.0 t. A limit uses that allowance to reach the forecast, and
   otherwise stops where the exact balance does.
 - Once the stations are chosen, the tugs and thrusters use the least total force that doesn't work
-  the hardest-worked tug harder.
+  the hardest-worked tug harder, to within 0.1 t. If she isn't held, that's only the least for the
+  kind of work and the range of headings that each tug was given.
 - The placing is chosen for the forecast, and not for the loss of a tug. Among equally good ones
   the choice is arbitrary, so another might withstand a loss better.
 - A tug with no work stands by at a free station, by preference one that helps if the wind rises.

@@ -37,6 +37,11 @@ pub fn Answer.is_held(self) -> Bool { @unbalanced_t <= negligible_t }
 
 pub fn Answer.posts(self) -> List<Post> { @work.map(one => one.post) }
 
+// The total force of the tugs and thrusters.
+pub fn Answer.effort_t(self) -> F64 {
+  @work.sum(one => one.force.length()) + @thrusts.sum(thrust => thrust.length())
+}
+
 // What a column stands for. One unit of a tug's or a thruster's column is `force`.
 type Unknown = tug(post: Size, force: Force) | thruster(index: Size, force: Force) | load | wind
 

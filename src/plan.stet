@@ -16,7 +16,16 @@ pub fn make(job: Job) -> Plan {
 
   available = posts.all_posts(job)
   holding = holding_answer(job, available)
-  answer = without_waste(job, holding else search.least_unbalanced(job, available))
+  var answer = without_waste(job, holding else search.least_unbalanced(job, available))
+  var placed = orders_of(answer).tugs
+  placed.append(standing_by(job, placed))
+
+  // Other work at the same stations may hold her with less force in all.
+  if holding is some(lightest) {
+    answer =
+      search.least_effort(job, posts_on_station(job, placed), min(lightest.load, 1.0), answer)
+  }
+
   var given = orders_of(answer)
 
   // Tugs that are needed mustn't all seem idle, so the largest force is at least a kilogram.
@@ -25,7 +34,11 @@ pub fn make(job: Job) -> Plan {
     effort.force = max(effort.force, 0.001)
   }
 
-  given.tugs.append(standing_by(job, given.tugs))
+  for order in placed {
+    if given.tugs.any(working => working.tug == order.tug) { continue }
+    given.tugs.push(TugOrder { ..order, effort: Effort { ..order.effort, force: 0 } })
+  }
+
   given.tugs.sort_by(order => order.tug)
   checked(job, job.wind, Plan { orders: given, is_held: holding is not none })
 }

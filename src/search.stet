@@ -9,6 +9,7 @@ import ./posts { Post, can_replace }
 pub const load_tolerance = 0.0005
 pub const speed_tolerance_kn = 0.02
 const unbalanced_tolerance_t = 0.02
+const effort_tolerance_t = 0.1
 
 // With many tugs of nearly the same pull, there are millions of nearly equal placings. After this
 // many steps, a search that has an answer only looks for one that's clearly better. It never gives
@@ -17,6 +18,7 @@ const patience = 5000
 const clear_load_gain = 0.01
 const clear_speed_ratio = 1.01
 const clear_unbalanced_gain_t = 1.0
+const clear_effort_gain_t = 1.0
 
 // Returns the answer in which the hardest-worked tug is least loaded, if any holds the ship with
 // no tug above `max_load`.
@@ -36,8 +38,15 @@ pub fn strongest_wind(job: Job, posts: [Post], top: Flow) -> Answer? {
   best(job, posts, Question { goal: :strongest_wind, wind: top })
 }
 
-fn best(job: Job, posts: [Post], question: Question) -> Answer? {
-  var search = Search { job, question }
+// Returns the answer that holds the ship with the least total force and no tug above `max_load`.
+// `known` is one that holds her so.
+pub fn least_effort(job: Job, posts: [Post], max_load: F64, take known: Answer) -> Answer {
+  best(job, posts, Question { goal: :least_effort, wind: job.wind, max_load }, known)
+    else panic("an answer is only replaced by a better one")
+}
+
+fn best(job: Job, posts: [Post], question: Question, take known: Answer? = none) -> Answer? {
+  var search = Search { job, question, best: known }
   search.explore(posts)
   search.best
 }
@@ -90,7 +99,11 @@ fn Search.is_promising(self, bound: Answer) -> Bool {
       speed > known_speed + speed_tolerance_kn
         and (is_patient or speed > known_speed * clear_speed_ratio)
     }
-    :least_effort | :weakest_wind => panic("these are only asked once the posts are chosen")
+    :least_effort => {
+      gain = known.effort_t() - bound.effort_t()
+      gain > if is_patient { effort_tolerance_t } else { clear_effort_gain_t }
+    }
+    :weakest_wind => panic("this is only asked once the posts are chosen")
   }
 }
 
