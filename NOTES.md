@@ -8,6 +8,19 @@
   enter less thrust.
 - **Is there a safety margin?** The spec gives none, so none is added: a tug may work at 100% of
   the pull that was entered.
+- **Should the tugs and stations be chosen to withstand a loss?** They're chosen for the lightest
+  load in the forecast, so the advice on a loss errs on the safe side. The example with
+  `--from 280 --wind 25` says to order 4, though Atlas, Brage and Dolly would do. With
+  `--from 30 --wind 38` it has no safe choice, though another placing withstands 39.5 kn with any
+  one lost. The alternative is a second search, and a second placing in the report.
+- **Should HELD warn when only the wind holds her against the current?** It doesn't. Give the
+  example a current of 2 kn from 270°, and 45 kn from 090° is HELD, with exit code 0, though she'd
+  be lost in a lull. Only the limits show that. The alternative is a line under the verdict.
+- **How little force should count as none?** It's 0.1 kg, far below what a pilot would notice. So a
+  current of 0.01 kn that a lone tug can't cancel exactly may bring its limit down to 0.0 or a dash.
+  The alternative is an allowance such as 0.1 t, in the limits as well as the verdict.
+- **What does `"attachments": []` mean?** The tug can take no station. The alternatives are to let
+  it take any, or to refuse the job.
 
 ## Rules that must always hold
 1. No tug is sent to two stations, and no station gets two tugs.
@@ -33,9 +46,9 @@
 - Once the stations are chosen, the tugs and thrusters use the least total force that doesn't work
   the hardest-worked tug harder, to within 0.1 t. If she isn't held, that's only the least for the
   kind of work and the range of headings that each tug was given.
-- The placing is chosen for the forecast, and not for the loss of a tug. Among equally good ones
-  the choice is arbitrary, so another might withstand a loss better.
+- Among equally good placings, the choice is arbitrary.
 - A tug with no work stands by at a free station, by preference one that helps if the wind rises.
+  "No station free" means none that this tug can take.
 - A tug that stays on its station may still change its heading, and between pushing and pulling.
   It pushes as hard as it pulls.
 - If the ship can't be held, the orders leave the least sum of forward force, sideways force, and

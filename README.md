@@ -52,7 +52,7 @@ of midships and to starboard of the centerline. Forces are in tonnes.
 | Field | What it holds |
 |-|-|
 | `wind`, `current` | `speed_kn`, and `from`, the direction that it comes from |
-| `tugs` | Each has a `name` and `pull_t`. It can take any station, unless it lists `attachments`. Each of those names a `station`, and may restrict the tug there with `only` (`"pull"` or `"push"`) and its own `angles` |
+| `tugs` | Each has a `name` and `pull_t`. It can take any station, or if it has `attachments`, only those. Each names a `station`, and may restrict the tug there with `only` (`"pull"` or `"push"`) and its own `angles` |
 | `ship.name`, `ship.length_m` | The length is the one that `cn` is based on |
 | `ship.stations` | Each has a `name`, a position `at`, and `pull`, `push` or both. Each of those has `angles` and `rating_t` |
 | `ship.thrusters` | Optional. Each has a `name`, `at`, `thrust_t` and a `kind`: `"tunnel"` (to either side), `"azimuth"` (all round) or `"propeller"` (ahead, and astern if it has `astern_t`) |
@@ -75,9 +75,10 @@ sign of `cn` can't be checked at all.
 With each tug's station and sector chosen, the balance is a linear program (src/balance.stet). A
 branch-and-bound search makes that choice (src/search.stet), and a separate check judges the answer
 (src/orders.stet). Another judges the ranges of winds behind each limit (src/ranges.stet), and
-src/findings.stet gathers the results for the report. The example takes about 10 ms. Eight tugs of
-different pulls at twelve stations can take several seconds. Nine or more that are heavily loaded
-can take over a minute.
+src/findings.stet gathers the results for the report. The example takes about 10 ms. Ten tugs at
+twelve stations take up to a few seconds. At sixteen stations, eight tugs of nearly equal pulls can
+take half a minute when they're heavily loaded, and ten can take minutes. Choosing among 28 tugs
+that all have different attachments takes about a minute.
 
 ## What's proved, checked and tested
 
@@ -95,9 +96,9 @@ winds behind a limit, with each tug kept to one station, one kind of work and on
 - Every wind from a calm up to a charted limit is inside one of those checked ranges, with no gap.
   That the winds inside a range can be held if its ends can is argued in src/ranges.stet, and
   tested.
-- The same goes for a chart's "One lost", without each tug whose loss is tried. A tug with a station
-  is only skipped if one that's tried is as strong and can do all its work. That its own loss is
-  then no worse is only tested.
+- The same goes for a chart's "One lost". It covers the loss of each tug that has a station, or else
+  of one that's as strong and can do all its work. That losing the lesser tug is no worse is only
+  tested, and can fail where a fraction of a kilogram decides the limit.
 - Some number of tugs is found to hold her just when she's called held, and then so is every greater
   number. That number is 0 just when the orders have no work for the tugs.
 - If she isn't held, both charts' limits from that direction are below the forecast. No limit on
