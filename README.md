@@ -76,7 +76,7 @@ With each tug's station and sector chosen, the balance is a linear program (src/
 branch-and-bound search makes that choice (src/search.stet), and a separate check judges the answer
 (src/orders.stet). Another judges the ranges of winds behind each limit (src/ranges.stet), and
 src/findings.stet gathers the results for the report. The example takes about 10 ms. Ten tugs at
-twelve stations take up to a few seconds. At sixteen stations, eight tugs of nearly equal pulls can
+twelve stations usually take seconds. At sixteen stations, eight tugs of nearly equal pulls can
 take half a minute when they're heavily loaded, and ten can take minutes. Choosing among 28 tugs
 that all have different attachments takes about a minute.
 
