@@ -53,6 +53,41 @@ test "a tug with pull to spare doesn't fight the thruster, if its station lets i
   expect make(sample).total_t().is_near(46.7, 0.1)
 }
 
+// A station where a tug can pull to starboard or push to port, but do nothing ahead or astern.
+fn abeam(x_m: F64) -> job.Station {
+  job.Station { ..line(x_m, 90, 90, 80), push: line(x_m, 270, 270, 80).pull }
+}
+
+test "when she isn't held, a tug that would stand by takes over work that it can do with less" {
+  var sample = samples.example()
+  sample.wind = Flow { from: 20, speed_kn: 15.0 }
+  sample.current.speed_kn = 0.0
+  sample.ship.thrusters = []
+  sample.ship.stations = [abeam(0.0), abeam(-90.0), abeam(-140.0)]
+  sample.tugs = tugs_of([40, 70, 40])
+  for index, edit tug in sample.tugs {
+    tug.attachments = samples.pieces(sample.ship.stations[index], [0, 360])
+  }
+
+  plan = make(sample)
+  expect not plan.is_held
+  expect plan.orders.tugs.map(order => F64(order.effort.force).round_to(1)) == [14.2, 0.0, 3.5]
+  expect plan.orders.unbalanced(sample, sample.wind).tonnes(sample.ship.length_m).round_to(1) == 3.3
+}
+
+// Once she's no longer turning, each tonne at her very end adds as much to the moment as it takes
+// from the sideways force.
+test "no force is spent on trading one unbalanced load for an equal one" {
+  var sample = samples.example()
+  sample.wind = Flow { from: 29, speed_kn: 33.0 }
+  sample.current = Flow { from: 172, speed_kn: 2.0 }
+  _ = sample.ship.thrusters.remove(0)
+  sample.tugs = tugs_of([60, 60])
+  plan = make(sample)
+  expect not plan.is_held and plan.total_t().is_near(113.3, 0.1)
+  expect plan.orders.unbalanced(sample, sample.wind).tonnes(sample.ship.length_m).round_to(1) == 6.7
+}
+
 test "in a calm, a tug stands by where it would help if the wind rose" {
   var sample = barge([line(100.0), line(0.0), line(-100.0)], tugs_of([50]))
   sample.wind.speed_kn = 0.0
