@@ -3,6 +3,7 @@ import ./job { Limit }
 import ./loads { Coefficients, Load }
 import ./model { can_hold }
 import ./samples { barge, drawn, every_placing, line, tugs_of }
+import ./thrift
 
 fn Plan.efforts(self) -> List<(Int, Tonnes)> {
   @orders.tugs.map(order => (order.effort.heading, order.effort.force))
@@ -213,6 +214,44 @@ test "no other work at the same stations holds her with less force in all" (seed
     if other.unbalanced_t > 1e-7 { continue }
     expect plan.total_t() <= Plan { orders: orders_of(other), is_held: true }.total_t() + 0.11
   }
+}
+
+fn expect_no_waste(sample: Job) {
+  plan = make(sample)
+
+  // A kilogram more unbalanced can save tonnes, so the judge is given figures that aren't rounded.
+  available = posts.all_posts(sample)
+  found = holding_answer(sample, available) else search.least_unbalanced(sample, available)
+  exact = balance.solve(sample, found.posts(), Question { goal: :lightest_load, wind: sample.wind })
+  left = plan.orders.unbalanced(sample, sample.wind).tonnes(sample.ship.length_m)
+  expect left <= exact.unbalanced_t + 0.01
+  expect plan.orders.hardest_load(sample) <= exact.load + 0.0001
+
+  placed = posts_on_station(sample, plan.orders.tugs)
+  for placing in every_placing(sample) {
+    // A tug with a post may still do nothing, so there's no need to try it without one.
+    if placing.count(post => placed.has(post)) < plan.orders.tugs.size { continue }
+    least = thrift.least_force(sample, placing, exact.load, exact.unbalanced_t) else continue
+    expect plan.total_t() <= least + 0.105
+  }
+}
+
+test "held or not, no other work at the same stations does as well with less force" (seed: Int) {
+  expect_no_waste(drawn(seed, 4, 5))
+}
+
+// Waste is rare unless some tugs have pull to spare, or one is at her very end, where different
+// loads can be left unbalanced for the same sum.
+test "nor does it where many kinds of work come equally close to holding her" (seed: Int) {
+  var sample = drawn(seed, 1, 1), rng = random.stream(seed, 1)
+  sample.ship.thrusters.retain(thruster => thruster.kind == :tunnel)
+  sample.ship.stations = List.filled_by(4, index => job.Station {
+    ..abeam(F64(rng.between(-5, 5)) * sample.ship.length_m / 10.0),
+    name: "S{index}",
+  })
+
+  sample.tugs = tugs_of(List.filled_by(4, _ => Limit(Tonnes(rng.between(1, 7) * 10))))
+  expect_no_waste(sample)
 }
 
 test "a load of less than a kilogram is held, by tugs that are given work" {
