@@ -1,6 +1,10 @@
 # Notes
 
 ## Open questions about the spec
+- **Does "no more unbalanced" in rule 8 mean the sum, or each of its three parts?** It's taken as the
+  sum that the closest orders are chosen by. So a tug at her very end doesn't work just to turn a
+  sideways force into an equal moment, and the verdict lists what the cheaper orders leave. The
+  alternative is to keep the three parts that were found first, whatever force they take.
 - **May the other tugs change stations when one is lost?** The spec doesn't say, so both answers
   are charted. The first chart keeps them where they are, as when a line parts.
 - **Do the thrusters count as "hardest-worked"?** No, only tugs do. So a thruster is run up to
@@ -35,6 +39,9 @@
 7. The parts of a report agree. Tugs are advised only if she's held, and "no work for the tugs" goes
    with "no tugs are needed". If she isn't held, the limits from that direction are below the
    forecast. Neither losing a tug nor keeping the tugs on station raises a limit.
+8. Held or not, no other work at the chosen stations, those of tugs that stand by included, saves
+   over 0.1 t of the tugs' and thrusters' total force while leaving no more unbalanced and working
+   the hardest-worked tug no harder.
 
 ## Other rules
 - "Noticeably" in rule 4 is 0.05% of a tug's pull. Limits are found to about 0.02 kn and printed
@@ -43,9 +50,6 @@
 - The ship counts as held if at most 0.1 kg is left unbalanced. Any more needs a tug, even though
   its force may be printed as 0.0 t. A limit uses that allowance to reach the forecast, and
   otherwise stops where the exact balance does.
-- Once the stations are chosen, the tugs and thrusters use the least total force that doesn't work
-  the hardest-worked tug harder, to within 0.1 t. If she isn't held, that's only the least for the
-  kind of work and the range of headings that each tug was given.
 - Among equally good placings, the choice is arbitrary.
 - A tug with no work stands by at a free station, by preference one that helps if the wind rises.
   "No station free" means none that this tug can take.

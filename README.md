@@ -115,6 +115,9 @@ sections together, is only tested.
   a limit isn't too low. Random jobs of up to three tugs and four stations, with thrusters and a
   current, are set against a model that has no search or linear program (src/model.tests). Those of
   up to four tugs and six stations are set against weather that's made to fit known orders.
+- That no other work at the same stations would save force, whether she's held or not. Random jobs
+  of up to four tugs are set against a judge that tries all of it at every whole degree, and shares
+  the solver's simplex method (src/thrift.tests).
 - The printed orders. Those of random jobs, with attachments and thrusters, are read back from the
   text and held to the rules and the balance (src/printed.tests).
 - That no fewer tugs would do, which tugs are best, and the loads and limits in their table.

@@ -15,8 +15,9 @@ import ./simplex { Column, Entry, Prices }
 pub type Goal = least_unbalanced | lightest_load | least_effort | strongest_wind | weakest_wind
 
 // If the goal is a wind, its speed is chosen from 0 up to that of `wind`. No tug may use more than
-// `max_load` of its pull.
-pub data Question { goal: Goal, wind: Flow, max_load: F64 = 1.0 }
+// `max_load` of its pull. Up to `may_leave_t` may be left unbalanced if that saves effort.
+pub data Question { goal: Goal, wind: Flow, max_load: F64 = 1.0, may_leave_t: F64 = 0.0 }
+  where may_leave_t == 0.0 or goal == :least_effort
 
 // In tonnes, with x forward and y to starboard.
 pub type Force = Vec2<F64>
@@ -33,7 +34,9 @@ const negligible_t = 1e-4
 // negligible can add up to one that isn't.
 const smallest_work_t = 1e-6
 
-pub fn Answer.is_held(self) -> Bool { @unbalanced_t <= negligible_t }
+pub fn Answer.is_held(self) -> Bool { @leaves_at_most(0.0) }
+
+pub fn Answer.leaves_at_most(self, tonnes: F64) -> Bool { @unbalanced_t <= tonnes + negligible_t }
 
 pub fn Answer.posts(self) -> List<Post> { @work.map(one => one.post) }
 
@@ -43,11 +46,16 @@ pub fn Answer.effort_t(self) -> F64 {
 }
 
 // What a column stands for. One unit of a tug's or a thruster's column is `force`.
-type Unknown = tug(post: Size, force: Force) | thruster(index: Size, force: Force) | load | wind
+type Unknown =
+  | tug(post: Size, force: Force)
+  | thruster(index: Size, force: Force)
+  | load
+  | wind
+  | unbalanced(row: Size, sign: F64)
 
 data Drive { thruster: Size, sector: Sector, limit_t: F64 }
 
-// The rows are the three balances, the wind's limit, and then a limit for each thruster, tug and
+// The rows are the three balances, the goal's limit, and then a limit for each thruster, tug and
 // station. To find the lightest load, each tug and station also has a row that keeps it under that.
 type Program {
   job: read Job,
@@ -62,9 +70,11 @@ type Program {
 }
 
 const balance_rows = 3
-const wind_row = 3
 
-fn Program.thruster_row(self, thruster: Size) -> Size { wind_row + 1 + thruster }
+// This limits the wind if the goal is a wind, and otherwise what's left unbalanced to save effort.
+const goal_row = 3
+
+fn Program.thruster_row(self, thruster: Size) -> Size { goal_row + 1 + thruster }
 fn Program.tug_row(self, tug: Size) -> Size { @thruster_row(@job.ship.thrusters.size) + tug }
 fn Program.station_row(self, station: Size) -> Size { @tug_row(@job.tugs.size) + station }
 fn Program.first_load_row(self) -> Size { @station_row(@job.ship.stations.size) }
@@ -117,7 +127,9 @@ fn Program.targets(self) -> List<F64> {
 
   var targets = List<F64>()
   targets.extend(@balances(fixed.times(-1.0)))
-  targets.push(@wind_units)
+  targets.push(
+    if @question.goal.is_a_wind() { @wind_units } else { @question.may_leave_t / @unit_t }
+  )
   targets.grow_to(@first_load_row(), 1.0)
   targets.grow_by(@load_rows(), 0.0)
   targets
@@ -176,7 +188,7 @@ fn Program.best_column(self, prices: Prices) -> Column<Unknown>? {
     if gain > best_gain { (best, best_gain) = (:thruster(drive.thruster, force), gain) }
   }
 
-  if @goal_unknown() is some(unknown) {
+  if @goal_unknown(prices) is some(unknown) {
     column = @column(unknown)
     if column.gain(prices) > best_gain { return column }
   }
@@ -184,10 +196,14 @@ fn Program.best_column(self, prices: Prices) -> Column<Unknown>? {
   @column(try best)
 }
 
-fn Program.goal_unknown(self) -> Unknown? {
+fn Program.goal_unknown(self, prices: Prices) -> Unknown? {
   match @question.goal {
     :lightest_load => :load
     :strongest_wind | :weakest_wind => :wind
+    :least_effort if @question.may_leave_t > 0.0 => {
+      row = try prices.rows[..balance_rows].find_max_by(price => price.abs())
+      :unbalanced(row, prices.rows[row].sign())
+    }
     :least_unbalanced | :least_effort => none
   }
 }
@@ -219,12 +235,17 @@ fn Program.column(self, unknown: Unknown) -> Column<Unknown> {
     }
     :wind => {
       var entries = @load_entries(@strongest_wind.times(1.0 / @wind_units))
-      entries.push(Entry { row: wind_row, amount: 1.0 })
+      entries.push(Entry { row: goal_row, amount: 1.0 })
       Column {
         tag: unknown,
         cost: if @question.goal == :weakest_wind { 1.0 } else { -1.0 },
         entries,
       }
+    }
+    :unbalanced(row, sign) => Column {
+      tag: unknown,
+      cost: 0.0,
+      entries: [Entry { row, amount: sign }, Entry { row: goal_row, amount: 1.0 }],
     }
   }
 }
@@ -243,12 +264,14 @@ fn Program.answer(self, optimum: simplex.Optimum<Unknown>) -> Answer {
   var forces = List.filled(@posts.size, Force.zero())
   var thrusts = List.filled(@job.ship.thrusters.size, Force.zero())
   var load = 0.0, wind_share = if @question.goal.is_a_wind() { 0.0 } else { 1.0 }
+  var unbalanced = optimum.missed
   for (unknown, value) in optimum.values {
     match unknown {
       :tug(index, force) => forces[index] += force * value
       :thruster(index, force) => thrusts[index] += force * value
       :load => load = value
       :wind => wind_share = value / @wind_units
+      :unbalanced(_, _) => unbalanced += value
     }
   }
 
@@ -261,6 +284,6 @@ fn Program.answer(self, optimum: simplex.Optimum<Unknown>) -> Answer {
     thrusts,
     wind: Flow { ..@question.wind, speed_kn: @question.wind.speed_kn * wind_share.sqrt() },
     load,
-    unbalanced_t: optimum.missed * @unit_t,
+    unbalanced_t: unbalanced * @unit_t,
   }
 }

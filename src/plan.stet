@@ -16,16 +16,13 @@ pub fn make(job: Job) -> Plan {
 
   available = posts.all_posts(job)
   holding = holding_answer(job, available)
-  var answer = without_waste(job, holding else search.least_unbalanced(job, available))
-  var placed = orders_of(answer).tugs
+  eased = without_waste(job, holding else search.least_unbalanced(job, available))
+  var placed = orders_of(eased).tugs
   placed.append(standing_by(job, placed))
 
-  // Other work at the same stations may hold her with less force in all.
-  if holding is some(lightest) {
-    answer =
-      search.least_effort(job, posts_on_station(job, placed), min(lightest.load, 1.0), answer)
-  }
-
+  // Other work at the same stations may do as well with less force in all.
+  max_load = min(holding?.load else eased.load, 1.0)
+  answer = search.least_effort(job, posts_on_station(job, placed), max_load, eased)
   var given = orders_of(answer)
 
   // Tugs that are needed mustn't all seem idle, so the largest force is at least a kilogram.
@@ -82,6 +79,7 @@ pub fn posts_on_station(job: Job, given: [TugOrder]) -> List<Post> {
 }
 
 // The search only cares about the hardest-worked tug, so the others may be fighting each other.
+// The result's `load` is the lightest at which these posts come as close to holding her.
 fn without_waste(job: Job, found: Answer) -> Answer {
   chosen = found.posts()
   lightest = balance.solve(job, chosen, Question { goal: :lightest_load, wind: job.wind })
@@ -89,7 +87,8 @@ fn without_waste(job: Job, found: Answer) -> Answer {
   eased = balance.solve(job, chosen, Question { goal: :least_effort, wind: job.wind, max_load })
 
   // A tiny `max_load` can be lost in the solver's noise.
-  if found.is_held() and not eased.is_held() { found } else { eased }
+  if found.is_held() and not eased.is_held() { return found }
+  Answer { ..eased, load: lightest.load }
 }
 
 // It's better to stop than to give a pilot an answer that breaks a rule.

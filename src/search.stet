@@ -38,10 +38,11 @@ pub fn strongest_wind(job: Job, posts: [Post], top: Flow) -> Answer? {
   best(job, posts, Question { goal: :strongest_wind, wind: top })
 }
 
-// Returns the answer that holds the ship with the least total force and no tug above `max_load`.
-// `known` is one that holds her so.
+// Returns the answer with the least total force, of those that have no tug above `max_load` and
+// come as close to holding the ship as `known`, which is one of them.
 pub fn least_effort(job: Job, posts: [Post], max_load: F64, take known: Answer) -> Answer {
-  best(job, posts, Question { goal: :least_effort, wind: job.wind, max_load }, known)
+  may_leave_t = if known.is_held() { 0.0 } else { known.unbalanced_t }
+  best(job, posts, Question { goal: :least_effort, wind: job.wind, max_load, may_leave_t }, known)
     else panic("an answer is only replaced by a better one")
 }
 
@@ -80,7 +81,10 @@ fn Search.keep(edit self, answer: Answer) {
 }
 
 fn Search.is_promising(self, bound: Answer) -> Bool {
-  if @question.goal != :least_unbalanced and not bound.is_held() { return false }
+  if @question.goal != :least_unbalanced and not bound.leaves_at_most(@question.may_leave_t) {
+    return false
+  }
+
   known = @best else return true
   is_patient = @steps <= patience
   match @question.goal {
