@@ -68,6 +68,47 @@ test "the advice on how many tugs to order" {
   expect advice(sample) == "No tugs are needed."
 }
 
+const no_spare = "No choice below is safe against the loss of a tug."
+
+test "the advice says how many tugs hold her if the wind drops" {
+  expect advice(samples.wind_against_current(25.0, 1.0))
+    == "Order at least 1 tug. Order 3 to hold her in a lull. {no_spare}"
+}
+
+test "the advice says if none do, whether she's lost in a calm or only in some lighter wind" {
+  expect advice(each(samples.wind_against_current(45.0, 2.0), samples.with_gap_below_forecast()))
+    == "Order at least 1 tug. No choice below is safe in a lull. {no_spare}"
+}
+
+// Adds a stern thruster, and keeps one tug for each end.
+fn well_equipped(wind_kn: Knots, current_kn: Knots) -> Job {
+  var sample = samples.wind_against_current(wind_kn, current_kn)
+  sample.ship.thrusters.insert(1, Thruster {
+    name: "Stern thruster",
+    kind: :tunnel,
+    at: loads.Point { x_m: -120.0 },
+    thrust_t: 15,
+    astern_t: none,
+  })
+
+  sample.tugs.truncate(2)
+  sample.tugs[0].attachments = [job.Attachment { station: "Stern", only: none }]
+  sample.tugs[1].attachments = [job.Attachment { station: "Bow", only: none }]
+  sample
+}
+
+test "a lull may need tugs though the forecast needs none" {
+  expect advice(well_equipped(25.0, 1.0))
+    == "No tugs are needed. Order 2 to hold her in a lull. {no_spare}"
+}
+
+test "a limit that's only below the forecast once it's rounded brings no word of a lull" {
+  sample = well_equipped(34.02, 0.0)
+  text = whole(sample, findings.make(sample, 360))
+  expect text.contains("91%        34.0 ") and text.contains("090°*      34.0 ")
+  expect not text.contains("lull")
+}
+
 // In the first, two of the three balances are exactly 0 from the start. In the second, one tug is
 // ten thousand times as strong as another.
 const cycling: Str = embed "../test/jobs/cycling.json"

@@ -115,6 +115,22 @@ pub fn off_center(speed_kn: loads.Knots) -> Job {
   sample
 }
 
+// The example in a wind from starboard, which helps to hold her against a current from port.
+pub fn wind_against_current(wind_kn: loads.Knots, current_kn: loads.Knots) -> Job {
+  Job {
+    ..example(),
+    wind: Flow { from: 90, speed_kn: wind_kn },
+    current: Flow { from: 270, speed_kn: current_kn },
+  }
+}
+
+// A ship that's held in a calm and in her forecast of 32 knots, but not in 17.
+pub fn with_gap_below_forecast() -> Job {
+  job.read(wide_gap) catch e { panic("{e.message}") }
+}
+
+const wide_gap: Str = embed "../test/jobs/wide-gap.json"
+
 // The example in a faint beam current, with one tug on a line near the bow thruster. The two have
 // almost the same lever, so a fraction of a degree decides which way the line should lead.
 pub fn beside_the_thruster(at: Point, angles: Arc) -> Job {
