@@ -1,6 +1,8 @@
 import random
 import ./job { Limit }
 import ./limits { Loss }
+import ./model
+import ./posts
 import ./printed { expect_sound_orders }
 import ./samples { barge, drawn, line, tugs_of }
 
@@ -107,6 +109,58 @@ test "a limit that's only below the forecast once it's rounded brings no word of
   text = whole(sample, findings.make(sample, 360))
   expect text.contains("91%        34.0 ") and text.contains("090°*      34.0 ")
   expect not text.contains("lull")
+}
+
+// With `is_close`, the forecast is within a hundredth of a knot below the limit.
+fn job_for_a_lull(seed: Int, is_close: Bool) -> Job {
+  var sample = samples.drawn_opposed(seed, 3, 4)
+  if is_close
+      and limits.wind_limit(sample, posts.all_posts(sample), sample.wind.from) is some(top) {
+    sample.wind.speed_kn = (top * 100.0).floor() / 100.0
+  }
+
+  sample
+}
+
+fn is_short(sample: Job, row: Row) -> Bool { (row.limit else -1.0) < sample.wind.speed_kn }
+
+// Asks the model, which knows nothing of the limits.
+fn expect_held_in_a_lull(sample: Job, given: [TugOrder]) {
+  placed = plan.posts_on_station(sample, given)
+  placings = samples.every_placing(sample).filter(placing => placing.all(post => placed.has(post)))
+  for sixteenths in 0..16 {
+    lighter = Flow { ..sample.wind, speed_kn: sample.wind.speed_kn * F64(sixteenths) / 16.0 }
+    expect model.can_hold(sample, placings, lighter, slack_t: 0.0002)
+  }
+}
+
+test "the tugs that are advised hold her in any lighter wind, or the advice says that none do" (
+  seed: Int,
+  is_close: Bool,
+) {
+  sample = job_for_a_lull(seed, is_close)
+  found = findings.make(sample, 360)
+  said = whole(sample, found).split_text("\n\n").list()[4].lines()[0]
+  fewest = found.teams.filter_map(team => team).first() else {
+    expect said == "No choice of these tugs can hold her."
+    return
+  }
+
+  expect said.count("lull") == if is_short(sample, fewest.limits) { 1 } else { 0 }
+  for count, best in found.teams {
+    team = best else continue
+    if is_short(sample, team.limits) { continue }
+    if team != fewest {
+      expect said.contains(". Order {count} to hold her in a lull. ")
+    }
+
+    var ordered = copy sample
+    ordered.keep_tugs(team.names)
+    expect_held_in_a_lull(ordered, plan.make(ordered).orders.tugs)
+    return
+  }
+
+  expect said.contains(". No choice below is safe in a lull. ")
 }
 
 // In the first, two of the three balances are exactly 0 from the start. In the second, one tug is

@@ -105,6 +105,19 @@ pub fn drawn_light(seed: Int, max_tugs: Int, max_stations: Int) -> Job {
   sample
 }
 
+// A drawn job with the wind against the current, so that a lighter wind may be harder to hold. The
+// forecast has hundredths of a knot, which a printed limit doesn't.
+pub fn drawn_opposed(seed: Int, max_tugs: Int, max_stations: Int) -> Job {
+  var rng = random.stream(seed, 1), sample = drawn(seed, max_tugs, max_stations)
+  sample.wind.speed_kn = F64(rng.below(4000)) / 100.0
+  sample.current = Flow {
+    from: (sample.wind.from + rng.between(150, 210)) % 360,
+    speed_kn: sample.wind.speed_kn * F64(rng.below(6)) / 100.0,
+  }
+
+  sample
+}
+
 // The example in a head wind and no current. Her engine is off the centerline, so it turns her a
 // little, and at 1 knot the tugs have less than a kilogram to hold.
 pub fn off_center(speed_kn: loads.Knots) -> Job {
