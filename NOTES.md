@@ -60,6 +60,10 @@
 - The number of tugs to order is the fewest that hold her, even at 100%. The number for a loss is
   the fewest whose best choice, on its planned stations, has a one-lost limit of at least the
   forecast. Both choose among the tugs that were entered.
+- A limit *falls short* if it's a dash, or is below the forecast before it's rounded for print.
+- Just when the "Wind limit" of the fewest tugs that hold her falls short, even if that's no tugs,
+  the advice gives the fewest whose limit doesn't, or says that no choice is safe in a lull. That
+  comes after its first sentence, and before any about a loss.
 - Charts stop at 200 kn. A limit is a dash if the current can't be held in a calm, even if some
   wind would help to hold it.
 - Printed forces are rounded down to 0.1 t, and headings to the nearest degree.

@@ -17,6 +17,12 @@ pub fn Row.limit_after_loss(self) -> Knots? {
   lower(loss.limit, @limit)
 }
 
+// Is true if the limit is a dash or below the forecast, so that a lighter wind may lose her.
+pub fn Row.falls_short_of(self, forecast: Knots) -> Bool {
+  speed = @limit else return true
+  speed < forecast
+}
+
 fn lower(a: Knots?, b: Knots?) -> Knots? { min(try a, try b) }
 
 pub spec fn Row.is_within(self, ceiling: Row) -> Bool {

@@ -51,6 +51,10 @@ pub fn best_teams(job: Job, best: Plan) -> List<Team?> {
   teams
 }
 
+pub fn Team.survives_a_lull(self, job: Job) -> Bool {
+  not @limits.falls_short_of(job.wind.speed_kn)
+}
+
 pub fn Team.survives_a_loss(self, job: Job) -> Bool {
   @limits.limit_after_loss() is some(speed) and speed >= job.wind.speed_kn
 }

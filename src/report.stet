@@ -172,13 +172,19 @@ fn how_many(job: Job, teams: [Team?]) -> Text {
     "Order at least {fewest.with_noun("tug", "tugs")}."
   }
 
+  lull = match teams.find_where(best => best is some(team) and team.survives_a_lull(job)) {
+    none => " No choice below is safe in a lull."
+    some(count) if count == fewest => ""
+    some(count) => " Order {count} to hold her in a lull."
+  }
+
   spare = match teams.find_where(best => best is some(team) and team.survives_a_loss(job)) {
     none => " No choice below is safe against the loss of a tug."
     some(0) => ""
     some(count) => " Order {count} to withstand this wind if any one is lost."
   }
 
-  "{need}{spare}\n" + unicode.format_table(rows, [:right, :right, :right, :right])
+  "{need}{lull}{spare}\n" + unicode.format_table(rows, [:right, :right, :right, :right])
 }
 
 const knots_per_block = 2.0
