@@ -73,3 +73,19 @@ test "a very light load is held, by the tugs that the report says to order" with
     expect result.stdout.contains("\nOrder at least 1 tug. Order 2 to withstand this wind")
   })
 }
+
+test "HELD warns if only the wind holds her against the current, and NOT HELD doesn't"
+    with scenarios {
+  strong = example_text.replace(`"from": 20, "speed_kn": 0.8`, `"from": 270, "speed_kn": 2`)
+  with_tool(() => {
+    held = run_command("- --wind 45 --from 90 --step 360", input: strong)
+    expect held.exit_code == 0
+    expect held.stdout.split_text("\n\n").list()[2] == """
+      HELD, with the hardest-worked tug at 11% of its pull.
+      WARNING: with the tugs placed as below, she may be lost in a lull.
+      """
+
+    lost = run_command("- --wind 5 --from 90 --step 360", input: strong)
+    expect lost.exit_code == 1 and not lost.stdout.contains("lull")
+  })
+}

@@ -104,9 +104,21 @@ test "a lull may need tugs though the forecast needs none" {
     == "No tugs are needed. Order 2 to hold her in a lull. {no_spare}"
 }
 
+const warning = "WARNING: with the tugs placed as below, she may be lost in a lull."
+
+fn report_of(sample: Job) -> Text { whole(sample, findings.make(sample, 360)) }
+
+test "the verdict warns of a lighter wind that loses her, though a calm doesn't" {
+  expect report_of(samples.with_gap_below_forecast()).contains("41% of its pull.\n{warning}\n\n")
+}
+
+test "there's no warning if a lull only loses her with fewer tugs than are placed" {
+  expect not report_of(each(samples.wind_against_current(25.0, 1.0), well_equipped(25.0, 1.0)))
+    .contains("WARNING")
+}
+
 test "a limit that's only below the forecast once it's rounded brings no word of a lull" {
-  sample = well_equipped(34.02, 0.0)
-  text = whole(sample, findings.make(sample, 360))
+  text = report_of(well_equipped(34.02, 0.0))
   expect text.contains("91%        34.0 ") and text.contains("090°*      34.0 ")
   expect not text.contains("lull")
 }
@@ -182,9 +194,7 @@ test "any job gets a whole report, however lopsided its forces" (seed: Int, pull
   expect_sound_orders(sample, text)
 }
 
-fn expect_sound_report(sample: Job) {
-  expect_sound_orders(sample, whole(sample, findings.make(sample, 360)))
-}
+fn expect_sound_report(sample: Job) { expect_sound_orders(sample, report_of(sample)) }
 
 test "the example's printed orders keep the rules and balance, in winds from all round" {
   var sample = samples.example()
