@@ -4,7 +4,8 @@ import ./angles { Arc }
 import ./job { Job, Thruster, Tug }
 import ./loads { Load, Point }
 
-pub fn expect_sound_orders(sample: Job, report: Str) {
+// `after_held` is what should follow the sentence that says she's held.
+pub fn expect_sound_orders(sample: Job, report: Str, after_held: Str) {
   [_, weather, verdict, listed, ..] =
     report.split_text("\n\n").list() else panic("a part is missing")
   rows = listed.lines()[1..].map(line => cells_of(line))
@@ -29,7 +30,7 @@ pub fn expect_sound_orders(sample: Job, report: Str) {
       "the hardest-worked tug at {hardest}% of its pull"
     }
 
-    expect verdict == "HELD, with {work}."
+    expect verdict == "HELD, with {work}.{after_held}"
   }
 
   for index, thruster in sample.ship.thrusters {

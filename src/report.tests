@@ -126,6 +126,7 @@ test "a limit that's only below the forecast once it's rounded brings no word of
 // With `is_close`, the forecast is within a hundredth of a knot below the limit.
 fn job_for_a_lull(seed: Int, is_close: Bool) -> Job {
   var sample = samples.drawn_opposed(seed, 3, 4)
+  if sample.wind.from == 0 { sample.wind.from = 360 }  // The charts still call that 000°.
   if is_close
       and limits.wind_limit(sample, posts.all_posts(sample), sample.wind.from) is some(top) {
     sample.wind.speed_kn = (top * 100.0).floor() / 100.0
@@ -189,12 +190,29 @@ test "jobs that once stopped the solver" {
 test "any job gets a whole report, however lopsided its forces" (seed: Int, pulls: List<Limit>) {
   var sample = drawn(seed, 4, 6)
   for index, pull_t in pulls.first_items(sample.tugs.size) { sample.tugs[index].pull_t = pull_t }
-  text = whole(sample, findings.make(sample, 90))
-  expect text.ends_with(chart_key)
-  expect_sound_orders(sample, text)
+  expect_sound_report(sample, 90)
 }
 
-fn expect_sound_report(sample: Job) { expect_sound_orders(sample, report_of(sample)) }
+fn expect_sound_report(sample: Job, step: chart.Step = 360) {
+  found = findings.make(sample, step)
+  text = whole(sample, found)
+  expect text.ends_with(chart_key)
+  is_due = found.on_station.any(row => row.from == sample.wind.from % 360 and is_short(sample, row))
+  expect_sound_orders(sample, text, if is_due { "\n{warning}" } else { "" })
+  expect found.plan.is_held or not text.contains("lull")
+}
+
+test "if she's called held with no warning, the tugs as placed hold any lighter wind" (
+  seed: Int,
+  is_close: Bool,
+) {
+  sample = job_for_a_lull(seed, is_close)
+  expect_sound_report(sample)
+  text = report_of(sample)
+  if text.contains("\nHELD") and not text.contains(warning) {
+    expect_held_in_a_lull(sample, plan.make(sample).orders.tugs)
+  }
+}
 
 test "the example's printed orders keep the rules and balance, in winds from all round" {
   var sample = samples.example()
