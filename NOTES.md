@@ -17,9 +17,6 @@
   `--from 280 --wind 25` says to order 4, though Atlas, Brage and Dolly would do. With
   `--from 30 --wind 38` it has no safe choice, though another placing withstands 39.5 kn with any
   one lost. The alternative is a second search, and a second placing in the report.
-- **Should HELD warn when only the wind holds her against the current?** It doesn't. Give the
-  example a current of 2 kn from 270°, and 45 kn from 090° is HELD, with exit code 0, though she'd
-  be lost in a lull. Only the limits show that. The alternative is a line under the verdict.
 - **How little force should count as none?** It's 0.1 kg, far below what a pilot would notice. So a
   current of 0.01 kn that a lone tug can't cancel exactly may bring its limit down to 0.0 or a dash.
   The alternative is an allowance such as 0.1 t, in the limits as well as the verdict.
@@ -42,6 +39,9 @@
 8. Held or not, no other work at the chosen stations, those of tugs that stand by included, saves
    over 0.1 t of the tugs' and thrusters' total force while leaving no more unbalanced and working
    the hardest-worked tug no harder.
+9. If the report says that she's held, or how many tugs to order, and a lighter wind from the same
+   direction would lose her, it says so in words.
+10. The warning and the advice for a lull appear just when their limits fall short.
 
 ## Other rules
 - "Noticeably" in rule 4 is 0.05% of a tug's pull. Limits are found to about 0.02 kn and printed
@@ -64,6 +64,9 @@
 - Just when the "Wind limit" of the fewest tugs that hold her falls short, even if that's no tugs,
   the advice gives the fewest whose limit doesn't, or says that no choice is safe in a lull. That
   comes after its first sentence, and before any about a loss.
+- Just when she's held, and the first chart's "All tugs" limit from the forecast's direction falls
+  short, a warning of a lull is printed directly under the verdict. The exit code is still 0.
+  NOT HELD gets neither the warning nor that advice.
 - Charts stop at 200 kn. A limit is a dash if the current can't be held in a calm, even if some
   wind would help to hold it.
 - Printed forces are rounded down to 0.1 t, and headings to the nearest degree.

@@ -40,6 +40,14 @@ The first run prints [examples/container-ship.txt](examples/container-ship.txt),
 degrees between the charts' rows. A file named `-` is standard input. The exit code is 0 if the ship
 is held, 1 if she isn't, 2 for bad input and 3 if the output was lost.
 
+A wind may be helping to hold her against the current. If the tugs as placed might lose her in a
+lighter wind from the same direction, the exit code is still 0, but the verdict is followed by:
+
+    WARNING: with the tugs placed as below, she may be lost in a lull.
+
+If the fewest tugs that hold her might, the advice adds a sentence such as "Order 3 to hold her in a
+lull.", or else "No choice below is safe in a lull."
+
 This is a static balance, with no allowance for gusts, waves, or a tug's wash on the hull. Enter the
 pull that a tug can really keep up, and choose your own margin.
 

@@ -11,6 +11,14 @@ import ./search
 // In `on_station` the tugs keep the plan's stations, and in `moved` they may take any.
 pub data Findings { plan: Plan, teams: List<Team?>, on_station: List<Row>, moved: List<Row> }
 
+// Is true if she's held in the forecast, but with the tugs as placed her limit falls short of it.
+pub fn Findings.warns_of_a_lull(self, job: Job) -> Bool {
+  @plan.is_held
+    and @on_station.any(
+      row => job.is_forecast_from(row.from) and row.falls_short_of(job.wind.speed_kn)
+    )
+}
+
 pub fn make(job: Job, step: chart.Step) -> Findings {
   claim orders.keeps_rules(job, result.plan.orders)
   claim if result.plan.is_held { result.plan.orders.hold_the_ship(job, job.wind) }

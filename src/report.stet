@@ -12,7 +12,7 @@ import ./plan { Plan }
 pub fn whole(job: Job, found: Findings) -> Text {
   sections = [
     weather(job),
-    placements(job, found.plan),
+    placements(job, found),
     how_many(job, found.teams),
     wind_chart(job, "Limiting winds if the tugs stay on these stations", found.on_station),
     wind_chart(
@@ -36,7 +36,10 @@ fn weather(job: Job) -> Text {
     + unicode.format_table(rows, [])
 }
 
-fn placements(job: Job, plan: Plan) -> Text {
+const lull_warning = "WARNING: with the tugs placed as below, she may be lost in a lull."
+
+fn placements(job: Job, found: Findings) -> Text {
+  plan = found.plan
   var rows: List<List<Text>> = [
     ["Tug", "Station", "Work", "Heading", "Force", "Of pull", "Of rating"],
   ]
@@ -51,7 +54,8 @@ fn placements(job: Job, plan: Plan) -> Text {
     rows.push(thruster_row(job.ship.thrusters[index], effort))
   }
 
-  "{verdict(job, plan)}\n\n"
+  warning = if found.warns_of_a_lull(job) { "{lull_warning}\n" } else { "" }
+  "{verdict(job, plan)}\n{warning}\n"
     + unicode.format_table(rows, [:left, :left, :left, :right, :right, :right, :right])
 }
 

@@ -6,7 +6,7 @@ import ./posts
 import ./printed { expect_sound_orders }
 import ./samples { barge, drawn, line, tugs_of }
 
-fn placements_of(sample: Job) -> Text { placements(sample, plan.make(sample)) }
+fn placements_of(sample: Job) -> Text { placements(sample, findings.make(sample, 360)) }
 
 test "what's left unbalanced is named, with the way it moves the ship" {
   expect placements_of(barge([line(50.0, 90, 90, 24.99)], tugs_of([100]))) == """
@@ -104,12 +104,13 @@ test "a lull may need tugs though the forecast needs none" {
     == "No tugs are needed. Order 2 to hold her in a lull. {no_spare}"
 }
 
-const warning = "WARNING: with the tugs placed as below, she may be lost in a lull."
+const warning_line = "WARNING: with the tugs placed as below, she may be lost in a lull."
 
 fn report_of(sample: Job) -> Text { whole(sample, findings.make(sample, 360)) }
 
 test "the verdict warns of a lighter wind that loses her, though a calm doesn't" {
-  expect report_of(samples.with_gap_below_forecast()).contains("41% of its pull.\n{warning}\n\n")
+  expect report_of(samples.with_gap_below_forecast())
+    .contains("41% of its pull.\n{warning_line}\n\n")
 }
 
 test "there's no warning if a lull only loses her with fewer tugs than are placed" {
@@ -198,7 +199,7 @@ fn expect_sound_report(sample: Job, step: chart.Step = 360) {
   text = whole(sample, found)
   expect text.ends_with(chart_key)
   is_due = found.on_station.any(row => row.from == sample.wind.from % 360 and is_short(sample, row))
-  expect_sound_orders(sample, text, if is_due { "\n{warning}" } else { "" })
+  expect_sound_orders(sample, text, if is_due { "\n{warning_line}" } else { "" })
   expect found.plan.is_held or not text.contains("lull")
 }
 
@@ -209,7 +210,7 @@ test "if she's called held with no warning, the tugs as placed hold any lighter 
   sample = job_for_a_lull(seed, is_close)
   expect_sound_report(sample)
   text = report_of(sample)
-  if text.contains("\nHELD") and not text.contains(warning) {
+  if text.contains("\nHELD") and not text.contains(warning_line) {
     expect_held_in_a_lull(sample, plan.make(sample).orders.tugs)
   }
 }
