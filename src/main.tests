@@ -28,6 +28,15 @@ test "input that's missing or wrong exits with 2" with scenarios {
   })
 }
 
+test "an empty list of attachments is refused, even if --tug leaves that tug out" with scenarios {
+  benched = example_text.replace(`"pull_t": 70`, `"pull_t": 70, "attachments": []`)
+  stderr = "tugs: Atlas: attachments is empty: list a station, or leave the field out\n"
+  with_tool(() => {
+    expect run_command(each("-", "- --tug Brage --tug Castor"), input: benched)
+      == CommandResult { exit_code: 2, stderr }
+  })
+}
+
 test "a reader that goes away ends the tool with 141" with scenarios {
   with_tool(() => {
     process = start_command("job.json")
