@@ -1,4 +1,5 @@
 import random
+import ./plan
 import ./samples { example, example_text }
 
 // Returns the complaint about the example, once a part of it has been changed.
@@ -91,6 +92,13 @@ test "parts that don't agree are refused" {
   no_work = "Dolly: Bow allows none of the work listed for it"
   expect complaint(`"from": 315, "to": 45`, `"from": 170, "to": 190`) == no_work
   expect complaint(`"station": "Bow"`, `"station": "Bow", "only": "push"`) == no_work
+}
+
+test "each tug of a job that's accepted gets a station, if it has them all to itself" (seed: Int) {
+  sample = read(json.encode(samples.drawn(seed, 3, 2))) catch _ { return }
+  for tug in sample.tugs {
+    expect plan.make(Job { ..sample, tugs: [tug] }).orders.tugs.size == 1
+  }
 }
 
 test "damaged input is read or refused, without a panic" (position: u16, new_byte: u8?) {
