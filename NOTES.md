@@ -20,8 +20,6 @@
 - **How little force should count as none?** It's 0.1 kg, far below what a pilot would notice. So a
   current of 0.01 kn that a lone tug can't cancel exactly may bring its limit down to 0.0 or a dash.
   The alternative is an allowance such as 0.1 t, in the limits as well as the verdict.
-- **What does `"attachments": []` mean?** The tug can take no station. The alternatives are to let
-  it take any, or to refuse the job.
 
 ## Rules that must always hold
 1. No tug is sent to two stations, and no station gets two tugs.
@@ -74,3 +72,5 @@
   force would draw the ship upstream, a position over 0.6 lengths from midships, or an attachment
   where its tug can do nothing. So is a number far outside real life, such as a speed over 200 kn or
   a force over 10,000 t, and a force given more finely than to the kilogram.
+- A job with `"attachments": []` is refused, even if `--tug` leaves that tug out. The message names
+  the tug, and says to list a station or leave the field out.

@@ -60,7 +60,7 @@ of midships and to starboard of the centerline. Forces are in tonnes.
 | Field | What it holds |
 |-|-|
 | `wind`, `current` | `speed_kn`, and `from`, the direction that it comes from |
-| `tugs` | Each has a `name` and `pull_t`. It can take any station, or if it has `attachments`, only those. Each names a `station`, and may restrict the tug there with `only` (`"pull"` or `"push"`) and its own `angles` |
+| `tugs` | Each has a `name` and `pull_t`. It can take any station, or if it has `attachments`, only those, and that list can't be empty. Each names a `station`, and may restrict the tug there with `only` (`"pull"` or `"push"`) and its own `angles` |
 | `ship.name`, `ship.length_m` | The length is the one that `cn` is based on |
 | `ship.stations` | Each has a `name`, a position `at`, and `pull`, `push` or both. Each of those has `angles` and `rating_t` |
 | `ship.thrusters` | Optional. Each has a `name`, `at`, `thrust_t` and a `kind`: `"tunnel"` (to either side), `"azimuth"` (all round) or `"propeller"` (ahead, and astern if it has `astern_t`) |

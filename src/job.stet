@@ -36,7 +36,7 @@ pub data Attachment { station: Name, only: Action?, angles: Arc = angles.all_rou
 
 pub fn Attachment.permits(self, action: Action) -> Bool { @only is none or @only == action }
 
-// A tug that lists no attachments can take any station.
+// A tug that leaves out `attachments` can take any station.
 pub data Tug { name: Name, pull_t: Limit, attachments: List<Attachment>? }
 
 // Returns each range of angles through which this tug can work at a station.
@@ -121,6 +121,12 @@ pub fn read(text: Str) -> Job {
   for thruster in ship.thrusters { check_aboard(ship, thruster.name, thruster.at) }
   for tug in job.tugs {
     listed = tug.attachments else continue
+    if listed.is_empty() {
+      fail Mistake {
+        message: "{tug.name}: attachments is empty: list a station, or leave the field out",
+      }
+    }
+
     for attachment in listed { check_attachment(ship, tug, attachment) }
   }
 
