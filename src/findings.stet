@@ -3,6 +3,7 @@
 import ./chart { Row }
 import ./fleet { Team }
 import ./job { Job }
+import ./limits
 import ./orders
 import ./plan { Plan }
 import ./posts
@@ -13,6 +14,11 @@ pub data Findings { plan: Plan, teams: List<Team?>, on_station: List<Row>, moved
 
 // Is true if she's held in the forecast, but with the tugs as placed her limit falls short of it.
 pub fn Findings.warns_of_a_lull(self, job: Job) -> Bool {
+  claim result
+    == (@plan.is_held and any row in @on_station {
+      row.from % 360 == job.wind.from % 360 and not limits.is_at_most(job.wind.speed_kn, row.limit)
+    })
+
   @plan.is_held
     and @on_station.any(
       row => job.is_forecast_from(row.from) and row.falls_short_of(job.wind.speed_kn)
@@ -36,6 +42,15 @@ pub fn make(job: Job, step: chart.Step) -> Findings {
   claim every row in result.moved { chart.is_backed(job, posts.all_posts(job), row) }
   claim every row in result.on_station {
     chart.is_backed(job, plan.posts_on_station(job, result.plan.orders.tugs), row)
+  }
+
+  // If she's called held with no warning, the tugs as placed hold every lighter wind too.
+  claim if result.plan.is_held and not result.warns_of_a_lull(job) {
+    placed = plan.posts_on_station(job, result.plan.orders.tugs)
+    any row in result.on_station {
+      row.from % 360 == job.wind.from % 360
+        and limits.withstands(job, placed, row.from, job.wind.speed_kn)
+    }
   }
 
   best = plan.make(job)

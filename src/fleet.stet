@@ -2,6 +2,7 @@
 import parallel
 import ./chart { Row }
 import ./job { Job, Name }
+import ./limits
 import ./orders { Orders }
 import ./plan { Plan }
 import ./posts
@@ -52,6 +53,8 @@ pub fn best_teams(job: Job, best: Plan) -> List<Team?> {
 }
 
 pub fn Team.survives_a_lull(self, job: Job) -> Bool {
+  claim result == limits.is_at_most(job.wind.speed_kn, @limits.limit)
+
   not @limits.falls_short_of(job.wind.speed_kn)
 }
 
