@@ -5,21 +5,6 @@
   sum that the closest orders are chosen by. So a tug at her very end doesn't work just to turn a
   sideways force into an equal moment, and the verdict lists what the cheaper orders leave. The
   alternative is to keep the three parts that were found first, whatever force they take.
-- **May the other tugs change stations when one is lost?** The spec doesn't say, so both answers
-  are charted. The first chart keeps them where they are, as when a line parts.
-- **Do the thrusters count as "hardest-worked"?** No, only tugs do. So a thruster is run up to
-  the thrust that was entered whenever that relieves the hardest-worked tug. To keep a reserve,
-  enter less thrust.
-- **Is there a safety margin?** The spec gives none, so none is added: a tug may work at 100% of
-  the pull that was entered.
-- **Should the tugs and stations be chosen to withstand a loss?** They're chosen for the lightest
-  load in the forecast, so the advice on a loss errs on the safe side. The example with
-  `--from 280 --wind 25` says to order 4, though Atlas, Brage and Dolly would do. With
-  `--from 30 --wind 38` it has no safe choice, though another placing withstands 39.5 kn with any
-  one lost. The alternative is a second search, and a second placing in the report.
-- **How little force should count as none?** It's 0.1 kg, far below what a pilot would notice. So a
-  current of 0.01 kn that a lone tug can't cancel exactly may bring its limit down to 0.0 or a dash.
-  The alternative is an allowance such as 0.1 t, in the limits as well as the verdict.
 
 ## Rules that must always hold
 1. No tug is sent to two stations, and no station gets two tugs.
@@ -45,9 +30,17 @@
 - "Noticeably" in rule 4 is 0.05% of a tug's pull. Limits are found to about 0.02 kn and printed
   rounded down. A limit stops at the first wind that can't be held, however narrow the gap.
   A very long search settles for 1% of the pull, 1% of the wind speed, or 1 t of force.
+- A long search runs to its end. There's no answer of "undecided".
+- There are two charts. The first keeps the tugs on their stations when one is lost, as when a line
+  parts, and the second lets them move.
+- Only tugs count as "hardest-worked". So a thruster is run up to the thrust that was entered
+  whenever that relieves the hardest-worked tug. To keep a reserve, enter less thrust.
+- No safety margin is added: a tug may work at 100% of the pull that was entered.
+- Tugs and stations are chosen for the lightest load in the forecast, and not for a lull or a loss.
 - The ship counts as held if at most 0.1 kg is left unbalanced. Any more needs a tug, even though
   its force may be printed as 0.0 t. A limit uses that allowance to reach the forecast, and
-  otherwise stops where the exact balance does.
+  otherwise stops where the exact balance does. So a current of 0.01 kn that a lone tug can't cancel
+  exactly may bring its limit down to 0.0 or a dash.
 - Among equally good placings, the choice is arbitrary.
 - A tug with no work stands by at a free station, by preference one that helps if the wind rises.
   "No station free" means none that this tug can take.

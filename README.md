@@ -46,7 +46,9 @@ lighter wind from the same direction, the exit code is still 0, but the verdict 
     WARNING: with the tugs placed as below, she may be lost in a lull.
 
 If the fewest tugs that hold her might, the advice adds a sentence such as "Order 3 to hold her in a
-lull.", or else "No choice below is safe in a lull."
+lull.", or else "No choice below is safe in a lull." Tugs and stations are chosen for the lightest
+load in the forecast, so the numbers advised for a lull or a loss may be more than a better placing
+would need.
 
 This is a static balance, with no allowance for gusts, waves, or a tug's wash on the hull. Enter the
 pull that a tug can really keep up, and choose your own margin.
@@ -107,6 +109,9 @@ winds behind a limit, with each tug kept to one station, one kind of work and on
 - The same goes for a chart's "One lost". It covers the loss of each tug that has a station, or else
   of one that's as strong and can do all its work. That losing the lesser tug is no worse is only
   tested, and can fail where a fraction of a kilogram decides the limit.
+- A lull is warned of just when she's held and the first chart's unrounded limit from the forecast's
+  direction is a dash or below the forecast. If she's held with no warning, every wind from a calm
+  up to the forecast is inside a checked range, with the tugs on their stations.
 - Some number of tugs is found to hold her just when she's called held, and then so is every greater
   number. That number is 0 just when the orders have no work for the tugs.
 - If she isn't held, both charts' limits from that direction are below the forecast. No limit on
@@ -115,8 +120,8 @@ winds behind a limit, with each tug kept to one station, one kind of work and on
 - A tug's row has its own name, station and work. Its heading and force, and a thruster's, still
   keep the rules once they're rounded for print. Rounding never raises a force or a limit.
 
-The proofs stop at those figures and cells. Writing numbers as text, and putting the rows and
-sections together, is only tested.
+The proofs stop at those figures and cells. Writing numbers and the warning as text, and putting the
+rows and sections together, is only tested.
 
 **Only tested.**
 - That the placing is the best, that "not held" is true, that the least is left unbalanced, and that
@@ -129,6 +134,8 @@ sections together, is only tested.
 - The printed orders. Those of random jobs, with attachments and thrusters, are read back from the
   text and held to the rules and the balance (src/printed.tests).
 - That no fewer tugs would do, which tugs are best, and the loads and limits in their table.
+- The advice for a lull. Its words are set against the table's unrounded limits, and the model tries
+  the tugs that it advises in lighter winds.
 - That a limit reaches a forecast that's held, if there's no current. With one, a lighter wind may
   be impossible to hold, and then the limit is rightly below the forecast.
 - The loads of wind and current, against calculations by hand. The solver, the checks and the model
