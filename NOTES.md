@@ -1,8 +1,8 @@
 # Notes
 
 ## Open questions about the spec
-- **Does "no more unbalanced" in rule 8 mean the sum, or each of its three parts?** It's taken as the
-  sum that the closest orders are chosen by. So a tug at her very end doesn't work just to turn a
+- **Does "no more unbalanced" in rule 8 mean the sum, or each of its three parts?** It's taken as
+  the sum that the closest orders are chosen by. So a tug at her very end won't work only to turn a
   sideways force into an equal moment, and the verdict lists what the cheaper orders leave. The
   alternative is to keep the three parts that were found first, whatever force they take.
 
@@ -21,7 +21,7 @@
    forecast. Neither losing a tug nor keeping the tugs on station raises a limit.
 8. Held or not, no other work at the chosen stations, those of tugs that stand by included, saves
    over 0.1 t of the tugs' and thrusters' total force while leaving no more unbalanced and working
-   the hardest-worked tug no harder.
+   the hardest-worked tug no harder. A very long search has the wider tolerance below.
 9. If the report says that she's held, or how many tugs to order, and a lighter wind from the same
    direction would lose her, it says so in words.
 10. The warning and the advice for a lull appear just when their limits fall short.
