@@ -1,10 +1,7 @@
 # Notes
 
 ## Open questions about the spec
-- **Does "no more unbalanced" in rule 8 mean the sum, or each of its three parts?** It's taken as
-  the sum that the closest orders are chosen by. So a tug at her very end won't work only to turn a
-  sideways force into an equal moment, and the verdict lists what the cheaper orders leave. The
-  alternative is to keep the three parts that were found first, whatever force they take.
+None.
 
 ## Rules that must always hold
 1. No tug is sent to two stations, and no station gets two tugs.
@@ -12,19 +9,27 @@
    fitting's rating. No tug or thruster is asked for more than it has.
 3. When the ship is said to be held, the forward force, the sideways force and the turning moment
    all balance.
-4. No other placing of the tugs would leave the hardest-worked one noticeably less loaded.
+4. No other placing of the tugs would leave the hardest-worked one noticeably less loaded. In a
+   booking, that's no other work at the stations shown.
 5. Conditions that can't be held are never called held, and the force left over is reported.
 6. A limiting wind is never overstated: that wind can be held, and so can every lighter one from
    the same direction.
 7. The parts of a report agree. Tugs are advised only if she's held, and "no work for the tugs" goes
-   with "no tugs are needed". If she isn't held, the limits from that direction are below the
-   forecast. Neither losing a tug nor keeping the tugs on station raises a limit.
+   with "no tugs are needed", though a booking may order tugs that the forecast leaves idle. If she
+   isn't held, the limits from that direction are below the forecast. Neither losing a tug nor
+   keeping the tugs on station raises a limit.
 8. Held or not, no other work at the chosen stations, those of tugs that stand by included, saves
    over 0.1 t of the tugs' and thrusters' total force while leaving no more unbalanced and working
-   the hardest-worked tug no harder. A very long search has the wider tolerance below.
+   the hardest-worked tug no harder. "No more unbalanced" means the sum that the closest orders are
+   chosen by, and not each part. A very long search has the wider tolerance below.
 9. If the report says that she's held, or how many tugs to order, and a lighter wind from the same
    direction would lose her, it says so in words.
 10. The warning and the advice for a lull appear just when their limits fall short.
+11. If a booking says COVERED, the tugs named, on the stations printed, hold every wind from a calm
+    to the gust, from every direction asked, and with `--spare` whichever one is lost.
+12. No placing of fewer tugs than are booked covers, and NOT COVERED means that none does.
+
+Rules 1 to 3, 5 and 8 to 10 hold for each verdict in a booking, with its own tugs.
 
 ## Other rules
 - "Noticeably" in rule 4 is 0.05% of a tug's pull. Limits are found to about 0.02 kn and printed
@@ -36,7 +41,8 @@
 - Only tugs count as "hardest-worked". So a thruster is run up to the thrust that was entered
   whenever that relieves the hardest-worked tug. To keep a reserve, enter less thrust.
 - No safety margin is added: a tug may work at 100% of the pull that was entered.
-- Tugs and stations are chosen for the lightest load in the forecast, and not for a lull or a loss.
+- Outside a booking, tugs and stations are chosen for the lightest load in the forecast, and not for
+  a lull or a loss.
 - The ship counts as held if at most 0.1 kg is left unbalanced. Any more needs a tug, even though
   its force may be printed as 0.0 t. A limit uses that allowance to reach the forecast, and
   otherwise stops where the exact balance does. So a current of 0.01 kn that a lone tug can't cancel
@@ -67,3 +73,15 @@
   a force over 10,000 t, and a force given more finely than to the kilogram.
 - A job with `"attachments": []` is refused, even if `--tug` leaves that tug out. The message names
   the tug, and says to list a station or leave the field out.
+
+## Other rules of a booking
+- Any of `--gust`, `--swing` and `--spare` asks for one, even at its default, as in `--swing 0`. The
+  forecast that they start from is the one after `--wind` and `--from`.
+- A placing's limit is the lowest, over the directions asked, of its chart's "All tugs", or with
+  `--spare` its "One lost". It covers unless that's a dash, or is below the gust before rounding.
+- Each row's limit is within 0.05 kn of the highest, or 1% after a very long search. Neither
+  tolerance applies to whether some placing covers.
+- If nothing covers, the placing shown has the highest limit of all. If every limit is a dash, it's
+  the placing for the lightest load, with the tugs that stand by.
+- Each verdict warns of a lull by the limit of its own tugs, from the forecast's direction and
+  against the forecast's speed.
