@@ -91,7 +91,7 @@ fn chart_for_verdict(
   rows.map(row => short_of_forecast(job, row))
 }
 
-fn short_of_forecast(job: Job, row: Row) -> Row {
+pub fn short_of_forecast(job: Job, row: Row) -> Row {
   claim falls_short(job, result) and result.from == row.from and result.is_within(row)
 
   forecast = job.wind.speed_kn

@@ -3,6 +3,7 @@ import random
 import ./angles { Arc, Degrees }
 import ./job { Action, Attachment, Fitting, Job, Limit, Ship, Station, Thruster, Tonnes, Tug }
 import ./loads { Coefficients, Flow, Point, Profile }
+import ./placing { Place }
 import ./posts { Post }
 
 pub const example_text: Str = embed "../examples/container-ship.json"
@@ -221,4 +222,14 @@ pub fn every_placing(sample: Job, first_tug: Int = 0) -> List<List<Post>> {
   }
 
   placings
+}
+
+// Every way to put some of the tugs, or none, on stations where they can work.
+pub fn every_choice_of_stations(sample: Job) -> List<List<Place>> {
+  var choices = List<List<Place>>()
+  for chosen in every_placing(sample) {
+    choices.push_unique(chosen.map(post => Place { tug: post.tug, station: post.station }))
+  }
+
+  choices
 }

@@ -1,0 +1,61 @@
+// The weather that a booking is asked to cover, and how much of it a placing withstands. Here
+// `placed` is a job whose tugs are each kept to one station.
+import parallel
+import ./angles { Degrees }
+import ./chart { Row }
+import ./findings
+import ./job { Job }
+import ./limits { Loss }
+import ./loads { Knots }
+import ./placing
+import ./plan
+import ./posts
+
+pub type Swing = Int where 0 <= it <= 180
+
+pub data Cover { gust_kn: Knots, swing: Swing = 0, has_spare: Bool = false }
+
+pub fn Cover.directions(self, job: Job) -> List<Degrees> {
+  List.filled_by(2 * @swing + 1, turn => Degrees((job.wind.from - @swing + turn).floor_mod(360)))
+}
+
+pub fn Cover.is_met_by(self, limit: Knots?) -> Bool { limit is some(speed) and speed >= @gust_kn }
+
+// A placing's limit, and the direction that sets it.
+pub data Weakest { from: Degrees, limit: Knots? }
+
+pub fn Cover.weakest(self, placed: Job) -> Weakest {
+  found =
+    parallel.map(@directions(placed), from => Weakest { from, limit: @limit_from(placed, from) })
+  found.min_by(one => rank(one.limit)) else panic("the forecast's direction is always asked")
+}
+
+pub fn Cover.limit_from(self, placed: Job, from: Degrees) -> Knots? {
+  if @has_spare { row(placed, from).limit_after_loss() } else { all_tugs(placed, from).limit }
+}
+
+// A dash is the lowest limit.
+fn rank(limit: Knots?) -> F64 { limit else -1.0 }
+
+// A booking prints a verdict for each loss too. So unlike `chart.row`, this takes each loss's limit
+// from the very job that its verdict is for, and the two can't disagree.
+pub fn row(placed: Job, from: Degrees) -> Row {
+  whole = all_tugs(placed, from)
+  if whole.limit is none { return whole }
+  losses = List.filled_by(placed.tugs.size, tug => {
+    Loss { tug, limit: all_tugs(placing.without(placed, tug), from).limit }
+  })
+
+  Row { ..whole, loss: losses.min_by(loss => rank(loss.limit)) }
+}
+
+// Returns a row that has no loss, and that's below the forecast if these tugs don't hold it.
+pub fn all_tugs(placed: Job, from: Degrees) -> Row {
+  available = posts.all_posts(placed)
+  found = Row { from, limit: limits.wind_limit(placed, available, from), loss: none }
+  if placed.is_forecast_from(from) and plan.holding_answer(placed, available) is none {
+    findings.short_of_forecast(placed, found)
+  } else {
+    found
+  }
+}

@@ -1,0 +1,30 @@
+// Some of a job's tugs, each kept to one station. That's put as a job of its own, so that the usual
+// plans, limits and checks all apply to it.
+import ./job { Attachment, Job, Name, Tug }
+
+// The tug and the station are positions in the job's lists.
+pub data Place { tug: Size, station: Size }
+
+pub type Placing = List<Place>
+  where every i, a in it {
+    every b in it[..i] { a.tug != b.tug and a.station != b.station }
+  }
+
+// Returns the job with just the placed tugs, in the file's order.
+pub fn apply(job: Job, placing: Placing) -> Job {
+  tugs = placing
+    .sorted_by(place => place.tug)
+    .map(place => kept_to(job.tugs[place.tug], job.ship.stations[place.station].name))
+  Job { ..job, tugs }
+}
+
+fn kept_to(tug: Tug, station: Name) -> Tug {
+  listed = tug.attachments else [Attachment { station, only: none }]
+  Tug { ..tug, attachments: listed.filter(one => one.station == station) }
+}
+
+pub fn without(placed: Job, lost: Size) -> Job {
+  require lost < placed.tugs.size
+
+  Job { ..placed, tugs: placed.tugs[..lost] + placed.tugs[lost + 1..] }
+}
