@@ -35,7 +35,7 @@ pub fn Cover.limit_from(self, placed: Job, from: Degrees) -> Knots? {
 }
 
 // A dash is the lowest limit.
-fn rank(limit: Knots?) -> F64 { limit else -1.0 }
+pub fn rank(limit: Knots?) -> F64 { limit else -1.0 }
 
 // A booking prints a verdict for each loss too. So unlike `chart.row`, this takes each loss's limit
 // from the very job that its verdict is for, and the two can't disagree.

@@ -88,7 +88,7 @@ fn team_of(chosen: Job, given: Orders) -> Team {
 }
 
 // Lists sets of tugs, apart from those that pass over a tug for one that's no better.
-fn choices_worth_trying(job: Job) -> List<List<Size>> {
+pub fn choices_worth_trying(job: Job) -> List<List<Size>> {
   available = posts.all_posts(job)
   ranked = posts.best_tugs_first(job, available)
   var choices: List<List<Size>> = [[]]

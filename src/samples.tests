@@ -1,6 +1,7 @@
 // Jobs that the tests of several modules share.
 import random
 import ./angles { Arc, Degrees }
+import ./cover { Cover }
 import ./job { Action, Attachment, Fitting, Job, Limit, Ship, Station, Thruster, Tonnes, Tug }
 import ./loads { Coefficients, Flow, Point, Profile }
 import ./placing { Place }
@@ -119,6 +120,33 @@ pub fn drawn_opposed(seed: Int, max_tugs: Int, max_stations: Int) -> Job {
   sample
 }
 
+// A job of any of those kinds, and something to cover in it. Few drawn ships can spare a tug, so
+// some have the example's own stations and thrusters.
+pub fn drawn_booking(seed: Int, max_tugs: Int, max_stations: Int) -> (Job, Cover) {
+  var rng = random.stream(seed, 2)
+  var sample = match rng.below(4) {
+    0 => drawn_light(seed, max_tugs, max_stations)
+    1 => drawn_opposed(seed, max_tugs, max_stations)
+    else => drawn(seed, max_tugs, max_stations)
+  }
+
+  if rng.chance(0.4) {
+    var ship = example().ship
+    rng.shuffle(edit ship.stations)
+    ship.stations.truncate(max_stations)
+    sample.tugs = List.filled_by(max_tugs, i => drawn_tug(edit rng, "T{i}", ship.stations))
+    sample.ship = ship
+  }
+
+  asked = Cover {
+    gust_kn: sample.wind.speed_kn * (1.0 + F64(rng.below(3)) / 4.0),
+    swing: rng.below(3).pow(2),
+    has_spare: rng.chance(0.5),
+  }
+
+  (sample, asked)
+}
+
 // The example in a head wind and no current. Her engine is off the centerline, so it turns her a
 // little, and at 1 knot the tugs have less than a kilogram to hold.
 pub fn off_center(speed_kn: loads.Knots) -> Job {
@@ -228,7 +256,8 @@ pub fn every_placing(sample: Job, first_tug: Int = 0) -> List<List<Post>> {
 pub fn every_choice_of_stations(sample: Job) -> List<List<Place>> {
   var choices = List<List<Place>>()
   for chosen in every_placing(sample) {
-    choices.push_unique(chosen.map(post => Place { tug: post.tug, station: post.station }))
+    places = chosen.map(post => Place { tug: post.tug, station: post.station })
+    choices.push_unique(places.sorted_by(place => place.tug))
   }
 
   choices
