@@ -58,16 +58,20 @@ pub proof fn lower_is_backed(job: Job, posts: [Post], low: Row, high: Row) {
 
 pub type Step = Int where 1 <= it <= 360
 
-// Has a row every `step` degrees, and one for the job's own wind.
+// A chart has a row every `step` degrees, and one for the job's own wind.
+pub fn directions(job: Job, step: Step) -> List<Degrees> {
+  var listed = List<Degrees>()
+  for from in 0..360 {
+    if from % step == 0 or job.is_forecast_from(from) { listed.push(from) }
+  }
+
+  listed
+}
+
 pub fn make(job: Job, posts: [Post], step: Step) -> List<Row> {
   claim every one in result { is_backed(job, posts, one) }
 
-  var directions = List<Degrees>()
-  for from in 0..360 {
-    if from % step == 0 or job.is_forecast_from(from) { directions.push(from) }
-  }
-
-  parallel.map(directions, from => row(job, posts, from))
+  parallel.map(directions(job, step), from => row(job, posts, from))
 }
 
 // Has a row for each of those in `ceiling`, which is a chart for more posts than these.

@@ -51,7 +51,7 @@ fn Search.explore(edit self, taken: Placing, waiting: [Size], free: [Place]) {
 
   for place in free.filter(place => place.tug == tug) {
     left = free.filter(other => other.tug != tug and other.station != place.station)
-    @explore(taken + [place], waiting[1..], left)
+    @explore(copy taken + [place], waiting[1..], left)
   }
 }
 

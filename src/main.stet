@@ -1,11 +1,14 @@
 // tugs FILE [--wind KNOTS] [--from DEGREES] [--tug NAME]... [--step DEGREES]
+//           [--gust KNOTS] [--swing DEGREES]
 //
 // Reads a berthing job, and prints how the tugs should work and what wind they can withstand.
 import cli
 import io
 import system
 import ./angles
+import ./booking
 import ./chart
+import ./cover { Cover }
 import ./findings
 import ./job
 import ./loads
@@ -18,6 +21,8 @@ data Options {
   from: angles.Degrees?,  // use this wind direction instead of the file's
   tugs: List<Text>,       // use only the tugs that are named
   step: chart.Step = 30,  // degrees between the rows of the charts
+  gust: loads.Knots?,     // book tugs for every wind up to this speed
+  swing: cover.Swing?,    // book tugs for winds up to this far either side of the forecast
 }
 
 Options is cli.Cli {
@@ -26,6 +31,8 @@ Options is cli.Cli {
   from as "--from DEGREES"
   tugs as "--tug NAME"
   step as "--step DEGREES"
+  gust as "--gust KNOTS"
+  swing as "--swing DEGREES"
 }
 
 const exit_not_held: u8 = 1
@@ -43,6 +50,28 @@ fn read_job(options: Options) -> job.Job {
   berthing
 }
 
+// Returns none if no booking is asked for.
+fn cover_asked(options: Options, forecast_kn: loads.Knots) -> Cover? {
+  if options.gust is none and options.swing is none { return none }
+  gust_kn = options.gust else forecast_kn
+  if gust_kn < forecast_kn {
+    fail job.Mistake { message: "--gust must be at least the forecast's {forecast_kn} kn" }
+  }
+
+  Cover { gust_kn, swing: options.swing else 0 }
+}
+
+// Returns the report, and whether the ship is held in all the weather that was asked about.
+fn answer(berthing: job.Job, to_cover: Cover?, step: chart.Step) -> (Text, Bool) {
+  if to_cover is some(asked) {
+    booked = booking.make(berthing, asked, step)
+    (report.of_booking(berthing, asked, booked), booked.is_covered)
+  } else {
+    found = findings.make(berthing, step)
+    (report.whole(berthing, found), found.plan.is_held)
+  }
+}
+
 fn complain(exit_code: u8, message: Str) -> u8 {
   io.report(exit_code, "tugs: {system.unquoted_line(message)}")
 }
@@ -56,11 +85,14 @@ fn main() -> u8 {
     }
   }
 
-  found = findings.make(berthing, options.step)
-  text = report.whole(berthing, found)
+  to_cover = cover_asked(options, berthing.wind.speed_kn) catch e {
+    return complain(exit_bad_input, e.message)
+  }
+
+  (text, is_held) = answer(berthing, to_cover, options.step)
   io.with_stdout(print => print(text)) catch e {
     return complain(exit_output_lost, "the output is incomplete: {e}")
   }
 
-  if found.plan.is_held { 0 } else { exit_not_held }
+  if is_held { 0 } else { exit_not_held }
 }

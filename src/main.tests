@@ -1,5 +1,8 @@
 // These tests run the real main on a simulated machine.
+import json
 import server/scenarios { CommandResult, run_command, start_command }
+import ./job { Job, Limit }
+import ./loads { Flow }
 import ./samples { example_text }
 
 const example_report: Str = embed "../examples/container-ship.txt"
@@ -96,5 +99,100 @@ test "HELD warns if only the wind holds her against the current, and NOT HELD do
 
     lost = run_command("- --wind 5 --from 90 --step 360", input: strong)
     expect lost.exit_code == 1 and not lost.stdout.contains("lull")
+  })
+}
+
+const sea_finch_text: Str = embed "../test/jobs/sea-finch.json"
+const bookings = embed "../test/bookings/"
+
+// Her wind and current are each a direction and a speed.
+fn sea_finch(wind: (Int, F64), current: (Int, F64), pulls: [Limit]) -> Job {
+  names = ["Atlas", "Brage", "Castor", "Dolly"]
+  Job {
+    ..job.read(sea_finch_text),
+    wind: Flow { from: wind.0, speed_kn: wind.1 },
+    current: Flow { from: current.0, speed_kn: current.1 },
+    tugs: List.filled_by(pulls.size, i => job.Tug {
+      name: names[i],
+      pull_t: pulls[i],
+      attachments: none,
+    }),
+  }
+}
+
+fn refit(edit ship: job.Ship, front_m2: F64, side_m2: F64, bow_t: Limit, stern_t: Limit? = none) {
+  ship.above_water.front_area_m2 = front_m2
+  ship.above_water.side_area_m2 = side_m2
+  ship.thrusters[0].thrust_t = bow_t
+  if stern_t is some(thrust_t) {
+    at = loads.Point { x_m: -80.0 }
+    ship.thrusters.insert(1, job.Thruster {
+      ..ship.thrusters[0],
+      name: "Stern thruster",
+      at,
+      thrust_t,
+    })
+  }
+}
+
+fn expect_booking(sample: Job, options: Str, exit_code: u8, file: Str) {
+  (_, expected) = bookings.first_where(((name, _)) => name == file) else panic("no such report")
+  with_tool(() => {
+    expect run_command("- {options} --step 360", input: json.encode(sample))
+      == CommandResult { exit_code, stdout: expected.utf8_lossy() }
+  })
+}
+
+test "a booking for a gust orders more tugs than the forecast needs" with scenarios {
+  expect_booking(sea_finch((90, 18.0), (20, 0.5), [40, 30, 25]), "--gust 26.5", 0, "gust.txt")
+}
+
+test "a booking for a swing across the bow has tugs that the forecast leaves idle" with scenarios {
+  var sample = sea_finch((10, 28.0), (20, 0.3), [40, 25, 45])
+  refit(edit sample.ship, 900.0, 5500.0, 10, stern_t: 6)
+  expect_booking(sample, "--swing 50", 0, "swing.txt")
+}
+
+test "a booking's worst direction may be inside the swing" with scenarios {
+  var sample = sea_finch((70, 22.0), (20, 0.3), [30, 45, 55])
+  refit(edit sample.ship, 950.0, 5500.0, 10)
+  expect_booking(sample, "--gust 35 --swing 25", 0, "gust-and-swing.txt")
+}
+
+test "if every limit is a dash, a booking shows the usual placing and exits with 1" with scenarios {
+  var sample = sea_finch((90, 45.0), (270, 2.0), [40, 35])
+  refit(edit sample.ship, 850.0, 5500.0, 8)
+  expect_booking(sample, "--swing 0", 1, "all-dashes.txt")
+}
+
+test "a booking starts from --wind and --from, and chooses among --tug" with scenarios {
+  with_tool(() => {
+    result = run_command("job.json --wind 12 --from 360 --swing 10 --tug Dolly --tug Castor")
+    expect result.stdout.contains(
+      "To cover: a calm to 12 kn, from 350° to 010°.\nCOVERED. Order 1 tug: Castor.\n"
+    )
+  })
+}
+
+test "a gust below the forecast is refused, and one that equals it isn't" with scenarios {
+  stderr = "tugs: --gust must be at least the forecast's 30 kn\n"
+  with_tool(() => {
+    expect run_command("- --wind 30 --gust 26.5", input: sea_finch_text)
+      == CommandResult { exit_code: 2, stderr }
+    expect run_command("- --wind 10 --gust 10", input: sea_finch_text).exit_code == 0
+    expect run_command("- --gust 200", input: sea_finch_text).exit_code == 1
+  })
+}
+
+test "any other bad value for a booking is refused, with the option's name" with scenarios {
+  (option, values) =
+    each(("--gust", ["27.99", "200.1", "-1", "nan"]), ("--swing", ["-1", "181", "2.5", "wide"]))
+  with_tool(() => {
+    for value in values {
+      result = run_command("job.json {option} {value}")
+      expect result.exit_code == 2
+        and result.stdout == ""
+        and result.stderr.lines()[0].contains(option)
+    }
   })
 }

@@ -1,7 +1,9 @@
 // Lays out the results for a pilot to read.
 import unicode
 import ./angles { Degrees }
+import ./booking { Booking, Verdict }
 import ./chart { Row }
+import ./cover { Cover }
 import ./findings { Findings }
 import ./fleet { Team }
 import ./job { Job, Thruster, Tonnes }
@@ -12,9 +14,9 @@ import ./plan { Plan }
 pub fn whole(job: Job, found: Findings) -> Text {
   sections = [
     weather(job),
-    placements(job, found),
+    placements(job, found.plan, found.warns_of_a_lull(job)),
     how_many(job, found.teams),
-    wind_chart(job, "Limiting winds if the tugs stay on these stations", found.on_station),
+    wind_chart(job, on_station_title, found.on_station),
     wind_chart(
       job,
       "Limiting winds if the tugs move to the best stations for each case",
@@ -23,6 +25,47 @@ pub fn whole(job: Job, found: Findings) -> Text {
     chart_key,
   ]
   sections.join("\n")
+}
+
+pub fn of_booking(job: Job, asked: Cover, booked: Booking) -> Text {
+  placed = booked.verdict.placed
+  sections = [
+    weather(job),
+    "{cover_text(job, asked)}\n{what_to_order(booked)}\n{limits_by_count(booked.limits)}",
+    "In the forecast wind:\n{booked_orders(booked.verdict)}",
+    wind_chart(placed, on_station_title, booked.chart),
+    chart_key,
+  ]
+  sections.join("\n")
+}
+
+fn cover_text(job: Job, asked: Cover) -> Text {
+  from = job.wind.from
+  directions = match asked.swing {
+    0 => degrees_text(from)
+    180 => "any direction"
+    else => "{degrees_text(from + 360 - asked.swing)} to {degrees_text(from + asked.swing)}"
+  }
+
+  spare = if asked.has_spare { ", with any one tug lost" } else { "" }
+  "To cover: a calm to {asked.gust_kn} kn, from {directions}{spare}."
+}
+
+fn what_to_order(booked: Booking) -> Text {
+  if not booked.is_covered { return "NOT COVERED by any choice of these tugs." }
+  names = booked.verdict.placed.tugs.map(tug => tug.name)
+  if names.is_empty() { return "COVERED. No tugs are needed." }
+  "COVERED. Order {names.size.with_noun("tug", "tugs")}: {names.join(", ")}."
+}
+
+fn limits_by_count(limits: [Knots?]) -> Text {
+  var rows: List<List<Text>> = [["Tugs", "Limit"]]
+  for count, limit in limits { rows.push(["{count}", limit_text(limit)]) }
+  unicode.format_table(rows, [:right, :right])
+}
+
+fn booked_orders(found: Verdict) -> Text {
+  placements(found.placed, found.plan, found.warns_of_a_lull())
 }
 
 fn weather(job: Job) -> Text {
@@ -38,8 +81,7 @@ fn weather(job: Job) -> Text {
 
 const lull_warning = "WARNING: with the tugs placed as below, she may be lost in a lull."
 
-fn placements(job: Job, found: Findings) -> Text {
-  plan = found.plan
+fn placements(job: Job, plan: Plan, warns_of_a_lull: Bool) -> Text {
   var rows: List<List<Text>> = [
     ["Tug", "Station", "Work", "Heading", "Force", "Of pull", "Of rating"],
   ]
@@ -54,7 +96,7 @@ fn placements(job: Job, found: Findings) -> Text {
     rows.push(thruster_row(job.ship.thrusters[index], effort))
   }
 
-  warning = if found.warns_of_a_lull(job) { "{lull_warning}\n" } else { "" }
+  warning = if warns_of_a_lull { "{lull_warning}\n" } else { "" }
   "{verdict(job, plan)}\n{warning}\n"
     + unicode.format_table(rows, [:left, :left, :left, :right, :right, :right, :right])
 }
@@ -194,6 +236,8 @@ fn how_many(job: Job, teams: [Team?]) -> Text {
 const knots_per_block = 2.0
 const bar_blocks = 30
 const bar_scale = "0    10   20   30   40   50   60"
+
+const on_station_title = "Limiting winds if the tugs stay on these stations"
 
 const chart_key = """
   Limiting winds are in knots, with the same current. * marks the forecast's direction.

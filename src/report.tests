@@ -6,7 +6,10 @@ import ./posts
 import ./printed { expect_sound_orders }
 import ./samples { barge, drawn, line, tugs_of }
 
-fn placements_of(sample: Job) -> Text { placements(sample, findings.make(sample, 360)) }
+fn placements_of(sample: Job) -> Text {
+  found = findings.make(sample, 360)
+  placements(sample, found.plan, found.warns_of_a_lull(sample))
+}
 
 test "what's left unbalanced is named, with the way it moves the ship" {
   expect placements_of(barge([line(50.0, 90, 90, 24.99)], tugs_of([100]))) == """
