@@ -15,8 +15,15 @@ pub fn Verdict.warns_of_a_lull(self) -> Bool {
   @plan.is_held and @row.falls_short_of(@placed.wind.speed_kn)
 }
 
-// `limits` has the highest with no tugs, with at most one, and so on.
-pub data Booking { is_covered: Bool, limits: List<Knots?>, verdict: Verdict, chart: List<Row> }
+// `limits` has the highest with no tugs, with at most one, and so on. If a spare was asked for,
+// `losses` has a verdict for the loss of each placed tug.
+pub data Booking {
+  is_covered: Bool,
+  limits: List<Knots?>,
+  verdict: Verdict,
+  losses: List<Verdict>,
+  chart: List<Row>,
+}
 
 pub fn make(job: Job, asked: Cover, step: chart.Step) -> Booking {
   require asked.gust_kn >= job.wind.speed_kn
@@ -29,6 +36,7 @@ pub fn make(job: Job, asked: Cover, step: chart.Step) -> Booking {
     is_covered,
     limits: choices.map(one => one.limit),
     verdict: verdict_for(placed),
+    losses: if asked.has_spare { verdicts_for_losses(placed) } else { [] },
     chart: parallel.map(chart.directions(job, step), from => cover.row(placed, from)),
   }
 }
@@ -41,6 +49,10 @@ fn fallback(job: Job, asked: Cover, best: Choice) -> Placing {
   is_tied = asked.weakest(placing.apply(job, usual)).limit is some(limit)
     and (limit * 100.0).floor() == (highest * 100.0).floor()
   if is_tied { usual } else { best.placing }
+}
+
+fn verdicts_for_losses(placed: Job) -> List<Verdict> {
+  List.filled_by(placed.tugs.size, lost => verdict_for(placing.without(placed, lost)))
 }
 
 fn verdict_for(placed: Job) -> Verdict {

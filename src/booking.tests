@@ -13,3 +13,11 @@ test "otherwise it has the highest limit, even if that doesn't hold the forecast
   expect not booked.is_covered and not booked.verdict.plan.is_held
   expect booked.verdict.plan.orders.tugs.map(order => order.station) == [1]
 }
+
+test "each verdict warns of a lull by its own tugs" {
+  var sample = barge(["A", "B"].map(name => job.Station { ..line(0.0), name }), tugs_of([70, 40]))
+  samples.add_current(edit sample, 50.0)
+  booked = make(sample, Cover { gust_kn: 30.0, has_spare: true }, 360)
+  expect ([booked.verdict] + booked.losses).map(one => one.warns_of_a_lull())
+    == [false, true, false]
+}

@@ -1,5 +1,5 @@
 // tugs FILE [--wind KNOTS] [--from DEGREES] [--tug NAME]... [--step DEGREES]
-//           [--gust KNOTS] [--swing DEGREES]
+//           [--gust KNOTS] [--swing DEGREES] [--spare]
 //
 // Reads a berthing job, and prints how the tugs should work and what wind they can withstand.
 import cli
@@ -23,6 +23,7 @@ data Options {
   step: chart.Step = 30,  // degrees between the rows of the charts
   gust: loads.Knots?,     // book tugs for every wind up to this speed
   swing: cover.Swing?,    // book tugs for winds up to this far either side of the forecast
+  spare: Bool,            // book tugs so that any one may be lost
 }
 
 Options is cli.Cli {
@@ -52,13 +53,13 @@ fn read_job(options: Options) -> job.Job {
 
 // Returns none if no booking is asked for.
 fn cover_asked(options: Options, forecast_kn: loads.Knots) -> Cover? {
-  if options.gust is none and options.swing is none { return none }
+  if options.gust is none and options.swing is none and not options.spare { return none }
   gust_kn = options.gust else forecast_kn
   if gust_kn < forecast_kn {
     fail job.Mistake { message: "--gust must be at least the forecast's {forecast_kn} kn" }
   }
 
-  Cover { gust_kn, swing: options.swing else 0 }
+  Cover { gust_kn, swing: options.swing else 0, has_spare: options.spare }
 }
 
 // Returns the report, and whether the ship is held in all the weather that was asked about.

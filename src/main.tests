@@ -165,6 +165,33 @@ test "if every limit is a dash, a booking shows the usual placing and exits with
   expect_booking(sample, "--swing 0", 1, "all-dashes.txt")
 }
 
+fn attach(edit sample: Job, stations: [List<Text>]) {
+  for index, edit tug in sample.tugs {
+    tug.attachments = stations[index].map(station => job.Attachment { station, only: none })
+  }
+}
+
+test "a booking with a spare has orders for the loss of each tug" with scenarios {
+  var sample = sea_finch((60, 30.0), (20, 0.3), [40, 55, 45, 60])
+  refit(edit sample.ship, 850.0, 5200.0, 12)
+  attach(edit sample, [["Bow"], ["Stern"], ["Port shoulder"], ["Port quarter"]])
+  expect_booking(sample, "--gust 36 --swing 10 --spare", 0, "spare.txt")
+}
+
+test "so has one that isn't covered, which exits with 1 though the forecast is held"
+    with scenarios {
+  var sample = sea_finch((70, 29.0), (20, 0.4), [45, 25, 55])
+  refit(edit sample.ship, 950.0, 5000.0, 12, stern_t: 6)
+  attach(edit sample, [["Bow", "Stern"], ["Port quarter", "Stern"], ["Port quarter"]])
+  expect_booking(sample, "--spare", 1, "no-spare.txt")
+}
+
+test "a ship that needs no tugs needs no spare" with scenarios {
+  var sample = sea_finch((40, 9.0), (0, 0.5), [60, 35])
+  refit(edit sample.ship, 800.0, 4800.0, 8, stern_t: 6)
+  expect_booking(sample, "--swing 180 --spare", 0, "no-tugs.txt")
+}
+
 test "a booking starts from --wind and --from, and chooses among --tug" with scenarios {
   with_tool(() => {
     result = run_command("job.json --wind 12 --from 360 --swing 10 --tug Dolly --tug Castor")

@@ -29,13 +29,18 @@ pub fn whole(job: Job, found: Findings) -> Text {
 
 pub fn of_booking(job: Job, asked: Cover, booked: Booking) -> Text {
   placed = booked.verdict.placed
-  sections = [
+  var sections: List<Text> = [
     weather(job),
     "{cover_text(job, asked)}\n{what_to_order(booked)}\n{limits_by_count(booked.limits)}",
     "In the forecast wind:\n{booked_orders(booked.verdict)}",
-    wind_chart(placed, on_station_title, booked.chart),
-    chart_key,
   ]
+  for lost, left in booked.losses {
+    sections.push(
+      "In the forecast wind, if {placed.tugs[lost].name} is lost:\n{booked_orders(left)}"
+    )
+  }
+
+  sections.append([wind_chart(placed, on_station_title, booked.chart), chart_key])
   sections.join("\n")
 }
 
