@@ -24,15 +24,23 @@ pub type Force = Vec2<F64>
 
 pub data Work { post: Post, force: Force }
 
-// `load` is the hardest-worked tug's share of its pull, and is only found if that's the goal.
-pub data Answer { work: List<Work>, thrusts: List<Force>, wind: Flow, load: F64, unbalanced_t: F64 }
+// `load` is the hardest-worked tug's share of its pull, and is only found if that's the goal. If
+// she isn't held, `lacking` weighs the three parts of a load by the tonnes that they'd make up.
+pub data Answer {
+  work: List<Work>,
+  thrusts: List<Force>,
+  wind: Flow,
+  load: F64,
+  unbalanced_t: F64,
+  lacking: Load,
+}
 
 // A tenth of a kilogram.
-const negligible_t = 1e-4
+pub const negligible_t = 1e-4
 
 // A gram. Less is the solver's noise, and any more counts as work, since forces that are each
 // negligible can add up to one that isn't.
-const smallest_work_t = 1e-6
+pub const smallest_work_t = 1e-6
 
 pub fn Answer.is_held(self) -> Bool { @leaves_at_most(0.0) }
 
@@ -279,11 +287,17 @@ fn Program.answer(self, optimum: simplex.Optimum<Unknown>) -> Answer {
   if wind_share > 1.0 - 1e-8 { wind_share = 1.0 }
 
   work = List.filled_by(@posts.size, index => Work { post: @posts[index], force: forces[index] })
+  prices = optimum.missed_prices.rows
   Answer {
     work: work.filter(one => one.force.length() > smallest_work_t),
     thrusts,
     wind: Flow { ..@question.wind, speed_kn: @question.wind.speed_kn * wind_share.sqrt() },
     load,
     unbalanced_t: unbalanced * @unit_t,
+    lacking: Load {
+      forward: prices[0],
+      starboard: prices[1],
+      moment: prices[2] / (@job.ship.length_m / 2.0),
+    },
   }
 }

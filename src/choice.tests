@@ -24,7 +24,12 @@ fn every_choice(sample: Job, asked: Cover) -> List<Choice> {
 }
 
 fn expect_best_of(all: [Choice], sample: Job, asked: Cover) {
-  found = best_by_count(sample, asked)
+  expect_within(1.0, best_by_count(sample, asked), all, sample, asked)
+  expect_within(1.01, best_by_count(sample, asked, patience: 0), all, sample, asked)
+}
+
+// A search that's out of patience may settle for a lower limit, but never for more tugs.
+fn expect_within(ratio: F64, found: [Choice], all: [Choice], sample: Job, asked: Cover) {
   fewest = all.filter(one => rank(one.limit) >= asked.gust_kn).map(one => one.placing.size).min()
   expect found.size - 1 == (fewest else sample.tugs.size)
   expect asked.is_met_by(found[found.size - 1].limit) == (fewest is not none)
@@ -32,7 +37,7 @@ fn expect_best_of(all: [Choice], sample: Job, asked: Cover) {
     expect best.placing.size <= count
     expect all.has(Choice { ..best, placing: best.placing.sorted_by(place => place.tug) })
     for other in all.filter(other => other.placing.size <= count) {
-      expect rank(other.limit) <= rank(best.limit) + 0.03
+      expect rank(other.limit) <= max(rank(best.limit), rank(best.limit) * ratio) + 0.03
     }
   }
 }
@@ -50,4 +55,28 @@ test "a gust that some placing only just covers takes no more tugs than that" (s
     gust_kn = (rank(highest?.limit) * 1000.0 - 0.5).floor() / 1000.0
     if gust_kn >= sample.wind.speed_kn { expect_best_of(all, sample, Cover { ..asked, gust_kn }) }
   }
+}
+
+test "so it does with enough tugs for a linear program to rule out several placings" (seed: Int) {
+  (sample, asked) = drawn_booking(seed, 4, 4)
+  steady = Cover { ..asked, gust_kn: 200.0, swing: 0 }
+  expect_best_of(every_choice(sample, steady), sample, steady)
+}
+
+test "a station that's better by less than the tolerance is found, if only that one covers" {
+  var stations = [job.Limit(59.99), 60.01].map(rating_t => {
+    job.Station { ..line(0.0, rating_t: rating_t), name: "{rating_t}" }
+  })
+
+  if each(false, true) { stations.reverse() }
+  var sample = barge(stations, tugs_of([70, 70]))
+  for index, edit tug in sample.tugs { tug.attachments = samples.pieces(stations[index], [0, 360]) }
+  sample.wind.speed_kn = 10.0
+  expect limits_of(sample, Cover { gust_kn: 30.0 }) == [0.0, 30.0]
+}
+
+test "a placing covers a forecast that it only holds to within a negligible force" {
+  var sample = barge([line(0.0)], tugs_of([60]))
+  sample.wind.speed_kn = 30.00002
+  expect best_by_count(sample, Cover { gust_kn: 30.00002 })[1].limit == 30.00002
 }

@@ -16,7 +16,7 @@ const effort_tolerance_t = 0.1
 // up on finding one.
 const patience = 5000
 const clear_load_gain = 0.01
-const clear_speed_ratio = 1.01
+pub const clear_speed_ratio = 1.01
 const clear_unbalanced_gain_t = 1.0
 const clear_effort_gain_t = 1.0
 
@@ -24,6 +24,10 @@ const clear_effort_gain_t = 1.0
 // no tug above `max_load`.
 pub fn lightest_load(job: Job, posts: [Post], max_load: F64 = 1.0) -> Answer? {
   best(job, posts, Question { goal: :lightest_load, wind: job.wind, max_load })
+}
+
+pub fn can_hold(job: Job, posts: [Post], wind: Flow) -> Bool {
+  best(job, posts, Question { goal: :lightest_load, wind }) is not none
 }
 
 // Returns the answer that comes closest to holding the ship.

@@ -19,8 +19,9 @@ pub fn Column.gain<Tag: Plain>(self, prices: Prices) -> F64 {
   @entries.sum(entry => entry.amount * prices.rows[entry.row]) - @cost * prices.cost_weight
 }
 
-// `missed` is the total by which the equations aren't met. A column that isn't listed is 0.
-pub data Optimum<Tag> { missed: F64, values: List<(Tag, F64)> }
+// `missed` is the total by which the equations aren't met, and `missed_prices` show that no column
+// could lower it. A column that isn't listed is 0.
+pub data Optimum<Tag> { missed: F64, missed_prices: Prices, values: List<(Tag, F64)> }
 
 type Variable<Tag> = shortfall | slack | offered(Tag, F64)
 
@@ -46,17 +47,17 @@ pub fn minimize<Tag: Plain>(
   offer: fn(Prices) -> Column<Tag>?,
 ) -> Optimum<Tag> {
   var basis = starting_basis<Tag>(targets, equations)
-  basis.improve(offer)
+  missed_prices = basis.improve(offer)
   missed = basis.write_off_shortfalls()
   basis.is_costing = true
-  basis.improve(offer)
+  _ = basis.improve(offer)
 
   var values = List<(Tag, F64)>()
   for row, variable in basis.variables {
     if variable is :offered(tag, _) { values.push((tag, basis.values[row])) }
   }
 
-  Optimum { missed, values }
+  Optimum { missed, missed_prices, values }
 }
 
 fn starting_basis<Tag: Plain>(targets: [F64], equations: Size) -> Basis<Tag> {
@@ -88,7 +89,8 @@ fn Basis.write_off_shortfalls<Tag: Plain>(edit self) -> F64 {
   missed
 }
 
-fn Basis.improve<Tag: Plain>(edit self, offer: fn(Prices) -> Column<Tag>?) {
+// Returns the prices at which nothing more can be gained.
+fn Basis.improve<Tag: Plain>(edit self, offer: fn(Prices) -> Column<Tag>?) -> Prices {
   for turn in 0..1000 * @values.size {
     prices = @prices()
     var best = @best_own_column(prices)
@@ -104,9 +106,9 @@ fn Basis.improve<Tag: Plain>(edit self, offer: fn(Prices) -> Column<Tag>?) {
     }
 
     // Rounding errors grow with the prices.
-    if best.gain <= smallest_gain * (1.0 + prices.rows.sum(price => price.abs())) { return }
+    if best.gain <= smallest_gain * (1.0 + prices.rows.sum(price => price.abs())) { return prices }
     @nudge_off_zero(turn)
-    if not @bring_in(best) { return }
+    if not @bring_in(best) { return prices }
   }
 
   panic("the simplex method is going round in circles")
