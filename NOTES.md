@@ -80,8 +80,9 @@ Rules 1 to 3, 5 and 8 to 10 hold for each verdict in a booking, with its own tug
 - A placing's limit is the lowest, over the directions asked, of its chart's "All tugs", or with
   `--spare` its "One lost". It covers unless that's a dash, or is below the gust before rounding.
 - Each row's limit is within 0.05 kn of the highest, or 1% after a very long search. Neither
-  tolerance applies to whether some placing covers.
+  tolerance applies to whether some placing covers. Nor does a limit's own: one that stops just
+  short of a gust that's held, with no gap, is raised to it, in the chart too.
 - If nothing covers, the placing shown has the highest limit of all. If every limit is a dash, it's
-  the placing for the lightest load, with the tugs that stand by.
+  the placing for the lightest load, with the tugs that stand by. That placing also wins a tie.
 - Each verdict warns of a lull by the limit of its own tugs, from the forecast's direction and
   against the forecast's speed.

@@ -35,9 +35,9 @@ pub fn make(job: Job, asked: Cover, step: chart.Step) -> Booking {
   Booking {
     is_covered,
     limits: choices.map(one => one.limit),
-    verdict: verdict_for(placed),
-    losses: if asked.has_spare { verdicts_for_losses(placed) } else { [] },
-    chart: parallel.map(chart.directions(job, step), from => cover.row(placed, from)),
+    verdict: verdict_for(placed, asked),
+    losses: if asked.has_spare { verdicts_for_losses(placed, asked) } else { [] },
+    chart: parallel.map(chart.directions(job, step), from => asked.row(placed, from)),
   }
 }
 
@@ -51,10 +51,10 @@ fn fallback(job: Job, asked: Cover, best: Choice) -> Placing {
   if is_tied { usual } else { best.placing }
 }
 
-fn verdicts_for_losses(placed: Job) -> List<Verdict> {
-  List.filled_by(placed.tugs.size, lost => verdict_for(placing.without(placed, lost)))
+fn verdicts_for_losses(placed: Job, asked: Cover) -> List<Verdict> {
+  List.filled_by(placed.tugs.size, lost => verdict_for(placing.without(placed, lost), asked))
 }
 
-fn verdict_for(placed: Job) -> Verdict {
-  Verdict { placed, plan: plan.make(placed), row: cover.all_tugs(placed, placed.wind.from % 360) }
+fn verdict_for(placed: Job, asked: Cover) -> Verdict {
+  Verdict { placed, plan: plan.make(placed), row: asked.all_tugs(placed, placed.wind.from % 360) }
 }

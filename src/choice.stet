@@ -153,7 +153,9 @@ fn Chooser.crews(self, open: [Place]) -> List<List<Post>> {
 fn Chooser.holds_hard_winds(self, chosen: Placing) -> Bool {
   crews = @crews(chosen)
   speed_kn = min(@wanted_kn(), loads.top_speed_kn)
-  @hard.all(from => crews.all(crew => search.can_hold(@job, crew, Flow { from, speed_kn })))
+  @hard.all(
+    from => crews.all(crew => search.holding(@job, crew, Flow { from, speed_kn }) is not none)
+  )
 }
 
 // The cheapest tests come first, and few placings pass them.

@@ -47,17 +47,32 @@ test "the search does as well as trying every choice of stations" (seed: Int) {
   expect_best_of(every_choice(sample, asked), sample, asked)
 }
 
-test "a gust that some placing only just covers takes no more tugs than that" (seed: Int) {
-  (sample, asked) = drawn_booking(seed, 3, 4)
+fn expect_best_at_each_limit(sample: Job, asked: Cover) {
   all = every_choice(sample, asked)
   for count in 0..=sample.tugs.size {
     highest = all.filter(one => one.placing.size <= count).max_by(one => rank(one.limit))
-    gust_kn = (rank(highest?.limit) * 1000.0 - 0.5).floor() / 1000.0
-    if gust_kn >= sample.wind.speed_kn { expect_best_of(all, sample, Cover { ..asked, gust_kn }) }
+    gust_kn = highest?.limit else continue
+    if gust_kn < sample.wind.speed_kn { continue }
+    close = Cover { ..asked, gust_kn }
+    expect_best_of(every_choice(sample, close), sample, close)
   }
 }
 
-test "so it does with enough tugs for a linear program to rule out several placings" (seed: Int) {
+test "a gust that some placing only just covers takes no more tugs than that" (seed: Int) {
+  (sample, asked) = drawn_booking(seed, 3, 4)
+  expect_best_at_each_limit(sample, asked)
+}
+
+test "nor does it if the search for a better tug's limit stops short of a lesser one's" {
+  seed = each(5038, 26595, 31058, 49604)
+  (drawn, asked) = drawn_booking(seed, 3, 4)
+  sample = Job { ..drawn, wind: Flow { from: seed % 360, speed_kn: 0.0 } }
+  expect_best_at_each_limit(sample, Cover { ..asked, swing: 0 })
+}
+
+test "the search does as well with enough tugs for a linear program to rule out several placings" (
+  seed: Int,
+) {
   (sample, asked) = drawn_booking(seed, 4, 4)
   steady = Cover { ..asked, gust_kn: 200.0, swing: 0 }
   expect_best_of(every_choice(sample, steady), sample, steady)

@@ -31,7 +31,7 @@ pub fn Cover.weakest(self, placed: Job) -> Weakest {
 }
 
 pub fn Cover.limit_from(self, placed: Job, from: Degrees) -> Knots? {
-  if @has_spare { row(placed, from).limit_after_loss() } else { all_tugs(placed, from).limit }
+  if @has_spare { @row(placed, from).limit_after_loss() } else { @all_tugs(placed, from).limit }
 }
 
 // A dash is the lowest limit.
@@ -39,20 +39,20 @@ pub fn rank(limit: Knots?) -> F64 { limit else -1.0 }
 
 // A booking prints a verdict for each loss too. So unlike `chart.row`, this takes each loss's limit
 // from the very job that its verdict is for, and the two can't disagree.
-pub fn row(placed: Job, from: Degrees) -> Row {
-  whole = all_tugs(placed, from)
+pub fn Cover.row(self, placed: Job, from: Degrees) -> Row {
+  whole = @all_tugs(placed, from)
   if whole.limit is none { return whole }
   losses = List.filled_by(placed.tugs.size, tug => {
-    Loss { tug, limit: all_tugs(placing.without(placed, tug), from).limit }
+    Loss { tug, limit: @all_tugs(placing.without(placed, tug), from).limit }
   })
 
   Row { ..whole, loss: losses.min_by(loss => rank(loss.limit)) }
 }
 
 // Returns a row that has no loss, and that's below the forecast if these tugs don't hold it.
-pub fn all_tugs(placed: Job, from: Degrees) -> Row {
+pub fn Cover.all_tugs(self, placed: Job, from: Degrees) -> Row {
   available = posts.all_posts(placed)
-  found = Row { from, limit: limits.wind_limit(placed, available, from), loss: none }
+  found = Row { from, limit: limits.limit_for_gust(placed, available, from, @gust_kn), loss: none }
   if placed.is_forecast_from(from) and plan.holding_answer(placed, available) is none {
     findings.short_of_forecast(placed, found)
   } else {

@@ -29,7 +29,7 @@ test "a placing's row is the usual chart's" (seed: Int) {
   sample = drawn(seed, 3, 3)
   for chosen in every_choice_of_stations(sample) {
     placed = placing.apply(sample, chosen)
-    found = row(placed, sample.wind.from)
+    found = Cover { gust_kn: 0.0 }.row(placed, sample.wind.from)
     usual = chart.row(placed, posts.all_posts(placed), sample.wind.from)
     expect found.limit == usual.limit and (found.loss is none) == (usual.loss is none)
     expect rank(found.limit_after_loss()).is_near(rank(usual.limit_after_loss()), 0.02)

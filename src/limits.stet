@@ -33,6 +33,19 @@ fn reaches_forecast(case: Case, limit: Knots) -> Bool {
   lowest_held(case, found, Hold { speed_kn: forecast, orders: plan.orders_of(found) }) <= limit
 }
 
+// Like `wind_limit`, but the search's tolerance never leaves it just short of a gust that's held.
+pub fn limit_for_gust(job: Job, posts: [Post], from: Degrees, gust_kn: Knots) -> Knots? {
+  claim withstands(job, posts, from, result)
+
+  limit = try wind_limit(job, posts, from)
+  is_just_short = limit < gust_kn <= limit * search.clear_speed_ratio + speed_tolerance_kn
+  if not is_just_short { return limit }
+  case = Case { job, posts, from }
+  found = search.holding(job, posts, case.wind(gust_kn)) else return limit
+  lowest = lowest_held(case, found, Hold { speed_kn: gust_kn, orders: plan.orders_of(found) })
+  if lowest <= limit { gust_kn } else { limit }
+}
+
 // A wind can help against the current, and a tug can't work every way from every post, so there may
 // be gaps among the speeds that can be held. One choice of posts holds an unbroken range of them.
 // So this works down to a calm a range at a time, and lowers the limit at each gap.

@@ -26,8 +26,9 @@ pub fn lightest_load(job: Job, posts: [Post], max_load: F64 = 1.0) -> Answer? {
   best(job, posts, Question { goal: :lightest_load, wind: job.wind, max_load })
 }
 
-pub fn can_hold(job: Job, posts: [Post], wind: Flow) -> Bool {
-  best(job, posts, Question { goal: :lightest_load, wind }) is not none
+// Returns an answer that holds this wind, if there is one.
+pub fn holding(job: Job, posts: [Post], wind: Flow) -> Answer? {
+  best(job, posts, Question { goal: :lightest_load, wind })
 }
 
 // Returns the answer that comes closest to holding the ship.
