@@ -113,7 +113,7 @@ fn is_inside(arc: Arc, degrees: F64) -> Bool {
   from <= degrees <= to or from <= degrees + 360.0 <= to
 }
 
-fn cells_of(line: Str) -> List<Text> {
+pub fn cells_of(line: Str) -> List<Text> {
   line.split_text("  ").map(cell => copy cell.trim()).filter(cell => not cell.is_empty())
 }
 

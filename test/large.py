@@ -8,20 +8,21 @@ import math
 import os
 import re
 import subprocess
+import time
 
 EXAMPLE = os.path.join(os.path.dirname(__file__), "..", "examples", "container-ship.json")
 
 
-def large_job():
+def large_job(tugs=10, spacing_m=40):
     with open(EXAMPLE, encoding="utf-8") as file:
         job = json.load(file)
     bow, port, starboard, *_, stern = job["ship"]["stations"]
     job["ship"]["stations"] = [bow, stern] + [
         {**side, "name": f"{side['name']} {x}", "at": {**side["at"], "x_m": x}}
-        for x in range(-120, 121, 40)
+        for x in range(-120, 121, spacing_m)
         for side in (port, starboard)
     ]
-    job["tugs"] = [{"name": f"Tug {n}", "pull_t": 60 + n} for n in range(10)]
+    job["tugs"] = [{"name": f"Tug {n}", "pull_t": 60 + n} for n in range(tugs)]
     return job
 
 
@@ -39,15 +40,19 @@ def read_load(text):
     ]
 
 
-def check(job, wind_kn, exit_code):
+def report(job, options, exit_code):
+    """Returns the parts of the report, after its title."""
     run = subprocess.run(
-        [os.environ["PROGRAM"], "-", "--wind", str(wind_kn)],
+        [os.environ["PROGRAM"], "-", *options.split()],
         input=json.dumps(job),
         capture_output=True,
         encoding="utf-8",
     )
     assert run.returncode == exit_code, run
-    _, weather, verdict, orders, *_ = run.stdout.split("\n\n")
+    return run.stdout.split("\n\n")[1:]
+
+
+def check_orders(job, weather, verdict, orders):
     total = read_load(weather.splitlines()[-1])
     pulls = {tug["name"]: tug["pull_t"] for tug in job["tugs"]}
     free = {part["name"]: part for part in job["ship"]["stations"] + job["ship"]["thrusters"]}
@@ -73,8 +78,26 @@ def check(job, wind_kn, exit_code):
 
     half_length = job["ship"]["length_m"] / 2
     for found, reported, arm in zip(total, read_load(verdict), (1, 1, half_length)):
-        assert abs(found - reported) <= rounding * arm, run.stdout
+        assert abs(found - reported) <= rounding * arm, (verdict, orders)
+
+
+def check(job, wind_kn, exit_code):
+    check_orders(job, *report(job, f"--wind {wind_kn}", exit_code)[:3])
+
+
+def check_booking(job, gust_kn, exit_code):
+    started = time.monotonic()
+    options = f"--gust {gust_kn} --swing 180 --spare"
+    weather, _, *verdicts, _, _ = report(job, options, exit_code)
+    assert time.monotonic() - started < 60, "a booking of this size should take seconds"
+    assert len(verdicts) == 2 * (1 + len(job["tugs"])), verdicts
+    for verdict, orders in zip(verdicts[::2], verdicts[1::2]):
+        check_orders(job, weather, verdict, orders)
 
 
 check(large_job(), 55, exit_code=0)
 check(large_job(), 90, exit_code=1)
+
+# Six tugs at eight stations.
+check_booking(large_job(6, 120), 38, exit_code=0)
+check_booking(large_job(6, 120), 200, exit_code=1)

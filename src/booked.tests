@@ -1,0 +1,120 @@
+// Reads a booking back from its text, as a pilot would. It's held to the model, and to the usual
+// report for the tugs and stations that it names.
+import ./booking
+import ./cover { Cover }
+import ./findings
+import ./job { Attachment, Job }
+import ./loads { Flow }
+import ./model
+import ./placing { Place }
+import ./printed { cells_of }
+import ./report
+import ./samples { drawn_booking }
+
+fn parts_of(sample: Job, asked: Cover) -> List<Text> {
+  text = report.of_booking(sample, asked, booking.make(sample, asked, 360))
+  text.split_text("\n\n").map(part => copy part)
+}
+
+fn read_places(sample: Job, orders: Str) -> List<Place> {
+  orders.lines()[1..].filter_map(line => {
+    cells = cells_of(line)
+    tug = try sample.tugs.find_where(one => one.name == cells[0])
+    station = sample.ship.stations.find_where(one => one.name == cells[1]) else panic("no station")
+    Place { tug, station }
+  })
+}
+
+// All the placed tugs, and then with a spare, those that are left after each loss.
+fn crews_of(places: [Place], asked: Cover) -> List<List<Place>> {
+  var crews: List<List<Place>> = [copy places]
+  if asked.has_spare {
+    crews.append(places.map(lost => places.filter(place => place != lost)))
+  }
+
+  crews
+}
+
+fn model_holds(sample: Job, asked: Cover, places: [Place], speeds: [F64], slack_t: F64) -> Bool {
+  every_work = samples.every_placing(sample)
+  for crew in crews_of(places, asked) {
+    work = every_work.filter(one => one.all(post => crew.has(Place {
+      tug: post.tug,
+      station: post.station,
+    })))
+
+    for speed_kn in speeds {
+      for turn in -asked.swing..=asked.swing {
+        wind = Flow { from: (sample.wind.from + 360 + turn) % 360, speed_kn }
+        if not model.can_hold(sample, work, wind, slack_t: slack_t) { return false }
+      }
+    }
+  }
+
+  true
+}
+
+fn down_to_a_calm(gust_kn: F64, steps: Int) -> List<F64> {
+  List.filled_by(steps + 1, step => gust_kn * F64(steps - step) / F64(steps))
+}
+
+test "the model holds all that's called covered, and none of it with fewer tugs" (seed: Int) {
+  (sample, asked) = drawn_booking(seed, 3, 4)
+  parts = parts_of(sample, asked)
+  places = read_places(sample, parts[4])
+  is_covered = parts[2].lines()[1].starts_with("COVERED")
+  (few, many) = (down_to_a_calm(asked.gust_kn, 16), down_to_a_calm(asked.gust_kn, 2000))
+  if is_covered { expect model_holds(sample, asked, places, few, 0.0002) }
+
+  // The model counts 10 grams as nothing, and a fainter wind may leave no more.
+  if asked.gust_kn < 1.0 { return }
+  for other in samples.every_choice_of_stations(sample) {
+    if is_covered and other.size >= places.size { continue }
+    expect not (model_holds(sample, asked, other, few, 0.0)
+      and model_holds(sample, asked, other, many, 0.0))
+  }
+}
+
+fn with_only(sample: Job, crew: [Place]) -> Job {
+  tugs = crew.map(place => {
+    (tug, station) = (sample.tugs[place.tug], sample.ship.stations[place.station].name)
+    own = tug.attachments?.filter(one => one.station == station)
+    job.Tug { ..tug, attachments: own else [Attachment { station, only: none }] }
+  })
+
+  Job { ..sample, tugs }
+}
+
+test "each verdict and its orders are the usual report's for those tugs, and are sound" (
+  seed: Int,
+) {
+  (sample, asked) = drawn_booking(seed, 4, 5)
+  parts = parts_of(sample, asked)
+  places = read_places(sample, parts[4])
+  names = places.map(place => sample.tugs[place.tug].name)
+  crews = crews_of(places, asked)
+  expect parts.size == 5 + 2 * crews.size and places.map(place => place.tug).is_sorted()
+  if parts[2].contains("Order") {
+    expect parts[2].lines()[1].ends_with(": {names.join(", ")}.")
+  }
+
+  for index, crew in crews {
+    own = with_only(sample, crew)
+    text = report.whole(own, findings.make(own, 360))
+    usual = text.split_text("\n\n").list()
+    lost = if index == 0 { "" } else { ", if {names[index - 1]} is lost" }
+    expect parts[3 + 2 * index] == "In the forecast wind{lost}:\n{usual[2]}"
+    expect parts[4 + 2 * index] == usual[3]
+    printed.expect_sound_orders(own, text, usual[2].cut('.').1 else "")
+  }
+}
+
+test "with no swing, the last row's limit is the chart's from the forecast's direction" (
+  seed: Int,
+) {
+  (sample, drawn) = drawn_booking(seed, 4, 5)
+  parts = parts_of(sample, Cover { ..drawn, swing: 0 })
+  row = parts[2].lines().last() else panic("there's a row for no tugs")
+  charted = parts[parts.size - 2].lines().first_where(line => line.contains("*")) else panic("no *")
+  expect cells_of(row)[1] == cells_of(charted)[if drawn.has_spare { 2 } else { 1 }]
+}
