@@ -4,15 +4,29 @@ import ./chart { Row }
 import ./choice { Choice }
 import ./cover { Cover }
 import ./job { Job }
+import ./limits
 import ./loads { Knots }
+import ./orders
 import ./placing { Place, Placing }
 import ./plan { Plan }
+import ./posts
 
 // How some placed tugs fare in the forecast. `row` has their limit from its direction.
 pub data Verdict { placed: Job, plan: Plan, row: Row }
 
 pub fn Verdict.warns_of_a_lull(self) -> Bool {
   @plan.is_held and @row.falls_short_of(@placed.wind.speed_kn)
+}
+
+spec fn Verdict.is_clear(self) -> Bool { @plan.is_held and not @warns_of_a_lull() }
+
+spec fn Verdict.is_sound(self) -> Bool {
+  forecast = @placed.wind
+  orders.keeps_rules(@placed, @plan.orders)
+    and (if @plan.is_held { @plan.orders.hold_the_ship(@placed, forecast) })
+    and if @is_clear() {
+      limits.withstands(@placed, posts.all_posts(@placed), forecast.from % 360, forecast.speed_kn)
+    }
 }
 
 // `limits` has the highest with no tugs, with at most one, and so on. If a spare was asked for,
@@ -28,17 +42,62 @@ pub data Booking {
 pub fn make(job: Job, asked: Cover, step: chart.Step) -> Booking {
   require asked.gust_kn >= job.wind.speed_kn
 
+  // The verdicts are for this ship and weather, and with a spare there's one for each loss.
+  claim identical(result.verdict.placed, Job { ..job, tugs: result.verdict.placed.tugs })
+  claim result.losses.size == if asked.has_spare { result.verdict.placed.tugs.size } else { 0 }
+  claim every lost, left in result.losses {
+    identical(left.placed, placing.without(result.verdict.placed, lost))
+  }
+
+  // If she's called covered, the tugs shown withstand all that was asked.
+  claim if result.is_covered { withstands_all(result.verdict.placed, asked) }
+
+  // Every set of orders keeps the rules, and none contradicts COVERED.
+  claim result.verdict.is_sound() and every left in result.losses { left.is_sound() }
+  claim if result.is_covered {
+    result.verdict.is_clear() and every left in result.losses { left.is_clear() }
+  }
+
   choices = choice.best_by_count(job, asked)
   best = choices.last() else panic("no tugs is always a choice")
-  is_covered = asked.is_met_by(best.limit)
-  placed = placing.apply(job, if is_covered { best.placing } else { fallback(job, asked, best) })
+  shown = if asked.is_met_by(best.limit) { best.placing } else { fallback(job, asked, best) }
+  placed = placing.apply(job, shown)
   Booking {
-    is_covered,
+    is_covered: covers(placed, asked),
     limits: choices.map(one => one.limit),
     verdict: verdict_for(placed, asked),
     losses: if asked.has_spare { verdicts_for_losses(placed, asked) } else { [] },
     chart: parallel.map(chart.directions(job, step), from => asked.row(placed, from)),
   }
+}
+
+spec fn withstands_all(placed: Job, asked: Cover) -> Bool {
+  every from in 0..360 {
+    if asked.asks_for(placed, from) {
+      asked.is_withstood(placed, from)
+        and if asked.has_spare {
+          every lost in 0..placed.tugs.size {
+            asked.is_withstood(placing.without(placed, lost), from)
+          }
+        }
+    }
+  }
+}
+
+// This judges the placing afresh, so that COVERED rests on nothing in the search.
+fn covers(placed: Job, asked: Cover) -> Bool {
+  claim if result { withstands_all(placed, asked) }
+  claim if result { asked.is_met_by(forecast_row(placed, asked).limit) }
+  claim if result and asked.has_spare {
+    every lost in 0..placed.tugs.size {
+      asked.is_met_by(forecast_row(placing.without(placed, lost), asked).limit)
+    }
+  }
+
+  prove asked.directions(placed).has(placed.wind.from % 360)
+  lowest = asked.weakest(placed).limit
+  prove limits.is_at_most(lowest, asked.limit_from(placed, placed.wind.from % 360))
+  asked.is_met_by(lowest)
 }
 
 // Returns the placing to show when nothing covers. If every limit is a dash or 0.0, `best` may have
@@ -52,9 +111,28 @@ fn fallback(job: Job, asked: Cover, best: Choice) -> Placing {
 }
 
 fn verdicts_for_losses(placed: Job, asked: Cover) -> List<Verdict> {
+  claim result.size == placed.tugs.size and every lost, left in result {
+    identical(left.placed, placing.without(placed, lost)) and left.is_sound()
+  }
+
+  claim every lost, left in result {
+    if asked.gust_kn >= placed.wind.speed_kn
+        and asked.is_met_by(forecast_row(placing.without(placed, lost), asked).limit) {
+      left.is_clear()
+    }
+  }
+
   List.filled_by(placed.tugs.size, lost => verdict_for(placing.without(placed, lost), asked))
 }
 
 fn verdict_for(placed: Job, asked: Cover) -> Verdict {
-  Verdict { placed, plan: plan.make(placed), row: asked.all_tugs(placed, placed.wind.from % 360) }
+  claim identical(result.placed, placed) and result.is_sound()
+  claim if asked.gust_kn >= placed.wind.speed_kn
+      and asked.is_met_by(forecast_row(placed, asked).limit) {
+    result.is_clear()
+  }
+
+  Verdict { placed, plan: plan.make(placed), row: forecast_row(placed, asked) }
 }
+
+fn forecast_row(placed: Job, asked: Cover) -> Row { asked.all_tugs(placed, placed.wind.from % 360) }

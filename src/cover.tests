@@ -5,7 +5,7 @@ test "a swing takes in every whole degree, across the bow too" {
   var sample = barge([], [])
   sample.wind.from = each(0, 360)
   expect Cover { gust_kn: 30.0 }.directions(sample) == [0]
-  expect Cover { gust_kn: 30.0, swing: 2 }.directions(sample) == [358, 359, 0, 1, 2]
+  expect Cover { gust_kn: 30.0, swing: 2 }.directions(sample) == [0, 1, 2, 358, 359]
   expect Set.of(Cover { gust_kn: 30.0, swing: 180 }.directions(sample)).size == 360
 }
 

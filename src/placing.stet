@@ -1,6 +1,7 @@
 // Some of a job's tugs, each kept to one station. That's put as a job of its own, so that the usual
 // plans, limits and checks all apply to it.
 import ./job { Attachment, Job, Name, Tug }
+import ./orders { TugOrder, tug_keeps_limits }
 
 // The tug and the station are positions in the job's lists.
 pub data Place { tug: Size, station: Size }
@@ -12,6 +13,19 @@ pub type Placing = List<Place>
 
 // Returns the job with just the placed tugs, in the file's order.
 pub fn apply(job: Job, placing: Placing) -> Job {
+  claim identical(result, Job { ..job, tugs: result.tugs }) and result.tugs.size == placing.size
+
+  // An order that's allowed there is allowed in the whole job, and is at that tug's own station.
+  claim every order: TugOrder {
+    if tug_keeps_limits(result, order) {
+      any place in placing {
+        result.tugs[order.tug].name == job.tugs[place.tug].name
+          and job.ship.stations[order.station].name == job.ship.stations[place.station].name
+          and tug_keeps_limits(job, TugOrder { ..order, tug: place.tug })
+      }
+    }
+  }
+
   tugs = placing
     .sorted_by(place => place.tug)
     .map(place => kept_to(job.tugs[place.tug], job.ship.stations[place.station].name))
@@ -25,6 +39,11 @@ fn kept_to(tug: Tug, station: Name) -> Tug {
 
 pub fn without(placed: Job, lost: Size) -> Job {
   require lost < placed.tugs.size
+
+  claim identical(result, Job { ..placed, tugs: result.tugs })
+  claim result.tugs.size == placed.tugs.size - 1 and every i, tug in result.tugs {
+    tug == placed.tugs[if i < lost { i } else { i + 1 }]
+  }
 
   Job { ..placed, tugs: placed.tugs[..lost] + placed.tugs[lost + 1..] }
 }

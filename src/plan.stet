@@ -13,6 +13,7 @@ pub data Plan { orders: Orders, is_held: Bool }
 pub fn make(job: Job) -> Plan {
   claim orders.keeps_rules(job, result.orders)
   claim if result.is_held { result.orders.hold_the_ship(job, job.wind) }
+  claim result.is_held == (holding_answer(job, posts.all_posts(job)) is not none)
 
   available = posts.all_posts(job)
   holding = holding_answer(job, available)
