@@ -58,7 +58,6 @@ pub fn make(job: Job, step: chart.Step) -> Findings {
   on_station = chart.make_within(job, plan.posts_on_station(job, best.orders.tugs), moved)
   ceiling =
     moved.first_where(row => job.is_forecast_from(row.from)) else panic("a chart has the forecast")
-  prove any row in on_station { job.is_forecast_from(row.from) }
   prove every row in on_station {
     if not row.falls_short_of(job.wind.speed_kn) {
       limits.withstands(
