@@ -52,6 +52,8 @@ pub fn make(job: Job, asked: Cover, step: chart.Step) -> Booking {
   // If she's called covered, the tugs shown withstand all that was asked.
   claim if result.is_covered { withstands_all(result.verdict.placed, asked) }
 
+  claim every row in result.chart { identical(row, asked.row(result.verdict.placed, row.from)) }
+
   // Every set of orders keeps the rules, and none contradicts COVERED.
   claim result.verdict.is_sound() and every left in result.losses { left.is_sound() }
   claim if result.is_covered {

@@ -66,7 +66,7 @@ pub fn rank(limit: Knots?) -> F64 { limit else -1.0 }
 // A booking prints a verdict for each loss too. So unlike `chart.row`, this takes each loss's limit
 // from the very job that its verdict is for, and the two can't disagree.
 pub fn Cover.row(self, placed: Job, from: Degrees) -> Row {
-  claim result.limit == @all_tugs(placed, from).limit
+  claim result.from == from and result.limit == @all_tugs(placed, from).limit
   claim every lost in 0..placed.tugs.size {
     limits.is_at_most(
       result.limit_after_loss(),
