@@ -48,10 +48,62 @@ lighter wind from the same direction, the exit code is still 0, but the verdict 
 If the fewest tugs that hold her might, the advice adds a sentence such as "Order 3 to hold her in a
 lull.", or else "No choice below is safe in a lull." Tugs and stations are chosen for the lightest
 load in the forecast, so the numbers advised for a lull or a loss may be more than a better placing
-would need.
+would need. A booking finds that placing.
 
-This is a static balance, with no allowance for gusts, waves, or a tug's wash on the hull. Enter the
-pull that a tug can really keep up, and choose your own margin.
+This is a static balance, with no allowance for waves or a tug's wash on the hull. A gust counts as a
+steady wind, and a tug changes its work in no time. Enter the pull that a tug can really keep up, and
+choose your own margin.
+
+## Booking for gusts, a shifting wind and a lost tug
+
+Any of these options asks for a booking:
+
+| Option | What it covers |
+|-|-|
+| `--gust KNOTS` | Every wind from a calm to this speed, which is from the forecast's (the default) to 200 |
+| `--swing DEGREES` | Every whole degree up to this far either side of the forecast, from 0 (the default) to 180 |
+| `--spare` | The loss of any one tug |
+
+It orders the fewest tugs that cover all of that, on the stations that give them the highest limit.
+They stay there whatever happens, but may change heading, and between pushing and pulling.
+
+    ./tugs examples/container-ship.json --from 280 --wind 20 --gust 25 --swing 20 --spare
+
+That prints [examples/booking.txt](examples/booking.txt), which includes:
+
+    To cover: a calm to 25 kn, from 260° to 300°, with any one tug lost.
+    COVERED. Order 3 tugs: Atlas, Brage, Castor.
+    Tugs  Limit
+       0      -
+       1      -
+       2   23.6
+       3   25.9
+
+    In the forecast wind:
+    HELD, with the hardest-worked tug at 16% of its pull.
+
+    Tug           Station            Work    Heading   Force  Of pull  Of rating
+    Atlas         Starboard quarter  push       266°  10.9 t      16%        14%
+    Brage         Bow                pull       071°   8.2 t      14%        13%
+    Castor        Stern              pull       270°   9.3 t      16%        15%
+    Bow thruster                     thrust     270°  22.0 t
+    Main engine                      stop
+
+    In the forecast wind, if Atlas is lost:
+    HELD, with the hardest-worked tug at 30% of its pull.
+
+    Tug           Station  Work    Heading   Force  Of pull  Of rating
+    Brage         Bow      pull       071°   6.1 t      10%        10%
+    Castor        Stern    pull       270°  18.2 t      30%        29%
+    Bow thruster           thrust     270°  22.0 t
+    Main engine            stop
+
+Each "Limit" is the highest with at most that many tugs, from the worst direction and after the worst
+loss that were asked for. It's found to within 0.05 kn, or 1% after a very long search, and those
+tolerances don't apply to whether the gust is covered. The orders for each other loss follow, and then
+the chart for these stations. If nothing covers, the report says NOT COVERED and shows the placing
+with the highest limit. The exit code is 0 if she's covered and otherwise 1, even if the forecast is
+held.
 
 ## The job file
 
@@ -90,6 +142,12 @@ twelve stations usually take seconds. At sixteen stations, eight tugs of nearly 
 take half a minute when they're heavily loaded, and ten can take minutes. Choosing among 28 tugs
 that all have different attachments takes about a minute.
 
+A booking (src/booking.stet) treats each placing as a job of its own (src/placing.stet), and takes its
+limit in the usual way (src/cover.stet). A second search chooses the placing (src/choice.stet), and
+rules out most by the way that earlier ones failed (src/weakness.stet). With all three options, six
+tugs at eight stations usually take about a second, and the slowest of 1,000 random jobs took 12 s.
+Eight tugs at twelve stations take about half a minute if nothing covers, and more can take far longer.
+
 ## What's proved, checked and tested
 
 **Checked on every run, by a check that's proved to match the rule.** The command stops with exit
@@ -116,6 +174,12 @@ winds behind a limit, with each tug kept to one station, one kind of work and on
   number. That number is 0 just when the orders have no work for the tugs.
 - If she isn't held, both charts' limits from that direction are below the forecast. No limit on
   station is above the one for tugs that may move. A limit is lowered where these need it.
+- If a booking is called covered, every wind from a calm to the gust, from every direction asked, is
+  inside a checked range for the tugs shown. With `--spare`, so it is without any one of them. Those
+  tugs can only be given work that the job allows them at their own stations.
+- Each verdict in a covered booking is HELD with no warning, and with `--spare` there's one for each
+  loss. In any booking, each verdict's orders pass the checks above, and HELD with no warning rests
+  on checked ranges down to a calm.
 - The search is offered every station, kind of work and heading that the rules allow, and no other.
 - A tug's row has its own name, station and work. Its heading and force, and a thruster's, still
   keep the rules once they're rounded for print. Rounding never raises a force or a limit.
@@ -134,6 +198,10 @@ rows and sections together, is only tested.
 - The printed orders. Those of random jobs, with attachments and thrusters, are read back from the
   text and held to the rules and the balance (src/printed.tests).
 - That no fewer tugs would do, which tugs are best, and the loads and limits in their table.
+- That a booking has the fewest tugs and the highest limits, and that NOT COVERED is true. Random jobs
+  of up to four tugs and four stations are set against every choice of stations (src/choice.tests).
+  Those of up to three are also tried with a gust at the very limit, and set against the model. Each
+  printed verdict and its orders are compared with the usual report's (src/booked.tests).
 - The advice for a lull. Its words are set against the table's unrounded limits, and the model tries
   the tugs that it advises in lighter winds.
 - That a limit reaches a forecast that's held, if there's no current. With one, a lighter wind may

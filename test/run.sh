@@ -23,6 +23,9 @@ examples=$(dirname "$0")/../examples
 expect_exit 0 "$PROGRAM" "$examples/container-ship.json"
 diff "$examples/container-ship.txt" out
 
+expect_exit 0 "$PROGRAM" "$examples/container-ship.json" --from 280 --wind 20 --gust 25 --swing 20 --spare
+diff "$examples/booking.txt" out
+
 expect_exit 2 "$PROGRAM" missing
 expect_text err 'no such file or folder'
 
