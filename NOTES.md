@@ -1,12 +1,15 @@
 # Notes
 
 ## Open questions about the spec
-None.
+- Is this how a radio call should give way to rule 2? The ticket for `--calls` asks for the nearest
+  5 t and 5°, but that would call 65 tonnes on the example's 64 t fittings, or heading 070 on a line
+  that may only lead from 072°. Rule 2 is kept, so just those calls are rounded the other way, as
+  "Other rules of the calls" says. They're still within the ticket's 5 t and 5° of their rows.
 
 ## Rules that must always hold
 1. No tug is sent to two stations, and no station gets two tugs.
 2. A towline never pushes, never leaves its working angles, and never carries more than its
-   fitting's rating. No tug or thruster is asked for more than it has.
+   fitting's rating. No tug or thruster is asked for more than it has. That goes for a radio call too.
 3. When the ship is said to be held, the forward force, the sideways force and the turning moment
    all balance.
 4. No other placing of the tugs would leave the hardest-worked one noticeably less loaded. In a
@@ -28,8 +31,12 @@ None.
 11. If a booking says COVERED, the tugs named, on the stations printed, hold every wind from a calm
     to the gust, from every direction asked, and with `--spare` whichever one is lost.
 12. No placing of fewer tugs than are booked covers, and NOT COVERED means that none does.
+13. With `--calls`, every tug that has a station gets exactly one call under each table that lists
+    it, for the work in its own row, and within 5 t and 5° of that row.
+14. `--calls` only adds its blocks. The rest of the report and the exit code are as without it.
 
-Rules 1 to 3, 5 and 8 to 10 hold for each verdict in a booking, with its own tugs.
+Rules 1 to 3, 5 and 8 to 10 hold for each verdict in a booking, with its own tugs. Rules 3 to 12 are
+about the orders in the tables, and the calls needn't balance.
 
 ## Other rules
 - "Noticeably" in rule 4 is 0.05% of a tug's pull. Limits are found to about 0.02 kn and printed
@@ -86,3 +93,13 @@ Rules 1 to 3, 5 and 8 to 10 hold for each verdict in a booking, with its own tug
   the placing for the lightest load, with the tugs that stand by. That placing also wins a tie.
 - Each verdict warns of a lull by the limit of its own tugs, from the forecast's direction and
   against the forecast's speed.
+
+## Other rules of the calls
+- A call has its row's printed force to the nearest 5 t, with a half going up. If that's above the
+  tug's pull or the fitting's rating, it's 5 t less. A call for 0 t says "gently", even to a tug of
+  4 t that's working flat out.
+- It has the row's printed heading to the nearest 5°. If that's outside the station's or the tug's
+  angles for that work, it has the multiple of 5° on the row's other side. If that's outside too, it
+  has the row's own heading.
+- A push keeps to its angles and rating just as a towline does, as it does in the table.
+- A tug whose row says 0.0 t has work, so it's called "gently", and not told to stand by.
