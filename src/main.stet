@@ -1,5 +1,5 @@
 // tugs FILE [--wind KNOTS] [--from DEGREES] [--tug NAME]... [--step DEGREES]
-//           [--gust KNOTS] [--swing DEGREES] [--spare]
+//           [--gust KNOTS] [--swing DEGREES] [--spare] [--calls]
 //
 // Reads a berthing job, and prints how the tugs should work and what wind they can withstand.
 import cli
@@ -24,6 +24,7 @@ data Options {
   gust: loads.Knots?,     // book tugs for every wind up to this speed
   swing: cover.Swing?,    // book tugs for winds up to this far either side of the forecast
   spare: Bool,            // book tugs so that any one may be lost
+  calls: Bool,            // add the orders in round numbers, to call on the radio
 }
 
 Options is cli.Cli {
@@ -63,13 +64,13 @@ fn cover_asked(options: Options, forecast_kn: loads.Knots) -> Cover? {
 }
 
 // Returns the report, and whether the ship is held in all the weather that was asked about.
-fn answer(berthing: job.Job, to_cover: Cover?, step: chart.Step) -> (Text, Bool) {
+fn answer(berthing: job.Job, to_cover: Cover?, step: chart.Step, has_calls: Bool) -> (Text, Bool) {
   if to_cover is some(asked) {
     booked = booking.make(berthing, asked, step)
-    (report.of_booking(berthing, asked, booked), booked.is_covered)
+    (report.of_booking(berthing, asked, booked, has_calls), booked.is_covered)
   } else {
     found = findings.make(berthing, step)
-    (report.whole(berthing, found), found.plan.is_held)
+    (report.whole(berthing, found, has_calls), found.plan.is_held)
   }
 }
 
@@ -90,7 +91,7 @@ fn main() -> u8 {
     return complain(exit_bad_input, e.message)
   }
 
-  (text, is_held) = answer(berthing, to_cover, options.step)
+  (text, is_held) = answer(berthing, to_cover, options.step, options.calls)
   io.with_stdout(print => print(text)) catch e {
     return complain(exit_output_lost, "the output is incomplete: {e}")
   }

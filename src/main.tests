@@ -223,3 +223,17 @@ test "any other bad value for a booking is refused, with the option's name" with
     }
   })
 }
+
+test "--calls adds a block under the example's orders" with scenarios {
+  block = """
+    On the radio:
+    Atlas, push 30 tonnes, heading 075.
+    Brage, pull 25 tonnes, heading 100.
+    Castor, pull 25 tonnes, heading 090.
+    Dolly, push 15 tonnes, heading 085.
+    """
+  stdout = example_report.replace("Order at least", "{block}\n\nOrder at least")
+  with_tool(() => {
+    expect run_command("job.json --calls") == CommandResult { stdout }
+  })
+}

@@ -81,7 +81,7 @@ pub fn Orders.are_safe(self, job: Job) -> Bool {
   true
 }
 
-fn can_work(job: Job, order: TugOrder) -> Bool {
+pub fn can_work(job: Job, order: TugOrder) -> Bool {
   claim result == tug_keeps_limits(job, order)
 
   tug = job.tugs.get(order.tug) else return false

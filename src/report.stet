@@ -11,10 +11,10 @@ import ./loads { Flow, Knots, Load }
 import ./orders { Effort, TugOrder }
 import ./plan { Plan }
 
-pub fn whole(job: Job, found: Findings) -> Text {
+pub fn whole(job: Job, found: Findings, has_calls: Bool = false) -> Text {
   sections = [
     weather(job),
-    placements(job, found.plan, found.warns_of_a_lull(job)),
+    placements(job, found.plan, found.warns_of_a_lull(job), has_calls),
     how_many(job, found.teams),
     wind_chart(job, on_station_title, found.on_station),
     wind_chart(
@@ -27,16 +27,16 @@ pub fn whole(job: Job, found: Findings) -> Text {
   sections.join("\n")
 }
 
-pub fn of_booking(job: Job, asked: Cover, booked: Booking) -> Text {
+pub fn of_booking(job: Job, asked: Cover, booked: Booking, has_calls: Bool = false) -> Text {
   placed = booked.verdict.placed
   var sections: List<Text> = [
     weather(job),
     "{cover_text(job, asked)}\n{what_to_order(booked)}\n{limits_by_count(booked.limits)}",
-    "In the forecast wind:\n{booked_orders(booked.verdict)}",
+    "In the forecast wind:\n{booked_orders(booked.verdict, has_calls)}",
   ]
   for lost, left in booked.losses {
     sections.push(
-      "In the forecast wind, if {placed.tugs[lost].name} is lost:\n{booked_orders(left)}"
+      "In the forecast wind, if {placed.tugs[lost].name} is lost:\n{booked_orders(left, has_calls)}"
     )
   }
 
@@ -69,8 +69,8 @@ fn limits_by_count(limits: [Knots?]) -> Text {
   unicode.format_table(rows, [:right, :right])
 }
 
-fn booked_orders(found: Verdict) -> Text {
-  placements(found.placed, found.plan, found.warns_of_a_lull())
+fn booked_orders(found: Verdict, has_calls: Bool) -> Text {
+  placements(found.placed, found.plan, found.warns_of_a_lull(), has_calls)
 }
 
 fn weather(job: Job) -> Text {
@@ -86,7 +86,7 @@ fn weather(job: Job) -> Text {
 
 const lull_warning = "WARNING: with the tugs placed as below, she may be lost in a lull."
 
-fn placements(job: Job, plan: Plan, warns_of_a_lull: Bool) -> Text {
+fn placements(job: Job, plan: Plan, warns_of_a_lull: Bool, has_calls: Bool) -> Text {
   var rows: List<List<Text>> = [
     ["Tug", "Station", "Work", "Heading", "Force", "Of pull", "Of rating"],
   ]
@@ -102,8 +102,10 @@ fn placements(job: Job, plan: Plan, warns_of_a_lull: Bool) -> Text {
   }
 
   warning = if warns_of_a_lull { "{lull_warning}\n" } else { "" }
+  calls = if has_calls { radio_block(job, plan.orders.tugs) } else { "" }
   "{verdict(job, plan)}\n{warning}\n"
     + unicode.format_table(rows, [:left, :left, :left, :right, :right, :right, :right])
+    + calls
 }
 
 fn verdict(job: Job, plan: Plan) -> Text {
@@ -157,7 +159,7 @@ spec fn shows(row: [Text], effort: Effort) -> Bool {
     and row[4] == rounded(effort).force_text()
 }
 
-// An effort as it's printed.
+// An effort as it's printed, in a row or in a call.
 data Rounded { degrees: Degrees, force: Tenths }
 
 fn rounded(effort: Effort) -> Rounded {
@@ -196,6 +198,48 @@ fn printed_force(force: Tonnes) -> Tenths {
   claim result >= 0 and force.units - 100 < result.units * 100 <= force.units
 
   Tenths.units(force.units / 100)
+}
+
+// The block begins with its blank line, and is empty if there's nobody to call.
+fn radio_block(job: Job, given: [TugOrder]) -> Text {
+  if given.is_empty() { return "" }
+  calls = given.sorted_by(order => order.tug).map(order => call_text(job, order))
+  "\nOn the radio:\n{calls.join("\n")}\n"
+}
+
+fn call_text(job: Job, order: TugOrder) -> Text {
+  name = job.tugs[order.tug].name
+  if order.effort.force == 0 { return "{name}, stand by." }
+  call = called(job, order)
+  force = if call.force == 0 { "gently" } else { "{call.force.units / 10} tonnes" }
+  "{name}, {order.action.name} {force}, heading {call.degrees.zero_pad(3)}."
+}
+
+// Rounds a row's figures to 5 t and 5°. A tug's master does what's called, so the nearest figure is
+// passed over if it's beyond a rating, the tug's pull or a working angle.
+fn called(job: Job, order: TugOrder) -> Rounded {
+  row = rounded(order.effort)
+  Rounded { degrees: called_degrees(job, order, row), force: called_force(job, order, row) }
+}
+
+fn called_force(job: Job, order: TugOrder, row: Rounded) -> Tenths {
+  nearest = Tenths.units((row.force.units + 25) / 50 * 50)
+  if can_obey(job, order, Rounded { ..row, force: nearest }) { nearest } else { nearest - 5 }
+}
+
+fn called_degrees(job: Job, order: TugOrder, row: Rounded) -> Degrees {
+  nearest = (row.degrees + 2) / 5 * 5
+  other_side = if nearest > row.degrees { nearest - 5 } else { nearest + 5 }
+  for degrees in [nearest % 360, other_side % 360] {
+    if can_obey(job, order, Rounded { ..row, degrees }) { return degrees }
+  }
+
+  row.degrees
+}
+
+// Is true if the tug could do the same work at the same station with these figures.
+fn can_obey(job: Job, order: TugOrder, figures: Rounded) -> Bool {
+  orders.can_work(job, TugOrder { ..order, effort: figures.as_obeyed() })
 }
 
 fn how_many(job: Job, teams: [Team?]) -> Text {
