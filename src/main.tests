@@ -137,6 +137,10 @@ fn refit(edit ship: job.Ship, front_m2: F64, side_m2: F64, bow_t: Limit, stern_t
 
 fn expect_booking(sample: Job, options: Str, exit_code: u8, file: Str) {
   (_, expected) = bookings.first_where(((name, _)) => name == file) else panic("no such report")
+  expect_report(sample, options, exit_code, expected)
+}
+
+fn expect_report(sample: Job, options: Str, exit_code: u8, expected: [u8]) {
   with_tool(() => {
     expect run_command("- {options} --step 360", input: json.encode(sample))
       == CommandResult { exit_code, stdout: expected.utf8_lossy() }
@@ -184,12 +188,16 @@ test "so has one that isn't covered, which exits with 1 though the forecast is h
   refit(edit sample.ship, 950.0, 5000.0, 12, stern_t: 6)
   attach(edit sample, [["Bow", "Stern"], ["Port quarter", "Stern"], ["Port quarter"]])
   expect_booking(sample, "--spare", 1, "no-spare.txt")
+  expect_calls(sample, "--spare", 1, "losses.txt")
 }
 
 test "a ship that needs no tugs needs no spare" with scenarios {
   var sample = sea_finch((40, 9.0), (0, 0.5), [60, 35])
   refit(edit sample.ship, 800.0, 4800.0, 8, stern_t: 6)
   expect_booking(sample, "--swing 180 --spare", 0, "no-tugs.txt")
+
+  // There's nobody to call.
+  expect_booking(sample, "--swing 180 --spare --calls", 0, "no-tugs.txt")
 }
 
 test "a booking starts from --wind and --from, and chooses among --tug" with scenarios {
@@ -236,4 +244,47 @@ test "--calls adds a block under the example's orders" with scenarios {
   with_tool(() => {
     expect run_command("job.json --calls") == CommandResult { stdout }
   })
+}
+
+const reports_with_calls = embed "../test/calls/"
+
+fn expect_calls(sample: Job, options: Str, exit_code: u8, file: Str) {
+  (_, expected) =
+    reports_with_calls.first_where(((name, _)) => name == file) else panic("no such report")
+  expect_report(sample, "{options} --calls", exit_code, expected)
+}
+
+test "the orders are called whether she's held or not" with scenarios {
+  expect_calls(job.read(sea_finch_text), "--wind 30", 0, "held.txt")
+  expect_calls(job.read(sea_finch_text), "--wind 45", 1, "not-held.txt")
+}
+
+// Leaves her one tunnel thruster, and one towline with these angles.
+fn strip(edit ship: job.Ship, station: Str, from: angles.Degrees, to: angles.Degrees) {
+  ship.thrusters.truncate(1)
+  ship.stations.retain(one => one.name == station)
+  ship.stations[0].pull = job.Fitting { angles: angles.Arc { from, to }, rating_t: 50 }
+}
+
+fn towed_by_the_stern(pulls: [Limit]) -> Job {
+  var sample = sea_finch((90, 18.0), (20, 0.5), pulls)
+  strip(edit sample.ship, "Stern", 60, 300)
+  sample.ship.thrusters[0].thrust_t = 20
+  sample
+}
+
+test "a row's 7.5 t is called as 10 tonnes" with scenarios {
+  expect_calls(towed_by_the_stern([40]), "--from 70 --wind 14", 0, "half.txt")
+}
+
+test "a tug with no station free isn't called" with scenarios {
+  expect_calls(towed_by_the_stern([40, 30]), "--from 85 --wind 17", 0, "no-station.txt")
+}
+
+test "a light pull just off the bow is called gently, heading 000" with scenarios {
+  var sample = sea_finch((90, 18.0), (0, 0.5), [40])
+  strip(edit sample.ship, "Bow", 260, 100)
+  sample.ship.thrusters[0].name = "Stern thruster"
+  sample.ship.thrusters[0].at.x_m = -85.0
+  expect_calls(sample, "--from 359 --wind 5", 0, "gently.txt")
 }
