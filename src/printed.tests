@@ -107,7 +107,7 @@ fn sizes(load: Load) -> Load {
   Load { forward: load.forward.abs(), starboard: load.starboard.abs(), moment: load.moment.abs() }
 }
 
-fn is_inside(arc: Arc, degrees: F64) -> Bool {
+pub fn is_inside(arc: Arc, degrees: F64) -> Bool {
   (from, to) = (F64(arc.from), F64(arc.to))
   if from > to { return degrees >= from or degrees <= to }
   from <= degrees <= to or from <= degrees + 360.0 <= to
@@ -117,7 +117,7 @@ pub fn cells_of(line: Str) -> List<Text> {
   line.split_text("  ").map(cell => copy cell.trim()).filter(cell => not cell.is_empty())
 }
 
-fn number(cell: Str, unit: Str) -> F64 {
+pub fn number(cell: Str, unit: Str) -> F64 {
   cell.strip_suffix(unit)?.to_float() else panic("expected a number and its unit")
 }
 

@@ -95,9 +95,23 @@ def check_booking(job, gust_kn, exit_code):
         check_orders(job, weather, verdict, orders)
 
 
+def check_calls(job, options, exit_code):
+    parts = iter(report(job, f"{options} --calls", exit_code))
+    for plain in report(job, options, exit_code):
+        assert next(parts) == plain
+        if plain.startswith("Tug  "):
+            title, *calls = next(parts).splitlines()
+            assert title == "On the radio:"
+            assert [call.split(",")[0] for call in calls] == re.findall(r"Tug \d+", plain), calls
+    assert not list(parts)
+
+
 check(large_job(), 55, exit_code=0)
 check(large_job(), 90, exit_code=1)
 
 # Six tugs at eight stations.
 check_booking(large_job(6, 120), 38, exit_code=0)
 check_booking(large_job(6, 120), 200, exit_code=1)
+
+check_calls(large_job(), "--wind 90 --step 360", exit_code=1)
+check_calls(large_job(6, 120), "--gust 38 --swing 180 --spare", exit_code=0)
