@@ -105,6 +105,29 @@ the chart for these stations. If nothing covers, the report says NOT COVERED and
 with the highest limit. The exit code is 0 if she's covered and otherwise 1, even if the forecast is
 held.
 
+## Calling the orders on the radio
+
+    ./tugs examples/container-ship.json --calls
+
+With `--calls`, each table of orders is followed by a block to read out, under NOT HELD and in a
+booking too:
+
+    On the radio:
+    Atlas, push 30 tonnes, heading 075.
+    Brage, pull 25 tonnes, heading 100.
+    Castor, pull 25 tonnes, heading 090.
+    Dolly, push 15 tonnes, heading 085.
+
+Each row is rounded to the nearest 5 t and 5°, and a force that comes to 0 is called as `gently`. A
+tug with no work is told to `stand by`. Thrusters, and tugs with no station free, aren't called.
+
+A call is never rounded past a fitting's rating, the tug's pull or a working angle. So 63.0 t on a
+64 t fitting is `60 tonnes`, and 072° on a line that may lead from 072° to 108° is `heading 075`. If
+the multiples of 5° on both sides are outside the angles, the call has the row's own heading.
+
+Calls are a starting point for you to trim by eye, so they needn't balance. The verdicts, the limits
+and the exit code still rest on the orders in the table.
+
 ## The job file
 
 Start from [the example](examples/container-ship.json), whose figures are made up. Directions are
@@ -182,7 +205,9 @@ winds behind a limit, with each tug kept to one station, one kind of work and on
   on checked ranges down to a calm.
 - The search is offered every station, kind of work and heading that the rules allow, and no other.
 - A tug's row has its own name, station and work. Its heading and force, and a thruster's, still
-  keep the rules once they're rounded for print. Rounding never raises a force or a limit.
+  keep the rules once they're rounded for print. That rounding never raises a force or a limit.
+- A radio call's force and heading keep to the rating, the tug's pull and the working angles, and are
+  within 5 t and 5° of its row's. They're the nearest multiples of 5 whenever that pair is allowed.
 
 The proofs stop at those figures and cells. Writing numbers and the warning as text, and putting the
 rows and sections together, is only tested.
@@ -197,6 +222,9 @@ rows and sections together, is only tested.
   the solver's simplex method (src/thrift.tests).
 - The printed orders. Those of random jobs, with attachments and thrusters, are read back from the
   text and held to the rules and the balance (src/printed.tests).
+- That each tug on station gets one call, with its own name and work, which figures it has if the
+  nearest aren't allowed, and that `--calls` changes nothing else. The calls of random jobs and
+  bookings are worked out afresh from the text of their rows (src/called.tests).
 - That no fewer tugs would do, which tugs are best, and the loads and limits in their table.
 - That a booking has the fewest tugs and the highest limits, and that NOT COVERED is true. Random jobs
   of up to four tugs and four stations are set against every choice of stations (src/choice.tests).
