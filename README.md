@@ -179,38 +179,41 @@ code 101 before it would print orders, or rest a limit on orders, that break one
 - No force is negative, outside the station's or the tug's working angles, or above the fitting's
   rating or the tug's pull. No thruster works off its axis or above its thrust.
 
-**Checked on every run, by arithmetic that's only tested.** When the ship is called held, the orders
-cancel the weather to within a few kilograms each. So do the orders at both ends of each range of
-winds behind a limit, with each tug kept to one station, one kind of work and one sector.
+**Checked on every run, by arithmetic that's only tested.**
+- When the ship is called held, the orders cancel the weather, to within a few kilograms for each tug
+  and thruster. That's before they're rounded for print.
+- A limit rests on *checked ranges* of wind speed. The orders at both ends of a range keep the rules
+  and cancel the weather, with each tug on the same station, work and span of headings at both. That
+  the winds in between can then be held is argued in src/ranges.stet, and tested.
 
 **Proved.**
-- Every wind from a calm up to a charted limit is inside one of those checked ranges, with no gap.
-  That the winds inside a range can be held if its ends can is argued in src/ranges.stet, and
-  tested.
-- The same goes for a chart's "One lost". It covers the loss of each tug that has a station, or else
-  of one that's as strong and can do all its work. That losing the lesser tug is no worse is only
+- Every wind from a calm up to a charted limit is inside a checked range, with no gap.
+- The same goes for a chart's "One lost", after the loss of each tug that has a station, or else of
+  one that's as strong and can do all its work. That losing the lesser tug is no worse is only
   tested, and can fail where a fraction of a kilogram decides the limit.
 - A lull is warned of just when she's held and the first chart's unrounded limit from the forecast's
   direction is a dash or below the forecast. If she's held with no warning, every wind from a calm
-  up to the forecast is inside a checked range, with the tugs on their stations.
-- Some number of tugs is found to hold her just when she's called held, and then so is every greater
-  number. That number is 0 just when the orders have no work for the tugs.
-- If she isn't held, both charts' limits from that direction are below the forecast. No limit on
-  station is above the one for tugs that may move. A limit is lowered where these need it.
+  up to the forecast is inside a checked range.
+- The advice agrees with the verdict. Some number of tugs is said to hold her just when she's called
+  held, and then so is every greater number. It's 0 just when the orders have no work for the tugs.
+- If she isn't held, both charts' limits from the forecast's direction are below the forecast. No
+  limit in the first chart is above the second chart's. A limit is lowered where these need it.
 - If a booking is called covered, every wind from a calm to the gust, from every direction asked, is
-  inside a checked range for the tugs shown. With `--spare`, so it is without any one of them. Those
-  tugs can only be given work that the job allows them at their own stations.
+  inside a checked range for the tugs shown. With `--spare`, that's so whichever one is lost.
 - Each verdict in a covered booking is HELD with no warning, and with `--spare` there's one for each
   loss. In any booking, each verdict's orders pass the checks above, and HELD with no warning rests
   on checked ranges down to a calm.
 - The search is offered every station, kind of work and heading that the rules allow, and no other.
-- A tug's row has its own name, station and work. Its heading and force, and a thruster's, still
-  keep the rules once they're rounded for print. That rounding never raises a force or a limit.
+- A working tug's row has its own name, station and work. Its heading and force, and a thruster's,
+  still keep the rules once they're rounded for print. That rounding never raises a force or a limit.
 - A radio call's force and heading keep to the rating, the tug's pull and the working angles, and are
   within 5 t and 5° of its row's. They're the nearest multiples of 5 whenever that pair is allowed.
 
-The proofs stop at those figures and cells. Writing numbers and the warning as text, and putting the
-rows and sections together, is only tested.
+Those proofs leave out three things, which are only tested:
+- That the first chart, the warning of a lull and a booking keep each tug on the station printed for it.
+- The limits in the advice's table, and in a booking's table of "Tugs" and "Limit".
+- Converting the rounded figures between units, writing them and the warning as text, and putting the
+  rows and sections together.
 
 **Only tested.**
 - That the placing is the best, that "not held" is true, that the least is left unbalanced, and that
@@ -236,4 +239,4 @@ rows and sections together, is only tested.
   be impossible to hold, and then the limit is rightly below the forecast.
 - The loads of wind and current, against calculations by hand. The solver, the checks and the model
   all share them.
-- The reading of the file, and the layout of the report.
+- The reading of the file and the options, and the layout of the report.
