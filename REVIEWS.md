@@ -68,3 +68,48 @@ a large fleet and lets the program choose. Picking four of the 28 with `--tug` t
 - Files that are cut short, doubled, nested, in UTF-16 or have repeated keys; odd names, numbers and
   options; the report piped back in; and a full disk.
 - Not tried: rule 8 of NOTES.md, on wasted force.
+
+## 2027-01-08, at fb2b6dd
+
+A second review of the same code, which looked where the first didn't. No new bug was found. The one
+above is still open.
+
+### More gaps that could hurt a user, for the owner to decide
+
+- **A booking can rely on the current, and doesn't say so.** Give the example 1.2 kn of current from
+  270°, and run `--from 90 --wind 35 --gust 40`. It says "COVERED. Order 2 tugs". At slack water those
+  two can't hold even the 35 kn, and the same booking takes four. A lull in the wind is warned of,
+  but a current that slackens isn't.
+- **The closest orders can swing a ship that the weather only sets sideways.** Run the example with
+  `--from 90 --wind 40 --tug Atlas`. The weather turns her by 143 t·m, and the orders leave 3,075 t·m.
+  With no thrusters, `--from 105 --wind 25 --tug Atlas` takes 245 t·m to 6,079 t·m. Both are printed
+  under NOT HELD, and follow from the sum that NOTES.md says the orders are chosen by.
+- **A booking can say NOT HELD of a forecast that its tugs could hold.** Run the example with
+  `--wind 40 --spare`. After NOT COVERED it says "In the forecast wind: NOT HELD" and "These orders
+  come closest". With just `--wind 40`, the same four tugs hold her at 86%, on other stations. The
+  booking shows the placing with the highest limit after a loss, and gives no hint of the other.
+- **Angles entered the wrong way round give a towline that leads through the ship.** Swap the
+  example's Stern to `{"from": 280, "to": 80}`, and run `--from 0 --wind 60`. She's HELD, with Atlas
+  on the stern told to pull at 355°, straight up the deck. Angles aren't set against positions.
+
+### What was tried
+
+- Rule 8, on 12,000 random jobs of up to six tugs, nine stations and four thrusters, held or not. A
+  scratch build printed the orders to the kilogram, and a separate solver tried all other work at
+  their stations. It saved over 0.12 t just once: 0.39 t of 226 t, with the hardest-worked tugs'
+  forces the same to the kilogram. That isn't counted as a bug, since the rule is no sharper than
+  this: half a kilogram more on those tugs saved over 0.12 t in a third of the jobs that were held.
+- 3,000 jobs of up to six tugs and 24 stations, as reports and bookings, against their mirror images
+  with the lists shuffled. Each "Best choice" was run again with `--tug`, a charted limit with `--wind`
+  and `--gust`, and a "One lost" with each tug left out. All agreed, to within about 1%.
+- 5,000 jobs with lopsided tables from 0 to 360, half with the current against the wind. The loads
+  matched. So did about 3,400 pieces of advice, which the separate solver tried from a calm up to the
+  forecast, and after each loss where the advice covered one.
+- 4,000 jobs for time: up to 24 tugs without attachments, up to 50 stations, fixed headings, and
+  stations on one side only. None took over 12 s. Six tugs at 28 stations took 50 s with
+  `--gust 200 --swing 180 --spare --step 1`.
+- 400 jobs of seven to nine nearly equal tugs at 10 to 14 stations, for long searches. Three ran past
+  40 s, and the rest agreed with their mirror images. The slowest, nine tugs at 13 stations, took
+  98 s, which is about what README.md warns of.
+- No tugs, no stations, 80 tugs, 20 thrusters and 39 attachments; names in other scripts; repeated
+  options; a byte order mark, a link, a pipe and a closed output; and one core against four.
