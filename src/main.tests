@@ -288,3 +288,38 @@ test "a light pull just off the bow is called gently, heading 000" with scenario
   sample.ship.thrusters[0].at.x_m = -85.0
   expect_calls(sample, "--from 359 --wind 5", 0, "gently.txt")
 }
+
+test "a booking warns if only a helping current lets its tugs cover her" with scenarios {
+  helped = json.encode(samples.wind_against_current(35.0, 1.2))
+  with_tool(() => {
+    result = run_command("- --gust 40 --step 360", input: helped)
+    expect result.exit_code == 0 and result.stdout.contains("""
+      COVERED. Order 2 tugs: Atlas, Brage.
+      WARNING: this booking relies on the current, and doesn't cover her at slack water.
+      Tugs  Limit
+      """)
+  })
+}
+
+test "slack water is tried with the same gust and losses" with scenarios {
+  var gusty = sea_finch((80, 29.0), (270, 0.7), [53, 40, 28])
+  refit(edit gusty.ship, 980.0, 5100.0, 12)
+  expect_booking(gusty, "--gust 36", 0, "slack-water.txt")
+
+  var spared = sea_finch((130, 26.0), (300, 0.5), [60, 25, 55])
+  refit(edit spared.ship, 960.0, 5250.0, 12)
+  attach(edit spared, [["Port quarter"], ["Port shoulder"], ["Stern"]])
+  expect_booking(spared, "--gust 29 --spare", 0, "slack-water-spare.txt")
+}
+
+fn rate_towlines(edit ship: job.Ship, ratings: [Limit]) {
+  for index, edit station in ship.stations {
+    station.pull = station.pull.map(fitting => job.Fitting { ..fitting, rating_t: ratings[index] })
+  }
+}
+
+test "a current that helps, but isn't needed, brings no warning" with scenarios {
+  var sample = sea_finch((100, 21.0), (300, 0.3), [40, 65, 35])
+  rate_towlines(edit sample.ship, [40, 50, 45, 60])
+  expect_booking(sample, "--gust 26", 0, "current-not-needed.txt")
+}
