@@ -1,5 +1,6 @@
 // Reads a booking back from its text, as a pilot would. It's held to the model, and to the usual
 // report for the tugs and stations that it names.
+import random
 import ./booking
 import ./cover { Cover }
 import ./findings
@@ -73,6 +74,38 @@ test "the model holds all that's called covered, and none of it with fewer tugs"
     expect not (model_holds(sample, asked, other, few, 0.0)
       and model_holds(sample, asked, other, many, 0.0))
   }
+}
+
+const slack_warning =
+  "WARNING: this booking relies on the current, and doesn't cover her at slack water."
+
+// Few drawn bookings need their current, so this sets one against the wind, and asks for most of
+// the wind that the tugs can then withstand.
+fn helped_booking(seed: Int) -> (Job, Cover) {
+  (drawn, asked) = drawn_booking(seed, 3, 4)
+  var rng = random.stream(seed, 4), sample = Job { ..samples.example(), wind: drawn.wind }
+  sample.tugs.truncate(drawn.tugs.size)
+  sample.current = Flow { from: (drawn.wind.from + 180) % 360, speed_kn: rng.float() }
+  strongest = booking.make(sample, Cover { ..asked, gust_kn: 200.0 }, 360).limits[sample.tugs.size]
+  gust_kn = (strongest else 0.0) * (0.8 + 0.2 * rng.float())
+  sample.wind.speed_kn = min(sample.wind.speed_kn, gust_kn)
+  (sample, Cover { ..asked, gust_kn })
+}
+
+test "COVERED warns of slack water just when the model loses her with no current" (seed: Int) {
+  (sample, asked) = if each(false, true) { helped_booking(seed) } else { drawn_booking(seed, 3, 4) }
+  parts = parts_of(sample, asked)
+  [_, verdict, below, ..] = parts[2].lines() else panic("a line is missing")
+  (is_covered, warns) = (verdict.starts_with("COVERED"), below == slack_warning)
+  expect parts.sum(part => part.count("slack water")) == if is_covered and warns { 1 } else { 0 }
+  if not is_covered { return }
+
+  slack = Job { ..sample, current: Flow { from: 0, speed_kn: 0.0 } }
+  (places, speeds) = (read_places(sample, parts[4]), down_to_a_calm(asked.gust_kn, 4))
+  if not warns { expect model_holds(slack, asked, places, speeds, 0.0002) }
+
+  // The model counts 10 grams as nothing, and a fainter wind may leave no more.
+  if warns and asked.gust_kn >= 1.0 { expect not model_holds(slack, asked, places, speeds, 0.0) }
 }
 
 fn with_only(sample: Job, crew: [Place]) -> Job {
