@@ -34,6 +34,8 @@
 13. With `--calls`, every tug that has a station gets exactly one call under each table that lists
     it, for the work in its own row, and within 5 t and 5° of that row.
 14. `--calls` only adds its blocks. The rest of the report and the exit code are as without it.
+15. If a booking says COVERED with no warning of slack water, the same tugs on the same stations
+    also cover her with no current.
 
 Rules 1 to 3, 5 and 8 to 10 hold for each verdict in a booking, with its own tugs. Rules 3 to 12 are
 about the orders in the tables, and the calls needn't balance.
@@ -91,6 +93,7 @@ about the orders in the tables, and the calls needn't balance.
   short of a gust that's held, with no gap, is raised to it, in the chart too.
 - If nothing covers, the placing shown has the highest limit of all. If every limit is a dash, it's
   the placing for the lightest load, with the tugs that stand by. That placing also wins a tie.
+- Slack water only decides the warning. The tugs and stations are chosen for the current entered.
 - Each verdict warns of a lull by the limit of its own tugs, from the forecast's direction and
   against the forecast's speed.
 

@@ -73,6 +73,7 @@ That prints [examples/booking.txt](examples/booking.txt), which includes:
 
     To cover: a calm to 25 kn, from 260° to 300°, with any one tug lost.
     COVERED. Order 3 tugs: Atlas, Brage, Castor.
+    WARNING: this booking relies on the current, and doesn't cover her at slack water.
     Tugs  Limit
        0      -
        1      -
@@ -104,6 +105,10 @@ tolerances don't apply to whether the gust is covered. The orders for each other
 the chart for these stations. If nothing covers, the report says NOT COVERED and shows the placing
 with the highest limit. The exit code is 0 if she's covered and otherwise 1, even if the forecast is
 held.
+
+The warning under COVERED is printed if the tugs booked, on their stations, wouldn't cover the same
+gust, swing and losses with no current. The exit code is still 0. Only the current that you entered
+and slack water are tried. Currents in between aren't tried, and nor is a turn of the tide.
 
 ## Calling the orders on the radio
 
@@ -200,6 +205,7 @@ code 101 before it would print orders, or rest a limit on orders, that break one
   limit in the first chart is above the second chart's. A limit is lowered where these need it.
 - If a booking is called covered, every wind from a calm to the gust, from every direction asked, is
   inside a checked range for the tugs shown. With `--spare`, that's so whichever one is lost.
+  Unless the booking warns of slack water, it's so with no current too.
 - Each verdict in a covered booking is HELD with no warning, and with `--spare` there's one for each
   loss. In any booking, each verdict's orders pass the checks above, and HELD with no warning rests
   on checked ranges down to a calm.
@@ -233,6 +239,8 @@ Those proofs leave out three things, which are only tested:
   of up to four tugs and four stations are set against every choice of stations (src/choice.tests).
   Those of up to three are also tried with a gust at the very limit, and set against the model. Each
   printed verdict and its orders are compared with the usual report's (src/booked.tests).
+- That a warning of slack water is never a false alarm. The model tries the printed placings of
+  random bookings with no current (src/booked.tests).
 - The advice for a lull. Its words are set against the table's unrounded limits, and the model tries
   the tugs that it advises in lighter winds.
 - That a limit reaches a forecast that's held, if there's no current. With one, a lighter wind may

@@ -8,6 +8,7 @@ Together                  2.0 t astern  34.5 t to starboard  661 t·m bow to por
 
 To cover: a calm to 25 kn, from 260° to 300°, with any one tug lost.
 COVERED. Order 3 tugs: Atlas, Brage, Castor.
+WARNING: this booking relies on the current, and doesn't cover her at slack water.
 Tugs  Limit
    0      -
    1      -

@@ -151,3 +151,14 @@ test "with no swing, the last row's limit is the chart's from the forecast's dir
   charted = parts[parts.size - 2].lines().first_where(line => line.contains("*")) else panic("no *")
   expect cells_of(row)[1] == cells_of(charted)[if drawn.has_spare { 2 } else { 1 }]
 }
+
+test "a booking of no tugs may rely on the current too" {
+  var sample = samples.barge([], [])
+  at = loads.Point { x_m: 0.0 }
+  sample.ship.thrusters = [
+    job.Thruster { name: "T", kind: :tunnel, at, thrust_t: 40, astern_t: none },
+  ]
+  samples.add_current(edit sample, 30.0)
+  expect parts_of(sample, Cover { gust_kn: 30.0 })[2]
+    .contains("\nCOVERED. No tugs are needed.\n{slack_warning}\nTugs")
+}

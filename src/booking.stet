@@ -33,6 +33,7 @@ spec fn Verdict.is_sound(self) -> Bool {
 // `losses` has a verdict for the loss of each placed tug.
 pub data Booking {
   is_covered: Bool,
+  relies_on_current: Bool,
   limits: List<Knots?>,
   verdict: Verdict,
   losses: List<Verdict>,
@@ -52,6 +53,12 @@ pub fn make(job: Job, asked: Cover, step: chart.Step) -> Booking {
   // If she's called covered, the tugs shown withstand all that was asked.
   claim if result.is_covered { withstands_all(result.verdict.placed, asked) }
 
+  // Unless she's warned of it, they do so at slack water too.
+  claim if result.is_covered and not result.relies_on_current {
+    withstands_all(result.verdict.placed.at_slack_water(), asked)
+  }
+
+  claim result.is_covered or not result.relies_on_current
   claim every row in result.chart { identical(row, asked.row(result.verdict.placed, row.from)) }
 
   // Every set of orders keeps the rules, and none contradicts COVERED.
@@ -64,8 +71,10 @@ pub fn make(job: Job, asked: Cover, step: chart.Step) -> Booking {
   best = choices.last() else panic("no tugs is always a choice")
   shown = if asked.is_met_by(best.limit) { best.placing } else { fallback(job, asked, best) }
   placed = placing.apply(job, shown)
+  is_covered = covers(placed, asked)
   Booking {
-    is_covered: covers(placed, asked),
+    is_covered,
+    relies_on_current: is_covered and not covers(placed.at_slack_water(), asked),
     limits: choices.map(one => one.limit),
     verdict: verdict_for(placed, asked),
     losses: if asked.has_spare { verdicts_for_losses(placed, asked) } else { [] },

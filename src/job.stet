@@ -94,6 +94,13 @@ pub fn Job.current_load(self) -> Load {
 
 pub fn Job.weather_load(self, wind: Flow) -> Load { @wind_load(wind).plus(@current_load()) }
 
+pub fn Job.at_slack_water(self) -> Job {
+  claim result.current.speed_kn == 0.0
+    and identical(result, Job { ..self, current: result.current })
+
+  Job { ..self, current: Flow { ..@current, speed_kn: 0.0 } }
+}
+
 pub fn Job.is_forecast_from(self, from: angles.Degrees) -> Bool { from % 360 == @wind.from % 360 }
 
 pub data Mistake { message: Text }

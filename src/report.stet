@@ -56,11 +56,15 @@ fn cover_text(job: Job, asked: Cover) -> Text {
   "To cover: a calm to {asked.gust_kn} kn, from {directions}{spare}."
 }
 
+const slack_warning =
+  "WARNING: this booking relies on the current, and doesn't cover her at slack water."
+
 fn what_to_order(booked: Booking) -> Text {
   if not booked.is_covered { return "NOT COVERED by any choice of these tugs." }
   names = booked.verdict.placed.tugs.map(tug => tug.name)
-  if names.is_empty() { return "COVERED. No tugs are needed." }
-  "COVERED. Order {names.size.with_noun("tug", "tugs")}: {names.join(", ")}."
+  warning = if booked.relies_on_current { "\n{slack_warning}" } else { "" }
+  if names.is_empty() { return "COVERED. No tugs are needed.{warning}" }
+  "COVERED. Order {names.size.with_noun("tug", "tugs")}: {names.join(", ")}.{warning}"
 }
 
 fn limits_by_count(limits: [Knots?]) -> Text {
