@@ -323,3 +323,19 @@ test "a current that helps, but isn't needed, brings no warning" with scenarios 
   rate_towlines(edit sample.ship, [40, 50, 45, 60])
   expect_booking(sample, "--gust 26", 0, "current-not-needed.txt")
 }
+
+test "angles that let a towline lead up the deck are warned of, and still used" with scenarios {
+  swapped = example_text.replace(`"from": 80, "to": 280`, `"from": 280, "to": 80`)
+  with_tool(() => {
+    result = run_command("- --from 0 --wind 60 --step 360", input: swapped)
+    expect result.exit_code == 0
+    expect result.stdout.lines()[2..4]
+      == ["WARNING: check the pull angles at Stern, which may be the wrong way round.", ""]
+  })
+}
+
+const reversed_angles_text: Str = embed "../test/jobs/reversed-angles.json"
+
+test "a booking warns of reversed angles too, at stations that it doesn't use" with scenarios {
+  expect_booking(job.read(reversed_angles_text), "--gust 35", 0, "reversed-angles.txt")
+}
