@@ -153,6 +153,15 @@ of midships and to starboard of the centerline. Forces are in tonnes.
 headings are the direction of the force on the ship: where a towline leads, or where a pushing tug
 points. So a tug on the port side pulls at about 270°, and pushes at about 90°.
 
+Swapping `from` and `to` gives the rest of the circle, and a towline that can lead through the ship.
+So if a station's pull angles include its heading to midships on the centerline, to the nearest
+degree, or its push angles include the opposite, a report or a booking has this line near its top:
+
+    WARNING: check the pull angles at Stern, which may be the wrong way round.
+
+The angles are still used as entered. A station at that very point gets no warning, and a tug's own
+angles aren't checked.
+
 **Coefficients** are rows of `from`, `cx`, `cy` and `cn`, which are interpolated in straight lines.
 They run from 0 to 360, or from 0 to 180 to be mirrored. With q = ½ × density × speed², the force is
 q × front area × `cx` forward and q × side area × `cy` to starboard. The moment about midships is
@@ -247,4 +256,5 @@ Those proofs leave out three things, which are only tested:
   be impossible to hold, and then the limit is rightly below the forecast.
 - The loads of wind and current, against calculations by hand. The solver, the checks and the model
   all share them.
+- The warnings of reversed angles, on random stations (src/reversed.tests).
 - The reading of the file and the options, and the layout of the report.

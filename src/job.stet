@@ -31,6 +31,16 @@ pub fn Station.fitting(self, action: Action) -> Fitting? {
   }
 }
 
+// Is true if this work's angles let a tug pull towards midships, or push away from there. Either
+// would put the tug on the deck.
+pub fn Station.may_be_reversed(self, action: Action) -> Bool {
+  fitting = @fitting(action) else return false
+  if @at.x_m == 0.0 and @at.y_m == 0.0 { return false }
+  inboard = angles.direction_of(-@at.x_m, -@at.y_m).round().to_int() else panic("it's on the ship")
+  degrees = if action == :pull { inboard } else { inboard + 180 }
+  fitting.angles.allows(degrees.floor_mod(360) * 1000)
+}
+
 // A station that a tug can take, and how the tug is restricted there.
 pub data Attachment { station: Name, only: Action?, angles: Arc = angles.all_round }
 

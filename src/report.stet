@@ -6,7 +6,7 @@ import ./chart { Row }
 import ./cover { Cover }
 import ./findings { Findings }
 import ./fleet { Team }
-import ./job { Job, Thruster, Tonnes }
+import ./job { Action, Job, Thruster, Tonnes }
 import ./loads { Flow, Knots, Load }
 import ./orders { Effort, TugOrder }
 import ./plan { Plan }
@@ -84,8 +84,21 @@ fn weather(job: Job) -> Text {
     load_row("Current {flow_text(job.current)}", job.current_load()),
     load_row("Together", job.weather_load(job.wind)),
   ]
-  "{job.ship.name}\nDirections count clockwise from the bow. A heading is the way a tug moves the ship.\n\n"
+  "{job.ship.name}\nDirections count clockwise from the bow. A heading is the way a tug moves the ship.\n"
+    + "{angle_warnings(job)}\n"
     + unicode.format_table(rows, [])
+}
+
+fn angle_warnings(job: Job) -> Text {
+  var lines = ""
+  for station in job.ship.stations {
+    for action in Action.all.filter(action => station.may_be_reversed(action)) {
+      suspect = "the {action.name} angles at {station.name}"
+      lines.add("WARNING: check {suspect}, which may be the wrong way round.\n")
+    }
+  }
+
+  lines
 }
 
 const lull_warning = "WARNING: with the tugs placed as below, she may be lost in a lull."
