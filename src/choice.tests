@@ -78,6 +78,15 @@ test "the search does as well with enough tugs for a linear program to rule out 
   expect_best_of(every_choice(sample, steady), sample, steady)
 }
 
+test "the search does as well when most of the tugs have to be left out" (
+  seed: Int,
+  has_spare: Bool,
+) {
+  sample = samples.drawn_fleet(seed, 5, 3)
+  asked = Cover { gust_kn: 2.0 * sample.wind.speed_kn, has_spare }
+  expect_best_of(every_choice(sample, asked), sample, asked)
+}
+
 test "a station that's better by less than the tolerance is found, if only that one covers" {
   var stations = [job.Limit(59.99), 60.01].map(rating_t => {
     job.Station { ..line(0.0, rating_t: rating_t), name: "{rating_t}" }

@@ -22,8 +22,7 @@ test "it takes a spare tug to survive a loss" {
   expect teams_for(sample).map(team => team?.survives_a_loss(sample)) == [none, false, true]
 }
 
-test "no other tugs of the same number do better" (seed: Int, is_light: Bool) {
-  sample = if is_light { samples.drawn_light(seed, 4, 5) } else { drawn(seed, 4, 5) }
+fn expect_best_teams(sample: Job) {
   teams = teams_for(sample)
   for mask in 0..1 << sample.tugs.size {
     var smaller = Job { ..sample, tugs: [] }
@@ -36,5 +35,28 @@ test "no other tugs of the same number do better" (seed: Int, is_light: Bool) {
     team = teams[smaller.tugs.size] else panic("some tugs of this number hold her")
     expect team.names.size == smaller.tugs.size
     expect team.hardest_load <= other.orders.hardest_load(smaller) + 0.0011
+  }
+}
+
+test "no other tugs of the same number do better" (seed: Int, is_light: Bool) {
+  expect_best_teams(if is_light { samples.drawn_light(seed, 4, 5) } else { drawn(seed, 4, 5) })
+}
+
+test "nor do they in a fleet that has more tugs than stations" (seed: Int) {
+  expect_best_teams(samples.drawn_fleet(seed, 6, 4))
+}
+
+test "no team passes over a stronger tug that can do all the work of one of its own" (seed: Int) {
+  sample = each(samples.drawn_fleet(seed, 8, 2), drawn(seed, 6, 5))
+  available = posts.all_posts(sample)
+  for team in teams_for(sample).filter_map(team => team) {
+    for inside, own in sample.tugs {
+      for outside, other in sample.tugs {
+        if team.names.has(own.name) and not team.names.has(other.name) {
+          expect other.pull_t == own.pull_t
+            or not posts.can_replace(sample, available, outside, inside)
+        }
+      }
+    }
   }
 }

@@ -147,6 +147,28 @@ pub fn drawn_booking(seed: Int, max_tugs: Int, max_stations: Int) -> (Job, Cover
   (sample, asked)
 }
 
+// A job with more tugs than stations, where most tugs can do something that a stronger one can't.
+pub fn drawn_fleet(seed: Int, tugs: Int, stations: Int) -> Job {
+  var rng = random.stream(seed, 5), sample = Job { ..drawn(seed, 1, 1), ship: example().ship }
+  rng.shuffle(edit sample.ship.stations)
+  sample.ship.stations.truncate(stations)
+  sample.tugs = tugs_of(List.filled_by(tugs, _ => Limit(rng.between(3, 7) * 10)))
+  for edit tug in sample.tugs {
+    tug.attachments = sample.ship.stations.flat_map(station => drawn_work(edit rng, station))
+  }
+
+  sample
+}
+
+fn drawn_work(edit rng: random.Rng, station: Station) -> List<Attachment> {
+  Action.all.filter_map(action => {
+    arc = try station.fitting(action)?.angles
+    if rng.chance(0.25) { return none }
+    narrowed = Arc { from: arc.from + rng.below(3) * 10, to: arc.to - rng.below(3) * 10 }
+    Attachment { station: station.name, only: action, angles: narrowed }
+  })
+}
+
 // The example in a head wind and no current. Her engine is off the centerline, so it turns her a
 // little, and at 1 knot the tugs have less than a kilogram to hold.
 pub fn off_center(speed_kn: loads.Knots) -> Job {

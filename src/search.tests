@@ -20,8 +20,7 @@ test "a line that can lead to either side of a gap can't pull through it" {
   expect least_unbalanced(sample, all_posts(sample)).unbalanced_t.is_near(10.58, 0.01)
 }
 
-test "the search does as well as trying every placing" (seed: Int) {
-  sample = drawn(seed, 3, 4)
+fn expect_best_placing(sample: Job) {
   question = Question { goal: :lightest_load, wind: sample.wind }
   answers = every_placing(sample).map(placing => balance.solve(sample, placing, question))
   lightest = answers.filter(one => one.is_held()).min_by(one => one.load)
@@ -34,6 +33,14 @@ test "the search does as well as trying every placing" (seed: Int) {
   closest = answers.min_by(one => one.unbalanced_t) else panic("no tugs is a placing too")
   expect least_unbalanced(sample, all_posts(sample)).unbalanced_t
     .is_near(closest.unbalanced_t, 0.02)
+}
+
+test "the search does as well as trying every placing" (seed: Int) {
+  expect_best_placing(drawn(seed, 3, 4))
+}
+
+test "so it does with more tugs than stations" (seed: Int) {
+  expect_best_placing(samples.drawn_fleet(seed, 5, 3))
 }
 
 test "a search that has run out of patience still comes within a hundredth" (seed: Int) {

@@ -22,6 +22,26 @@ def seven_places(i, rng):
     return 40 + i, [{"station": at["name"], "only": work} for at, work in rng.sample(PLACES, 7)]
 
 
+def equal_pulls(i, rng):
+    return 60, seven_places(i, rng)[1]
+
+
+def narrowed(at, work, start, end):
+    angles = {"from": at[work]["angles"]["from"] + start, "to": at[work]["angles"]["to"] - end}
+    return {"station": at["name"], "only": work, "angles": angles}
+
+
+def own_angles(_, rng):
+    places = rng.sample(PLACES, rng.randint(1, 10))
+    own = [narrowed(*place, rng.randrange(20), rng.randrange(20)) for place in places]
+    return rng.randint(30, 80), own
+
+
+def narrower_everywhere(i, _):
+    """No tug can take over from another at any station, which is the hardest case."""
+    return 40 + i, [narrowed(*place, i // 2, (i + 1) // 2) for place in PLACES]
+
+
 def fleet(kind, size, seed=0):
     rng = random.Random(seed)
     drawn = [kind(i, rng) for i in range(size)]
@@ -48,7 +68,40 @@ def check_two_will_do(tugs):
     assert run(tugs, "", 60)[2].startswith("Order at least 2 tugs.")
 
 
+def loads_by_count(tugs, options):
+    rows = run(tugs, options, 60)[2].splitlines()[2:]
+    return {count: int(row.split()[1][:-1]) for count, row in enumerate(rows) if "%" in row}
+
+
+def limits_by_count(tugs, options):
+    rows = run(tugs, options, 30)[0].split("Limit\n")[1].splitlines()
+    return [float(row.split()[1].replace("-", "-1")) for row in rows]
+
+
+def check_no_part_does_better(tugs, rng):
+    """The allowances are one step of a printed figure."""
+    wind = f"--from {rng.randrange(360)} --wind {rng.randint(20, 30)}"
+    booking = f"{wind} --gust 35 --swing {rng.randrange(30)}"
+    loads, limits = loads_by_count(tugs, wind), limits_by_count(tugs, booking)
+    strongest = sorted(tugs, key=lambda tug: -tug["pull_t"])
+    for among in (6, 10, 14, len(tugs)):
+        part = rng.sample(strongest[:among], 6)
+        for count, load in loads_by_count(part, wind).items():
+            assert loads[count] <= load + 1, (wind, part)
+        own = limits_by_count(part, booking)
+        assert len(limits) <= len(own), (booking, part)
+        assert all(best >= limit - 0.11 for best, limit in zip(limits, own)), (booking, part)
+
+
 # The smaller fleet comes first, so that a fault is found before it takes all the machine's memory.
 for size in (22, 28):
     check_two_will_do(fleet(narrower_at_the_bow, size))
     check_two_will_do(fleet(seven_places, size))
+
+KINDS = [narrower_at_the_bow, seven_places, equal_pulls, own_angles, narrower_everywhere]
+for seed, kind in enumerate(KINDS * 2):
+    check_no_part_does_better(fleet(kind, 28, seed), random.Random(seed))
+
+for kind in (narrower_at_the_bow, seven_places):
+    check_two_will_do(fleet(kind, 60))
+    assert len(limits_by_count(fleet(kind, 28), "--gust 200 --swing 180 --spare")) == 29
