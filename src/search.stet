@@ -1,5 +1,5 @@
 // Chooses the tugs' posts, by branch and bound. The linear program may split a tug or share a
-// station. Where it does, the search tries giving one post priority, and then forbidding it.
+// station. Where it does, the search tries two shorter lists of posts that each rule that out.
 import ./balance { Answer, Question }
 import ./job { Job }
 import ./loads { Flow }
@@ -63,20 +63,42 @@ fn Search.explore(edit self, posts: [Post]) {
   @steps += 1
   bound = balance.solve(@job, posts, @question)
   if not @is_promising(bound) { return }
-  disputed = most_disputed(bound) else {
+  (likelier, other) = @split_work(posts, bound) else @split_tugs(posts, bound) else {
     @keep(bound)
     return
   }
 
+  @explore(likelier)
+  if @is_promising(bound) { @explore(other) }
+}
+
+// If the answer mixes two kinds of work at a station, this allows one kind or the other. With tugs
+// to spare, forbidding a post at a time would only hand the same mix to each of them in turn.
+fn Search.split_work(self, posts: [Post], bound: Answer) -> (List<Post>, List<Post>)? {
+  if @job.tugs.size <= @job.ship.stations.size { return none }
+  (busiest, rival) =
+    try most_disputed(bound, (a, b) => a.station == b.station and kind_of(a) != kind_of(b))
+  cut = min(kind_of(busiest), kind_of(rival))
+  lower = posts.filter(post => post.station != busiest.station or kind_of(post) <= cut)
+  upper = posts.filter(post => post.station != busiest.station or kind_of(post) > cut)
+  if kind_of(busiest) == cut { (lower, upper) } else { (upper, lower) }
+}
+
+// Orders the work at a station: pulling before pushing, and then by the middle of its sector.
+fn kind_of(post: Post) -> (Int, Int) { (Int(post.action), post.sector.start + post.sector.end) }
+
+// If the answer splits a tug or shares a station, this gives one post priority or forbids it.
+fn Search.split_tugs(self, posts: [Post], bound: Answer) -> (List<Post>, List<Post>)? {
+  (disputed, _) = try most_disputed(bound, (a, b) => a.clashes_with(b))
   load = if @question.goal == :lightest_load { bound.load } else { 1.0 }
   post = posts
       .filter(post => is_as_good(@job, posts, load, post, disputed))
       .min_by(post => @job.tugs[post.tug].pull_t)
     else disputed
-  @explore(posts.filter(other => not other.clashes_with(post)))
-  if @is_promising(bound) {
-    @explore(posts.filter(other => not is_as_good(@job, posts, load, post, other)))
-  }
+  (
+    posts.filter(other => not other.clashes_with(post)),
+    posts.filter(other => not is_as_good(@job, posts, load, post, other)),
+  )
 }
 
 fn Search.keep(edit self, answer: Answer) {
@@ -116,10 +138,14 @@ fn Search.is_promising(self, bound: Answer) -> Bool {
   }
 }
 
-// Of the posts that clash with another in the answer, returns the one that does the most work.
-fn most_disputed(answer: Answer) -> Post? {
-  disputed = answer.work.filter(one => answer.work.any(other => other.post.clashes_with(one.post)))
-  disputed.max_by(one => one.force.length())?.post
+// Returns the busiest post that has a rival in the answer, along with that rival.
+fn most_disputed(answer: Answer, are_rivals: fn(Post, Post) -> Bool) -> (Post, Post)? {
+  for one in answer.work.sorted_by(one => -one.force.length()) {
+    rival = answer.work.first_where(other => are_rivals(one.post, other.post)) else continue
+    return (one.post, rival.post)
+  }
+
+  none
 }
 
 // Is true if any placing that uses `other` can be matched by swapping its tug with that of `post`,
