@@ -16,8 +16,16 @@ pub type Goal = least_unbalanced | lightest_load | least_effort | strongest_wind
 
 // If the goal is a wind, its speed is chosen from 0 up to that of `wind`. No tug may use more than
 // `max_load` of its pull. Up to `may_leave_t` may be left unbalanced if that saves effort.
-pub data Question { goal: Goal, wind: Flow, max_load: F64 = 1.0, may_leave_t: F64 = 0.0 }
-  where may_leave_t == 0.0 or goal == :least_effort
+pub data Question {
+  goal: Goal,
+  wind: Flow,
+  max_load: F64 = 1.0,
+  may_leave_t: F64 = 0.0,
+  quota: Quota? = none,
+} where may_leave_t == 0.0 or goal == :least_effort
+
+// At most `tugs` may work. Each station in `manned` takes a whole one, however little it does.
+pub data Quota { tugs: Size, manned: List<Size> = [] } where manned.size <= tugs
 
 // In tonnes, with x forward and y to starboard.
 pub type Force = Vec2<F64>
@@ -64,11 +72,12 @@ type Unknown =
 data Drive { thruster: Size, sector: Sector, limit_t: F64 }
 
 // The rows are the three balances, the goal's limit, and then a limit for each thruster, tug and
-// station. To find the lightest load, each tug and station also has a row that keeps it under that.
+// station, and for any quota. To find the lightest load, each tug, station and quota also has a row
+// that keeps it under that.
 type Program {
   job: read Job,
   posts: [Post],
-  question: Question,
+  question: read Question,
   drives: List<Drive>,
   // The balances are in this unit, which is the largest force available.
   unit_t: F64,
@@ -85,10 +94,27 @@ const goal_row = 3
 fn Program.thruster_row(self, thruster: Size) -> Size { goal_row + 1 + thruster }
 fn Program.tug_row(self, tug: Size) -> Size { @thruster_row(@job.ship.thrusters.size) + tug }
 fn Program.station_row(self, station: Size) -> Size { @tug_row(@job.tugs.size) + station }
-fn Program.first_load_row(self) -> Size { @station_row(@job.ship.stations.size) }
+fn Program.quota_row(self) -> Size { @station_row(@job.ship.stations.size) }
+
+fn Program.first_load_row(self) -> Size {
+  if @question.quota is none { @quota_row() } else { @quota_row() + 1 }
+}
 
 fn Program.load_rows(self) -> Size {
-  if @question.goal == :lightest_load { @job.tugs.size + @job.ship.stations.size } else { 0 }
+  if @question.goal == :lightest_load { @first_load_row() - @tug_row(0) } else { 0 }
+}
+
+// A tug or a station has room for one post, and a quota for as many as it has tugs left.
+fn Program.room_in(self, row: Size) -> F64 {
+  if row == @quota_row() and @question.quota is some(quota) {
+    F64(quota.tugs - quota.manned.size)
+  } else {
+    1.0
+  }
+}
+
+fn Program.draws_on_quota(self, post: Post) -> Bool {
+  @question.quota is some(quota) and not quota.manned.has(post.station)
 }
 
 fn Goal.is_a_wind(self) -> Bool { self is :strongest_wind | :weakest_wind }
@@ -138,7 +164,7 @@ fn Program.targets(self) -> List<F64> {
   targets.push(
     if @question.goal.is_a_wind() { @wind_units } else { @question.may_leave_t / @unit_t }
   )
-  targets.grow_to(@first_load_row(), 1.0)
+  for row in @thruster_row(0)..@first_load_row() { targets.push(@room_in(row)) }
   targets.grow_by(@load_rows(), 0.0)
   targets
 }
@@ -184,6 +210,13 @@ fn Program.best_column(self, prices: Prices) -> Column<Unknown>? {
         * (prices.rows[tug_row + @load_rows()] + prices.rows[station_row + @load_rows()])
     }
 
+    if @draws_on_quota(post) {
+      gain += prices.rows[@quota_row()]
+      if @load_rows() > 0 {
+        gain += tonnes / pull_t * prices.rows[@quota_row() + @load_rows()]
+      }
+    }
+
     if gain > best_gain { (best, best_gain) = (:tug(index, force), gain) }
   }
 
@@ -222,7 +255,8 @@ fn Program.column(self, unknown: Unknown) -> Column<Unknown> {
       post = @posts[index]
       var entries = @force_entries(@job.ship.stations[post.station].at, force)
       load = force.length() / F64(@job.tugs[post.tug].pull_t)
-      for row in [@tug_row(post.tug), @station_row(post.station)] {
+      for row in [@tug_row(post.tug), @station_row(post.station), @quota_row()] {
+        if row == @quota_row() and not @draws_on_quota(post) { continue }
         entries.push(Entry { row, amount: 1.0 })
         if @load_rows() > 0 {
           entries.push(Entry { row: row + @load_rows(), amount: load })
@@ -237,8 +271,10 @@ fn Program.column(self, unknown: Unknown) -> Column<Unknown> {
       Column { tag: unknown, cost: @effort_cost(force.length()), entries }
     }
     :load => {
-      entries =
-        List.filled_by(@load_rows(), at => Entry { row: @first_load_row() + at, amount: -1.0 })
+      entries = List.filled_by(@load_rows(), at => {
+        Entry { row: @first_load_row() + at, amount: -@room_in(@tug_row(0) + at) }
+      })
+
       Column { tag: unknown, cost: 1.0, entries }
     }
     :wind => {

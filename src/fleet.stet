@@ -5,7 +5,7 @@ import ./job { Job, Name }
 import ./limits
 import ./orders { Orders }
 import ./plan { Plan }
-import ./posts
+import ./posts { can_replace, can_take_over }
 import ./search
 
 // The best tugs of some number. `limits` is for the job's wind direction, with them on the stations
@@ -29,13 +29,9 @@ pub fn best_teams(job: Job, best: Plan) -> List<Team?> {
   claim result.size == job.tugs.size + 1 and agrees_with(best, result)
 
   if not best.is_held { return List.filled(job.tugs.size + 1, none) }
-  choices = choices_worth_trying(job)
+  standings = standings_of(job)
   var teams = parallel.filled_by(job.tugs.size, count => {
-    if count == 0 {
-      none
-    } else {
-      best_team(job, choices.filter(choice => choice.size == count))
-    }
+    if count == 0 { none } else { best_team(job, contenders(standings, count), count) }
   })
 
   teams.push(team_of(job, best.orders))
@@ -62,19 +58,29 @@ pub fn Team.survives_a_loss(self, job: Job) -> Bool {
   @limits.limit_after_loss() is some(speed) and speed >= job.wind.speed_kn
 }
 
-fn best_team(job: Job, choices: [List<Size>]) -> Team? {
-  var best: Job? = none, max_load = 1.0
-  for choice in choices {
-    smaller = Job { ..job, tugs: choice.sorted().map(tug => job.tugs[tug]) }
-    answer = search.lightest_load(smaller, posts.all_posts(smaller), max_load) else continue
-    best = smaller
-    max_load = answer.load - search.load_tolerance
-    if max_load < 0.0 { break }
-  }
-
-  chosen = try best
+fn best_team(job: Job, ranked: [Size], count: Size) -> Team? {
+  team = if ranked.size == count { copy ranked } else { try least_loaded(job, ranked, count) }
+  chosen = Job { ..job, tugs: team.sorted().map(tug => job.tugs[tug]) }
   own = plan.make(chosen)
   if own.is_held { team_of(chosen, own.orders) } else { none }
+}
+
+// Returns the `count` of these tugs that hold her with the lightest load. A better tug may raise
+// the limits even if it doesn't lower that load, so each post goes to the best that's free for it.
+fn least_loaded(job: Job, ranked: [Size], count: Size) -> List<Size>? {
+  available = posts.all_posts(job).filter(post => ranked.has(post.tug))
+  likeliest = search.lightest_load(job, available.filter(post => ranked[..count].has(post.tug)))
+  taken = (try search.lightest_team(job, available, count, likeliest)).posts()
+  var team = List<Size>(), idle = ranked.filter(tug => not taken.any(post => post.tug == tug))
+  for post in ranked.flat_map(tug => taken.filter(post => post.tug == tug)) {
+    free = ranked.filter(tug => tug == post.tug or idle.has(tug))
+    best = free.first_where(tug => can_take_over(job, available, tug, post))
+      else panic("a post's own tug can take it")
+    team.push(best)
+    idle = free.filter(tug => tug != best)
+  }
+
+  team + idle[..count - team.size]
 }
 
 fn team_of(chosen: Job, given: Orders) -> Team {
@@ -85,6 +91,23 @@ fn team_of(chosen: Job, given: Orders) -> Team {
     hardest_load: given.hardest_load(chosen),
     limits: chart.row(chosen, plan.posts_on_station(chosen, given.tugs), chosen.wind.from),
   }
+}
+
+// `betters` counts the tugs ahead of this one that can replace it.
+pub data Standing { tug: Size, betters: Size }
+
+pub fn standings_of(job: Job) -> List<Standing> {
+  available = posts.all_posts(job)
+  ranked = posts.best_tugs_first(job, available)
+  List.filled_by(ranked.size, rank => Standing {
+    tug: ranked[rank],
+    betters: ranked[..rank].count(better => can_replace(job, available, better, ranked[rank])),
+  })
+}
+
+// Lists the tugs, best first, apart from any that has a whole team of this size to replace it.
+pub fn contenders(standings: [Standing], count: Size) -> List<Size> {
+  standings.filter(one => one.betters < count).map(one => one.tug)
 }
 
 // Lists sets of tugs, apart from those that pass over a tug for one that's no better.

@@ -29,6 +29,12 @@ pub fn can_replace(job: Job, posts: [Post], tug: Size, other: Size) -> Bool {
   posts.all(post => post.tug != other or can_cover(own, post))
 }
 
+// Is true if `tug` is as strong as this post's, and can do its work.
+pub fn can_take_over(job: Job, posts: [Post], tug: Size, post: Post) -> Bool {
+  job.tugs[tug].pull_t >= job.tugs[post.tug].pull_t
+    and can_cover(posts.filter(own => own.tug == tug), post)
+}
+
 // It may take two sectors that meet. Missing a longer chain only costs time.
 fn can_cover(own: [Post], wanted: Post) -> Bool {
   own.any(first => {

@@ -1,6 +1,6 @@
 // Chooses the tugs' posts, by branch and bound. The linear program may split a tug or share a
 // station. Where it does, the search tries two shorter lists of posts that each rule that out.
-import ./balance { Answer, Question }
+import ./balance { Answer, Question, Quota }
 import ./job { Job }
 import ./loads { Flow }
 import ./posts { Post, can_replace }
@@ -20,10 +20,14 @@ pub const clear_speed_ratio = 1.01
 const clear_unbalanced_gain_t = 1.0
 const clear_effort_gain_t = 1.0
 
-// Returns the answer in which the hardest-worked tug is least loaded, if any holds the ship with
-// no tug above `max_load`.
-pub fn lightest_load(job: Job, posts: [Post], max_load: F64 = 1.0) -> Answer? {
-  best(job, posts, Question { goal: :lightest_load, wind: job.wind, max_load })
+// Returns the answer in which the hardest-worked tug is least loaded, if any holds the ship.
+pub fn lightest_load(job: Job, posts: [Post]) -> Answer? {
+  best(job, posts, Question { goal: :lightest_load, wind: job.wind })
+}
+
+// Like `lightest_load`, but at most this many tugs may work. `known` is such an answer, to beat.
+pub fn lightest_team(job: Job, posts: [Post], tugs: Size, take known: Answer?) -> Answer? {
+  best(job, posts, Question { goal: :lightest_load, wind: job.wind, quota: Quota { tugs } }, known)
 }
 
 // Returns an answer that holds this wind, if there is one.
@@ -63,6 +67,12 @@ fn Search.explore(edit self, posts: [Post]) {
   @steps += 1
   bound = balance.solve(@job, posts, @question)
   if not @is_promising(bound) { return }
+  if @station_over_quota(bound) is some(station) {
+    @explore_manned(posts, station)
+    if @is_promising(bound) { @explore(posts.filter(post => post.station != station)) }
+    return
+  }
+
   (likelier, other) = @split_work(posts, bound) else @split_tugs(posts, bound) else {
     @keep(bound)
     return
@@ -72,10 +82,30 @@ fn Search.explore(edit self, posts: [Post]) {
   if @is_promising(bound) { @explore(other) }
 }
 
+// If the answer uses more stations than the quota has tugs, returns the busiest that isn't manned.
+fn Search.station_over_quota(self, bound: Answer) -> Size? {
+  quota = try @question.quota
+  var tonnes = Map<Size, F64>()
+  for one in bound.work.filter(one => not quota.manned.has(one.post.station)) {
+    tonnes.get_or_insert(one.post.station, 0.0) += one.force.length()
+  }
+
+  if quota.manned.size + tonnes.size <= quota.tugs { return none }
+  tonnes.entry_list().max_by(entry => entry.value)?.key
+}
+
+fn Search.explore_manned(edit self, posts: [Post], station: Size) {
+  quota = @question.quota else panic("only a quota has stations to man")
+  manned = quota.manned + [station]
+  @question.quota = Quota { ..quota, manned }
+  @explore(posts.filter(post => manned.size < quota.tugs or manned.has(post.station)))
+  @question.quota = quota
+}
+
 // If the answer mixes two kinds of work at a station, this allows one kind or the other. With tugs
 // to spare, forbidding a post at a time would only hand the same mix to each of them in turn.
 fn Search.split_work(self, posts: [Post], bound: Answer) -> (List<Post>, List<Post>)? {
-  if @job.tugs.size <= @job.ship.stations.size { return none }
+  if @question.quota is none and @job.tugs.size <= @job.ship.stations.size { return none }
   (busiest, rival) =
     try most_disputed(bound, (a, b) => a.station == b.station and kind_of(a) != kind_of(b))
   cut = min(kind_of(busiest), kind_of(rival))

@@ -30,6 +30,13 @@ fn expect_best_placing(sample: Job) {
     expect answer.load.is_near(expected.load, 0.0005)
   }
 
+  for tugs in 1..=sample.tugs.size {
+    allowed = answers.filter(one => one.is_held() and one.work.size <= tugs)
+    team = lightest_team(sample, all_posts(sample), tugs, none)
+    expect (team?.work.size else 0) <= tugs
+    expect (team?.load else -1.0).is_near(allowed.min_by(one => one.load)?.load else -1.0, 0.0005)
+  }
+
   closest = answers.min_by(one => one.unbalanced_t) else panic("no tugs is a placing too")
   expect least_unbalanced(sample, all_posts(sample)).unbalanced_t
     .is_near(closest.unbalanced_t, 0.02)
