@@ -1,13 +1,13 @@
-// Chooses the tugs and the stations for a booking, by branch and bound. The tugs are placed one at
-// a time, and the bounds come from the weaknesses of placings that were tried earlier.
+// Chooses the tugs and the stations for a booking, by branch and bound. The tugs are placed or left
+// out one at a time, and the bounds come from the weaknesses of placings that were tried earlier.
 import ./angles { Degrees }
 import ./balance { Question }
 import ./cover { Cover, rank }
 import ./fleet
 import ./job { Job }
 import ./loads { Flow, Knots }
-import ./placing { Place, Placing }
-import ./posts { Post, can_replace }
+import ./placing { Draft, Place, Placing }
+import ./posts { Post, can_replace, can_take_over }
 import ./search
 import ./weakness { Weakness }
 
@@ -30,13 +30,11 @@ const lightest_trial_kn = 1.0
 pub fn best_by_count(job: Job, asked: Cover, patience: Int = usual_patience) -> List<Choice> {
   var chooser = Chooser.new(job, asked, patience)
   var found: List<Choice> = [chooser.best]
-  teams = fleet.choices_worth_trying(job).filter(team => team.size <= job.ship.stations.size)
+  standings = fleet.standings_of(job)
   while found.size <= job.tugs.size and not asked.is_met_by(chooser.best.limit) {
     chooser.steps = 0
-    for team in teams.filter(team => team.size == found.size) {
-      chooser.explore(team, chooser.places_for(team))
-    }
-
+    open = chooser.places_strongest_first(fleet.contenders(standings, found.size))
+    chooser.explore(Draft { open, room: found.size })
     found.push(chooser.best)
   }
 
@@ -61,39 +59,48 @@ fn Chooser.new(job: Job, asked: Cover, patience: Int) -> Chooser {
   Chooser { job, asked, patience, available: posts.all_posts(job), best, hard: [alone.from] }
 }
 
-fn Chooser.places_for(self, team: [Size]) -> List<Place> {
-  var places = @available.filter(post => team.has(post.tug)).map(place_of)
+fn Chooser.places_strongest_first(self, tugs: [Size]) -> List<Place> {
+  var places = tugs
+    .sorted_by(tug => -@job.tugs[tug].pull_t)
+    .flat_map(tug => @available.filter(post => post.tug == tug).map(place_of))
   places.dedup()
   places
 }
 
 fn place_of(post: Post) -> Place { Place { tug: post.tug, station: post.station } }
 
-// `open` has the place of each tug that's been placed, and those that the `waiting` may still take.
-fn Chooser.explore(edit self, waiting: [Size], open: [Place]) {
-  if waiting.size >= many_waiting and @rules_out(open) { return }
-  tug = waiting.first() else {
-    @consider(copy open)
+// Tries the next tug at each of its stations, and then leaves it out.
+fn Chooser.explore(edit self, draft: Draft) {
+  if draft.room == 0 {
+    @consider(copy draft.placed)
     return
   }
 
-  own = open.filter(place => place.tug == tug)
+  if draft.is_short() or (draft.room >= many_waiting and @rules_out(draft)) { return }
+  tug = draft.open[0].tug
+  own = draft.open.filter(place => place.tug == tug)
   @steps += own.size
-  bounds = own.map(place => (place, @ceiling(once_placed(open, place))))
-  var untried = copy open
+  bounds = own.map(place => (place, @ceiling(draft.once_placed(place))))
+  var untried = Draft { ..draft, open: copy draft.open[own.size..] }
   for (place, ceiling) in bounds.sorted_by(bound => -rank(bound.1)) {
     if not @would_improve(ceiling) { break }
-    @explore(waiting[1..], once_placed(untried, place))
+    @explore(untried.once_placed(place))
 
     // An equal tug would do no better at that station.
-    untried.retain(other => other.station != place.station or not @are_equal(tug, other.tug))
+    untried.open.retain(other => other.station != place.station or not @are_equal(tug, other.tug))
   }
+
+  if not untried.is_short() { @explore_without(tug, untried) }
 }
 
-fn once_placed(open: [Place], taken: Place) -> List<Place> {
-  open.filter(
-    place => place == taken or (place.tug != taken.tug and place.station != taken.station)
-  )
+// Once a tug is left out, another is only worth a station where it can do something that this one
+// can't. The strongest come first, so that soon rules out most of a large fleet.
+fn Chooser.explore_without(edit self, tug: Size, take draft: Draft) {
+  own = @available.filter(post => post.tug == tug)
+  unmatched = @available.filter(post => not can_take_over(@job, own, tug, post))
+  worthwhile = Set.of(unmatched.map(place_of))
+  draft.open.retain(place => worthwhile.has(place))
+  if @would_improve(@ceiling(draft)) { @explore(draft) }
 }
 
 fn Chooser.are_equal(self, a: Size, b: Size) -> Bool {
@@ -113,27 +120,27 @@ fn Chooser.wanted_kn(self) -> F64 {
 
 fn Chooser.would_improve(self, limit: Knots?) -> Bool { rank(limit) >= @wanted_kn() }
 
-// Stops at the first weakness that rules these places out.
-fn Chooser.ceiling(self, open: [Place]) -> Knots? {
+// Stops at the first weakness that rules this draft out.
+fn Chooser.ceiling(self, draft: Draft) -> Knots? {
   var lowest: Knots = loads.top_speed_kn
   for known in reverse @weaknesses {
-    lowest = min(lowest, try known.ceiling(@job, @asked, open))
+    lowest = min(lowest, try known.ceiling(@job, @asked, draft))
     if not @would_improve(lowest) { break }
   }
 
   lowest
 }
 
-// Is true if some hard weather shows that no placing from `open` would improve on the best.
-fn Chooser.rules_out(edit self, open: [Place]) -> Bool {
-  crews = @crews(open)
+// Is true if some hard weather shows that no placing from this draft would improve on the best.
+fn Chooser.rules_out(edit self, draft: Draft) -> Bool {
+  crews = @crews(draft)
   speed_kn = @wanted_kn().clamp(lightest_trial_kn, loads.top_speed_kn)
   for wind in @hard.map(from => Flow { from, speed_kn }) + [Flow { from: 0, speed_kn: 0.0 }] {
     for crew in crews {
       answer = balance.solve(@job, crew, Question { goal: :least_unbalanced, wind })
       if answer.is_held() { continue }
       found = Weakness.new(@job, @asked, @available, answer.lacking)
-      is_telling = not @would_improve(found.ceiling(@job, @asked, open))
+      is_telling = not @would_improve(found.ceiling(@job, @asked, draft))
       if is_telling { @weaknesses.push(found) }
       if is_telling or wind.speed_kn <= @wanted_kn() { return true }
     }
@@ -142,16 +149,19 @@ fn Chooser.rules_out(edit self, open: [Place]) -> Bool {
   false
 }
 
-// Returns the posts that are left after each loss, or with no spare, all of them.
-fn Chooser.crews(self, open: [Place]) -> List<List<Post>> {
-  all = @available.filter(post => open.has(place_of(post)))
+// Returns the posts that are left after each loss, or with no spare, all of them. Any tug's loss
+// gives a true bound, so this only tries the first ones that would fill the draft.
+fn Chooser.crews(self, draft: Draft) -> List<List<Post>> {
+  places = draft.placed + draft.open
+  all = @available.filter(post => places.has(place_of(post)))
   if not @asked.has_spare { return [all] }
-  open.chunks_by(place => place.tug).map(lost => all.filter(post => post.tug != lost[0].tug))
+  tugs = places.chunks_by(place => place.tug).map(own => own[0].tug)
+  tugs[..draft.placed.size + draft.room].sorted().map(lost => all.filter(post => post.tug != lost))
 }
 
 // A linear program may have a tug push and pull at once, so this is the stricter test.
 fn Chooser.holds_hard_winds(self, chosen: Placing) -> Bool {
-  crews = @crews(chosen)
+  crews = @crews(Draft { placed: chosen })
   speed_kn = min(@wanted_kn(), loads.top_speed_kn)
   @hard.all(
     from => crews.all(crew => search.holding(@job, crew, Flow { from, speed_kn }) is not none)
@@ -160,7 +170,7 @@ fn Chooser.holds_hard_winds(self, chosen: Placing) -> Bool {
 
 // The cheapest tests come first, and few placings pass them.
 fn Chooser.consider(edit self, take chosen: Placing) {
-  if @rules_out(chosen) or not @holds_hard_winds(chosen) { return }
+  if @rules_out(Draft { placed: chosen }) or not @holds_hard_winds(chosen) { return }
   placed = placing.apply(@job, chosen)
   if not @hard.all(from => @would_improve(@asked.limit_from(placed, from))) { return }
   weakest = @asked.weakest(placed)

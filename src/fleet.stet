@@ -109,17 +109,3 @@ pub fn standings_of(job: Job) -> List<Standing> {
 pub fn contenders(standings: [Standing], count: Size) -> List<Size> {
   standings.filter(one => one.betters < count).map(one => one.tug)
 }
-
-// Lists sets of tugs, apart from those that pass over a tug for one that's no better.
-pub fn choices_worth_trying(job: Job) -> List<List<Size>> {
-  available = posts.all_posts(job)
-  ranked = posts.best_tugs_first(job, available)
-  var choices: List<List<Size>> = [[]]
-  for rank, tug in ranked {
-    betters = ranked[..rank].filter(better => posts.can_replace(job, available, better, tug))
-    ready = choices.filter(choice => betters.all(better => choice.has(better)))
-    choices.append(ready.map(choice => choice + [tug]))
-  }
-
-  choices
-}

@@ -339,3 +339,20 @@ const reversed_angles_text: Str = embed "../test/jobs/reversed-angles.json"
 test "a booking warns of reversed angles too, at stations that it doesn't use" with scenarios {
   expect_booking(job.read(reversed_angles_text), "--gust 35", 0, "reversed-angles.txt")
 }
+
+test "26 launches that all differ don't hold up a booking of two tugs" with scenarios {
+  var sample = sea_finch((60, 30.0), (20, 0.7), [45, 40])
+  attach(edit sample, [["Port quarter"], ["Port shoulder"]])
+  sample.ship.stations[0].pull = samples.line(0.0, 260, 100).pull
+  rate_towlines(edit sample.ship, [50, 35, 35, 60])
+  for i in 0..26 {
+    arc = angles.Arc { from: 270 + i, to: 90 - i }
+    sample.tugs.push(job.Tug {
+      name: "Launch {i + 1}",
+      pull_t: job.Tonnes.units(2000 + 200 * i),
+      attachments: [job.Attachment { station: "Bow", only: none, angles: arc }],
+    })
+  }
+
+  expect_booking(sample, "--gust 35", 0, "launches.txt")
+}

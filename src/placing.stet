@@ -11,6 +11,24 @@ pub type Placing = List<Place>
     every b in it[..i] { a.tug != b.tug and a.station != b.station }
   }
 
+// A placing with `room` for more tugs. `open` has the places left, with each tug's together.
+pub data Draft { placed: List<Place> = [], open: List<Place> = [], room: Size = 0 }
+
+pub fn Draft.once_placed(self, taken: Place) -> Draft {
+  require @room > 0
+
+  placed = @placed + [taken]
+  if @room == 1 { return Draft { placed } }
+  open = @open.filter(place => place.tug != taken.tug and place.station != taken.station)
+  Draft { placed, open, room: @room - 1 }
+}
+
+// Is true if too few tugs or stations are left to fill it.
+pub fn Draft.is_short(self) -> Bool {
+  @open.chunks_by(place => place.tug).size < @room
+    or Set.of(@open.map(place => place.station)).size < @room
+}
+
 // Returns the job with just the placed tugs, in the file's order.
 pub fn apply(job: Job, placing: Placing) -> Job {
   claim identical(result, Job { ..job, tugs: result.tugs }) and result.tugs.size == placing.size

@@ -9,7 +9,7 @@ import ./balance { negligible_t }
 import ./cover { Cover }
 import ./job { Job }
 import ./loads { Flow, Knots, Load, Point }
-import ./placing { Place }
+import ./placing { Draft }
 import ./posts { Post }
 
 // Each figure is in tonnes, for or against the one movement.
@@ -65,9 +65,9 @@ fn best_worth(lacking: Load, at: Point, sector: Sector, tonnes: F64) -> F64 {
 // Without this, a wind that only rounding sets against the tugs could get a ceiling of 0.
 const rounding_t = 1e-8
 
-// No placing that's chosen from `open` has a higher limit. Each tug's places must be together.
-pub fn Weakness.ceiling(self, job: Job, asked: Cover, open: [Place]) -> Knots? {
-  left_t = @own + @help_from(open, asked.has_spare)
+// No placing that's made from this draft has a higher limit.
+pub fn Weakness.ceiling(self, job: Job, asked: Cover, draft: Draft) -> Knots? {
+  left_t = @own + @help_from(draft, asked.has_spare)
   if left_t < -negligible_t { return none }
   reached = @wind_that_takes(left_t + negligible_t)
   if left_t > balance.smallest_work_t { return reached }
@@ -86,14 +86,23 @@ fn Weakness.wind_that_takes(self, tonnes: F64) -> Knots {
   if @wind == 0.0 { loads.top_speed_kn } else { min((tonnes / @wind).sqrt(), loads.top_speed_kn) }
 }
 
-// Lets each tug take its best place, even if another wants that station.
-fn Weakness.help_from(self, open: [Place], loses_the_best: Bool) -> F64 {
-  var total = 0.0, best = 0.0
-  for places in open.chunks_by(place => place.tug) {
+// Fills the draft with the tugs that help most, each at its best place, even if another wants that
+// station.
+fn Weakness.help_from(self, draft: Draft, loses_the_best: Bool) -> F64 {
+  var helps = draft.open.chunks_by(place => place.tug).map(places => {
     var most = 0.0
     for place in places { most = max(most, @help[place.tug][place.station]) }
-    total += most
-    best = max(best, most)
+    most
+  })
+
+  helps.sort_by(help => -help)
+  helps.truncate(draft.room)
+  for place in draft.placed { helps.push(@help[place.tug][place.station]) }
+
+  var total = 0.0, best = 0.0
+  for help in helps {
+    total += help
+    best = max(best, help)
   }
 
   if loses_the_best { total - best } else { total }

@@ -1,5 +1,6 @@
 import random
 import ./cover { rank }
+import ./placing { Place }
 import ./samples { barge, drawn_booking, every_choice_of_stations, line, tugs_of }
 
 test "what a beam wind shows of one tug gives the limits of the others" {
@@ -9,8 +10,10 @@ test "what a beam wind shows of one tug gives the limits of the others" {
   failed = balance.solve(sample, available.filter(post => post.tug + post.station == 0), question)
   asked = Cover { gust_kn: 30.0 }
   found = Weakness.new(sample, asked, available, failed.lacking)
-  expect rank(found.ceiling(sample, asked, [Place { tug: 0, station: 0 }])).is_near(15.0, 0.01)
-  expect rank(found.ceiling(sample, asked, [Place { tug: 1, station: 0 }])).is_near(58.09, 0.01)
+  expect rank(found.ceiling(sample, asked, Draft { placed: [Place { tug: 0, station: 0 }] }))
+    .is_near(15.0, 0.01)
+  expect rank(found.ceiling(sample, asked, Draft { placed: [Place { tug: 1, station: 0 }] }))
+    .is_near(58.09, 0.01)
 }
 
 fn expect_true_ceilings(seed: Int) {
@@ -28,8 +31,11 @@ fn expect_true_ceilings(seed: Int) {
   for chosen in every_choice_of_stations(sample) {
     limit = rank(asked.weakest(placing.apply(sample, chosen)).limit)
     for found in weaknesses {
-      ceiling = rank(found.ceiling(sample, asked, chosen))
-      expect ceiling <= rank(found.ceiling(sample, asked, anywhere)) + 1e-6
+      ceiling = rank(found.ceiling(sample, asked, Draft { placed: chosen }))
+      for room in 0..=chosen.size {
+        draft = Draft { placed: copy chosen[room..], open: copy anywhere, room }
+        expect ceiling <= rank(found.ceiling(sample, asked, draft)) + 1e-6
+      }
 
       // The solver's noise is a force, of some tens of milligrams, so it adds to a speed's square.
       expect limit * limit.abs() <= ceiling * ceiling.abs() + 0.05 * 0.05
