@@ -356,3 +356,25 @@ test "26 launches that all differ don't hold up a booking of two tugs" with scen
 
   expect_booking(sample, "--gust 35", 0, "launches.txt")
 }
+
+test "a booking's NOT HELD points to a placing that holds her, but not after a loss"
+    with scenarios {
+  hint = "Another placing holds her in this wind. To see it, leave out --gust, --swing and --spare."
+  with_tool(() => {
+    result = run_command("job.json --wind 40 --spare --step 360")
+    expect result.exit_code == 1 and result.stdout.count(hint) == 1
+    expect result.stdout.split_text("\n\n")
+      .list()[3]
+      .ends_with("These orders come closest.\n{hint}")
+  })
+
+  var sample = sea_finch((50, 39.0), (20, 0.3), [29, 63])
+  refit(edit sample.ship, 940.0, 4900.0, 12)
+  expect_booking(sample, "--swing 60", 1, "another-placing.txt")
+}
+
+test "it doesn't point to one that needs a tug that --tug leaves out" with scenarios {
+  var sample = sea_finch((100, 42.0), (20, 0.3), [40, 30, 60])
+  rate_towlines(edit sample.ship, [35, 35, 45, 40])
+  expect_booking(sample, "--tug Atlas --tug Brage --gust 42", 1, "no-other-placing.txt")
+}
