@@ -5,9 +5,11 @@ import ./booking
 import ./cover { Cover }
 import ./findings
 import ./job { Attachment, Job }
+import ./limits
 import ./loads { Flow }
 import ./model
 import ./placing { Place }
+import ./posts
 import ./printed { cells_of }
 import ./report
 import ./samples { drawn_booking }
@@ -136,7 +138,8 @@ test "each verdict and its orders are the usual report's for those tugs, and are
     text = report.whole(own, findings.make(own, 360))
     usual = text.split_text("\n\n").list()
     lost = if index == 0 { "" } else { ", if {names[index - 1]} is lost" }
-    expect parts[3 + 2 * index] == "In the forecast wind{lost}:\n{usual[2]}"
+    hint = if index == 0 { hint_after(usual[2], sample) } else { "" }
+    expect parts[3 + 2 * index] == "In the forecast wind{lost}:\n{usual[2]}{hint}"
     expect parts[4 + 2 * index] == usual[3]
     printed.expect_sound_orders(own, text, usual[2].cut('.').1 else "")
   }
@@ -161,4 +164,29 @@ test "a booking of no tugs may rely on the current too" {
   samples.add_current(edit sample, 30.0)
   expect parts_of(sample, Cover { gust_kn: 30.0 })[2]
     .contains("\nCOVERED. No tugs are needed.\n{slack_warning}\nTugs")
+}
+
+const another_placing =
+  "Another placing holds her in this wind. To see it, leave out --gust, --swing and --spare."
+
+fn usual_verdict(sample: Job) -> Text {
+  report.whole(sample, findings.make(sample, 360)).split_text("\n\n").list()[2]
+}
+
+// What a booking adds to its first verdict, given the usual one for the tugs as it places them.
+fn hint_after(verdict: Str, sample: Job) -> Text {
+  is_hidden = verdict.starts_with("NOT HELD") and usual_verdict(sample).starts_with("HELD")
+  if is_hidden { "\n{another_placing}" } else { "" }
+}
+
+test "near the tugs' limit, NOT HELD points to another placing just when the usual report has one" (
+  seed: Int,
+) {
+  var rng = random.new(seed), sample = samples.drawn_fleet(seed, 3, 6)
+  limit = limits.wind_limit(sample, posts.all_posts(sample), sample.wind.from) else return
+  sample.wind.speed_kn = limit * (0.9 + 0.15 * rng.float())
+  parts = parts_of(sample, Cover { gust_kn: sample.wind.speed_kn, has_spare: true })
+  verdict = usual_verdict(with_only(sample, read_places(sample, parts[4])))
+  expect parts[3] == "In the forecast wind:\n{verdict}{hint_after(verdict, sample)}"
+  expect not parts[4..].any(part => part.contains(another_placing))
 }
