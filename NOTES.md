@@ -36,8 +36,8 @@
 14. `--calls` only adds its blocks. The rest of the report and the exit code are as without it.
 15. If a booking says COVERED with no warning of slack water, the same tugs on the same stations
     also cover her with no current.
-16. The warnings of slack water and of reversed angles appear just when README.md says, and change
-    no order, figure or exit code.
+16. The warnings of slack water and of reversed angles, and the line about another placing, appear
+    just when README.md says, and change no order, figure or exit code.
 
 Rules 1 to 3, 5 and 8 to 10 hold for each verdict in a booking, with its own tugs. Rules 3 to 12 are
 about the orders in the tables, and the calls needn't balance.

@@ -106,6 +106,12 @@ the chart for these stations. If nothing covers, the report says NOT COVERED and
 with the highest limit. The exit code is 0 if she's covered and otherwise 1, even if the forecast is
 held.
 
+The placing shown may not hold the forecast, though another does. So if the first verdict is NOT
+HELD, and the same command without these options says HELD, "These orders come closest." is followed
+by this line, which a verdict for a lost tug never gets:
+
+    Another placing holds her in this wind. To see it, leave out --gust, --swing and --spare.
+
 The warning under COVERED is printed if the tugs booked, on their stations, wouldn't cover the same
 gust, swing and losses with no current. The exit code is still 0. Only the current that you entered
 and slack water are tried. Currents in between aren't tried, and nor is a turn of the tide.
@@ -218,6 +224,8 @@ code 101 before it would print orders, or rest a limit on orders, that break one
 - Each verdict in a covered booking is HELD with no warning, and with `--spare` there's one for each
   loss. In any booking, each verdict's orders pass the checks above, and HELD with no warning rests
   on checked ranges down to a calm.
+- A booking points to another placing just when its first verdict is NOT HELD and the usual report's
+  plan holds her. Which verdict that line is printed under is only tested.
 - The search is offered every station, kind of work and heading that the rules allow, and no other.
 - A working tug's row has its own name, station and work. Its heading and force, and a thruster's,
   still keep the rules once they're rounded for print. That rounding never raises a force or a limit.

@@ -30,12 +30,14 @@ spec fn Verdict.is_sound(self) -> Bool {
 }
 
 // `limits` has the highest with no tugs, with at most one, and so on. If a spare was asked for,
-// `losses` has a verdict for the loss of each placed tug.
+// `losses` has a verdict for the loss of each placed tug. `is_held_elsewhere` means that only some
+// other placing holds the forecast.
 pub data Booking {
   is_covered: Bool,
   relies_on_current: Bool,
   limits: List<Knots?>,
   verdict: Verdict,
+  is_held_elsewhere: Bool,
   losses: List<Verdict>,
   chart: List<Row>,
 }
@@ -61,6 +63,9 @@ pub fn make(job: Job, asked: Cover, step: chart.Step) -> Booking {
   claim result.is_covered or not result.relies_on_current
   claim every row in result.chart { identical(row, asked.row(result.verdict.placed, row.from)) }
 
+  // NOT HELD points to another placing just when the usual report's plan holds her.
+  claim result.is_held_elsewhere == (not result.verdict.plan.is_held and plan.make(job).is_held)
+
   // Every set of orders keeps the rules, and none contradicts COVERED.
   claim result.verdict.is_sound() and every left in result.losses { left.is_sound() }
   claim if result.is_covered {
@@ -72,11 +77,14 @@ pub fn make(job: Job, asked: Cover, step: chart.Step) -> Booking {
   shown = if asked.is_met_by(best.limit) { best.placing } else { fallback(job, asked, best) }
   placed = placing.apply(job, shown)
   is_covered = covers(placed, asked)
+  verdict = verdict_for(placed, asked)
   Booking {
     is_covered,
     relies_on_current: is_covered and not covers(placed.at_slack_water(), asked),
     limits: choices.map(one => one.limit),
-    verdict: verdict_for(placed, asked),
+    verdict,
+    is_held_elsewhere: not verdict.plan.is_held
+      and plan.holding_answer(job, posts.all_posts(job)) is not none,
     losses: if asked.has_spare { verdicts_for_losses(placed, asked) } else { [] },
     chart: parallel.map(chart.directions(job, step), from => asked.row(placed, from)),
   }

@@ -32,7 +32,7 @@ pub fn of_booking(job: Job, asked: Cover, booked: Booking, has_calls: Bool = fal
   var sections: List<Text> = [
     weather(job),
     "{cover_text(job, asked)}\n{what_to_order(booked)}\n{limits_by_count(booked.limits)}",
-    "In the forecast wind:\n{booked_orders(booked.verdict, has_calls)}",
+    "In the forecast wind:\n{booked_orders(booked.verdict, has_calls, booked.is_held_elsewhere)}",
   ]
   for lost, left in booked.losses {
     sections.push(
@@ -73,8 +73,8 @@ fn limits_by_count(limits: [Knots?]) -> Text {
   unicode.format_table(rows, [:right, :right])
 }
 
-fn booked_orders(found: Verdict, has_calls: Bool) -> Text {
-  placements(found.placed, found.plan, found.warns_of_a_lull(), has_calls)
+fn booked_orders(found: Verdict, has_calls: Bool, is_held_elsewhere: Bool = false) -> Text {
+  placements(found.placed, found.plan, found.warns_of_a_lull(), has_calls, is_held_elsewhere)
 }
 
 fn weather(job: Job) -> Text {
@@ -103,7 +103,16 @@ fn angle_warnings(job: Job) -> Text {
 
 const lull_warning = "WARNING: with the tugs placed as below, she may be lost in a lull."
 
-fn placements(job: Job, plan: Plan, warns_of_a_lull: Bool, has_calls: Bool) -> Text {
+const another_placing =
+  "Another placing holds her in this wind. To see it, leave out --gust, --swing and --spare."
+
+fn placements(
+  job: Job,
+  plan: Plan,
+  warns_of_a_lull: Bool,
+  has_calls: Bool,
+  is_held_elsewhere: Bool = false,
+) -> Text {
   var rows: List<List<Text>> = [
     ["Tug", "Station", "Work", "Heading", "Force", "Of pull", "Of rating"],
   ]
@@ -119,8 +128,9 @@ fn placements(job: Job, plan: Plan, warns_of_a_lull: Bool, has_calls: Bool) -> T
   }
 
   warning = if warns_of_a_lull { "{lull_warning}\n" } else { "" }
+  hint = if is_held_elsewhere { "{another_placing}\n" } else { "" }
   calls = if has_calls { radio_block(job, plan.orders.tugs) } else { "" }
-  "{verdict(job, plan)}\n{warning}\n"
+  "{verdict(job, plan)}\n{warning}{hint}\n"
     + unicode.format_table(rows, [:left, :left, :left, :right, :right, :right, :right])
     + calls
 }
