@@ -40,6 +40,14 @@ test "an empty list of attachments is refused, even if --tug leaves that tug out
   })
 }
 
+test "a name with a space after it is a repeat, even if --tug leaves both out" with scenarios {
+  twins = example_text.replace(`"Castor"`, `"Brage "`)
+  with_tool(() => {
+    expect run_command(each("-", "- --tug Atlas"), input: twins)
+      == CommandResult { exit_code: 2, stderr: "tugs: two tugs are named Brage\n" }
+  })
+}
+
 test "a reader that goes away ends the tool with 141" with scenarios {
   with_tool(() => {
     process = start_command("job.json")
