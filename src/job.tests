@@ -94,6 +94,31 @@ test "parts that don't agree are refused" {
   expect complaint(`"station": "Bow"`, `"station": "Bow", "only": "push"`) == no_work
 }
 
+// A name that's pasted from a document may come with a no-break space.
+fn padded(edit rng: random.Rng, name: Str) -> Text {
+  spaces = ["", " ", "  ", "\u{a0}", " \u{3000}"]
+  "{spaces[rng.below(spaces.size)]}{name}{spaces[rng.below(spaces.size)]}"
+}
+
+test "two names are a repeat just when they're the same between the spaces at their ends" (
+  seed: Int,
+) {
+  (what, other) = (each("tugs", "stations", "thrusters"), each("No 1", "No  1", "No1", "no 1"))
+  var rng = random.new(seed), sample = example()
+  (first, second) = (padded(edit rng, "No 1"), padded(edit rng, other))
+  match what {
+    "tugs" => (sample.tugs[0].name, sample.tugs[2].name) = (first, second)
+    "stations" => (sample.ship.stations[2].name, sample.ship.stations[5].name) = (first, second)
+    else => (sample.ship.thrusters[0].name, sample.ship.thrusters[1].name) = (first, second)
+  }
+
+  if other == "No 1" {
+    expect complaint(example_text, json.encode(sample)) == "two {what} are named No 1"
+  } else {
+    expect read(json.encode(sample)) == sample
+  }
+}
+
 test "each tug of a job that's accepted gets a station, if it has them all to itself" (seed: Int) {
   sample = read(json.encode(samples.drawn(seed, 3, 2))) catch _ { return }
   for tug in sample.tugs {
