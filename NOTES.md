@@ -82,6 +82,8 @@ about the orders in the tables, and the calls needn't balance.
   force would draw the ship upstream, a position over 0.6 lengths from midships, or an attachment
   where its tug can do nothing. So is a number far outside real life, such as a speed over 200 kn or
   a force over 10,000 t, and a force given more finely than to the kilogram.
+- Names that differ only by spaces at their ends are repeats, whatever `--tug` picks. That's any of
+  Unicode's spaces, such as a no-break one. `--tug` and attachments still need a name just as entered.
 - A job with `"attachments": []` is refused, even if `--tug` leaves that tug out. The message names
   the tug, and says to list a station or leave the field out.
 

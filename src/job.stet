@@ -1,5 +1,6 @@
 // A berthing job as the pilot enters it: the ship, the tugs and the weather.
 import json { Json }
+import unicode
 import ./angles { Arc }
 import ./loads { Flow, Load, Point, Profile }
 
@@ -160,8 +161,9 @@ fn check_signs(field: Str, profile: Profile) {
 }
 
 fn check_distinct(what: Str, names: [Name]) {
-  for index, name in names {
-    if names[..index].has(name) { fail Mistake { message: "two {what} are named {name}" } }
+  spoken = names.map(name => unicode.trim(name))
+  for index, name in spoken {
+    if spoken[..index].has(name) { fail Mistake { message: "two {what} are named {name}" } }
   }
 }
 
