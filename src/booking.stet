@@ -63,8 +63,10 @@ pub fn make(job: Job, asked: Cover, step: chart.Step) -> Booking {
   claim result.is_covered or not result.relies_on_current
   claim every row in result.chart { identical(row, asked.row(result.verdict.placed, row.from)) }
 
-  // NOT HELD points to another placing just when the usual report's plan holds her.
-  claim result.is_held_elsewhere == (not result.verdict.plan.is_held and plan.make(job).is_held)
+  // NOT HELD points to another placing just when `plan.make` would call the whole job held.
+  claim result.is_held_elsewhere
+    == (not result.verdict.plan.is_held
+      and plan.holding_answer(job, posts.all_posts(job)) is not none)
 
   // Every set of orders keeps the rules, and none contradicts COVERED.
   claim result.verdict.is_sound() and every left in result.losses { left.is_sound() }
