@@ -94,8 +94,7 @@ fn helped_booking(seed: Int) -> (Job, Cover) {
   (sample, Cover { ..asked, gust_kn })
 }
 
-test "COVERED warns of slack water just when the model loses her with no current" (seed: Int) {
-  (sample, asked) = if each(false, true) { helped_booking(seed) } else { drawn_booking(seed, 3, 4) }
+fn expect_true_slack_warning(sample: Job, asked: Cover) {
   parts = parts_of(sample, asked)
   [_, verdict, below, ..] = parts[2].lines() else panic("a line is missing")
   (is_covered, warns) = (verdict.starts_with("COVERED"), below == slack_warning)
@@ -106,8 +105,21 @@ test "COVERED warns of slack water just when the model loses her with no current
   (places, speeds) = (read_places(sample, parts[4]), down_to_a_calm(asked.gust_kn, 4))
   if not warns { expect model_holds(slack, asked, places, speeds, 0.0002) }
 
-  // The model counts 10 grams as nothing, and a fainter wind may leave no more.
-  if warns and asked.gust_kn >= 1.0 { expect not model_holds(slack, asked, places, speeds, 0.0) }
+  // The model counts 10 grams as nothing, and a fainter wind may leave no more. It also has the
+  // 0.004% of a pull that the solver gives away between whole degrees, which is 0.002% of a speed.
+  if warns and asked.gust_kn >= 1.0 {
+    expect not model_holds(slack, asked, places, [asked.gust_kn * 1.00002], 0.0)
+  }
+}
+
+test "COVERED warns of slack water just when the model loses her with no current" (seed: Int) {
+  (sample, asked) = if each(false, true) { helped_booking(seed) } else { drawn_booking(seed, 3, 4) }
+  expect_true_slack_warning(sample, asked)
+}
+
+test "a limit at slack water may fall short of the gust by a thousandth of a knot" {
+  (sample, asked) = helped_booking(3884)
+  expect_true_slack_warning(sample, asked)
 }
 
 fn with_only(sample: Job, crew: [Place]) -> Job {
