@@ -1,10 +1,7 @@
 # Notes
 
 ## Open questions about the spec
-- Is this how a radio call should give way to rule 2? The ticket for `--calls` asks for the nearest
-  5 t and 5°, but that would call 65 tonnes on the example's 64 t fittings, or heading 070 on a line
-  that may only lead from 072°. Rule 2 is kept, so just those calls are rounded the other way, as
-  "Other rules of the calls" says. They're still within the ticket's 5 t and 5° of their rows.
+None.
 
 ## Rules that must always hold
 1. No tug is sent to two stations, and no station gets two tugs.
@@ -58,7 +55,8 @@ about the orders in the tables, and the calls needn't balance.
   its force may be printed as 0.0 t. A limit uses that allowance to reach the forecast, and
   otherwise stops where the exact balance does. So a current of 0.01 kn that a lone tug can't cancel
   exactly may bring its limit down to 0.0 or a dash.
-- Among equally good placings, the choice is arbitrary.
+- Among equally good placings or teams, the choice is arbitrary. A fleet may be of any size, and
+  every rule and tolerance here holds for a large one too.
 - A tug with no work stands by at a free station, by preference one that helps if the wind rises.
   "No station free" means none that this tug can take.
 - A tug that stays on its station may still change its heading, and between pushing and pulling.

@@ -182,14 +182,29 @@ branch-and-bound search makes that choice (src/search.stet), and a separate chec
 (src/orders.stet). Another judges the ranges of winds behind each limit (src/ranges.stet), and
 src/findings.stet gathers the results for the report. The example takes about 10 ms. Ten tugs at
 twelve stations usually take seconds. At sixteen stations, eight tugs of nearly equal pulls can
-take half a minute when they're heavily loaded, and ten can take minutes. Choosing among 28 tugs
-that all have different attachments takes about a minute.
+take half a minute when they're heavily loaded, and ten can take minutes.
 
 A booking (src/booking.stet) treats each placing as a job of its own (src/placing.stet), and takes its
 limit in the usual way (src/cover.stet). A second search chooses the placing (src/choice.stet), and
 rules out most by the way that earlier ones failed (src/weakness.stet). With all three options, six
 tugs at eight stations usually take about a second, and the slowest of 1,000 random jobs took 12 s.
 Eight tugs at twelve stations take about half a minute if nothing covers, and more can take far longer.
+
+A port's whole fleet can be entered, since both searches choose the tugs as they place them. These
+times are for the example's ship and weather, on four cores. No run took over 20 MB.
+
+| Tugs of 40 t, 41 t and so on | Report | `--gust 30` | `--gust 200 --swing 180 --spare` |
+|-|-|-|-|
+| 28, each with narrower angles at the bow than the last | 0.2 s | under 0.1 s | 0.7 s |
+| 28, each with a random seven of the ten places to pull or push | 0.1 s | under 0.1 s | 0.6 s |
+| 200 of those | 5 s | 0.1 s | 1 s |
+
+What stays slow is a booking from a large fleet that fills most of the stations or isn't covered:
+- If each of 28 tugs has narrower angles than the last at *every* station, the report takes 0.4 s,
+  but `--gust 200` takes 7 s, and `--gust 200 --spare` six minutes.
+- With ten stations, and 28 tugs that can each take a random 70% of the places, the report takes
+  0.6 s, `--gust 200` 2 s, and `--gust 200 --swing 180 --spare` 40 s. With sixteen stations, the
+  report takes 4 s, and `--gust 200` hadn't finished after nine minutes.
 
 ## What's proved, checked and tested
 
@@ -251,11 +266,14 @@ Those proofs leave out three things, which are only tested:
 - That each tug on station gets one call, with its own name and work, which figures it has if the
   nearest aren't allowed, and that `--calls` changes nothing else. The calls of random jobs and
   bookings are worked out afresh from the text of their rows (src/called.tests).
-- That no fewer tugs would do, which tugs are best, and the loads and limits in their table.
+- That no fewer tugs would do, which tugs are best, and the loads and limits in their table. Random
+  fleets of up to six are set against every team (src/fleet.tests). Reports and bookings for fleets of
+  28 are timed, and set against those for some sixes of their tugs (test/fleets.py).
 - That a booking has the fewest tugs and the highest limits, and that NOT COVERED is true. Random jobs
-  of up to four tugs and four stations are set against every choice of stations (src/choice.tests).
-  Those of up to three are also tried with a gust at the very limit, and set against the model. Each
-  printed verdict and its orders are compared with the usual report's (src/booked.tests).
+  of up to four tugs and four stations are set against every choice of stations, as are those of five
+  tugs at three (src/choice.tests). Those of up to three tugs are also tried with a gust at the very
+  limit, and set against the model. Each printed verdict and its orders are compared with the usual
+  report's (src/booked.tests).
 - That a warning of slack water is never a false alarm. The model tries the printed placings of
   random bookings with no current (src/booked.tests).
 - The advice for a lull. Its words are set against the table's unrounded limits, and the model tries
