@@ -274,8 +274,8 @@ Those proofs leave out three things, which are only tested:
   tugs at three (src/choice.tests). Those of up to three tugs are also tried with a gust at the very
   limit, and set against the model. Each printed verdict and its orders are compared with the usual
   report's (src/booked.tests).
-- That a warning of slack water is never a false alarm. The model tries the printed placings of
-  random bookings with no current (src/booked.tests).
+- That a warning of slack water isn't a false alarm, to within 0.002% of the gust. The model tries
+  the printed placings of random bookings with no current (src/booked.tests).
 - The advice for a lull. Its words are set against the table's unrounded limits, and the model tries
   the tugs that it advises in lighter winds.
 - That a limit reaches a forecast that's held, if there's no current. With one, a lighter wind may
