@@ -143,14 +143,14 @@ fn refit(edit ship: job.Ship, front_m2: F64, side_m2: F64, bow_t: Limit, stern_t
   }
 }
 
-fn expect_booking(sample: Job, options: Str, exit_code: u8, file: Str) {
+fn expect_booking(sample: Job, options: Str, exit_code: u8, file: Str, step: Int = 360) {
   (_, expected) = bookings.first_where(((name, _)) => name == file) else panic("no such report")
-  expect_report(sample, options, exit_code, expected)
+  expect_report(sample, options, exit_code, expected, step)
 }
 
-fn expect_report(sample: Job, options: Str, exit_code: u8, expected: [u8]) {
+fn expect_report(sample: Job, options: Str, exit_code: u8, expected: [u8], step: Int) {
   with_tool(() => {
-    expect run_command("- {options} --step 360", input: json.encode(sample))
+    expect run_command("- --step {step} {options}", input: json.encode(sample))
       == CommandResult { exit_code, stdout: expected.utf8_lossy() }
   })
 }
@@ -256,10 +256,10 @@ test "--calls adds a block under the example's orders" with scenarios {
 
 const reports_with_calls = embed "../test/calls/"
 
-fn expect_calls(sample: Job, options: Str, exit_code: u8, file: Str) {
+fn expect_calls(sample: Job, options: Str, exit_code: u8, file: Str, step: Int = 360) {
   (_, expected) =
     reports_with_calls.first_where(((name, _)) => name == file) else panic("no such report")
-  expect_report(sample, "{options} --calls", exit_code, expected)
+  expect_report(sample, "{options} --calls", exit_code, expected, step)
 }
 
 test "the orders are called whether she's held or not" with scenarios {
@@ -385,4 +385,82 @@ test "it doesn't point to one that needs a tug that --tug leaves out" with scena
   var sample = sea_finch((100, 42.0), (20, 0.3), [40, 30, 60])
   rate_towlines(edit sample.ship, [35, 35, 45, 40])
   expect_booking(sample, "--tug Atlas --tug Brage --gust 42", 1, "no-other-placing.txt")
+}
+
+const usual_reports = embed "../test/reports/"
+
+fn expect_usual(sample: Job, exit_code: u8, file: Str) {
+  (_, expected) =
+    usual_reports.first_where(((name, _)) => name == file) else panic("no such report")
+  expect_report(sample, "", exit_code, expected, 135)
+}
+
+test "a job may have a pod, its own densities and a wind table that isn't mirrored" with scenarios {
+  var sample = sea_finch((250, 26.0), (20, 0.5), [40])
+  attach(edit sample, [["Port shoulder"]])
+  (sample.air_density, sample.water_density) = (1.3, 1000.0)
+  at = loads.Point { x_m: -90.0 }
+  sample.ship.thrusters = [
+    job.Thruster { name: "Pod", kind: :azimuth, at, thrust_t: 20, astern_t: none },
+  ]
+  sample.ship.above_water.coefficients.append([
+    loads.Coefficients { from: 270, cx: 0.0, cy: 0.7, cn: 0.02 },
+    loads.Coefficients { from: 360, cx: -0.7, cy: 0.0, cn: 0.0 },
+  ])
+  expect_usual(sample, 0, "lopsided.txt")
+}
+
+test "one tug may hold her, though it takes three to withstand a loss" with scenarios {
+  var sample = sea_finch((90, 18.0), (20, 0.3), [45, 35, 30])
+  attach(edit sample, [["Port quarter"], ["Stern"], ["Port shoulder"]])
+  expect_usual(sample, 0, "one-tug-or-three.txt")
+}
+
+test "a faint current that nothing can cancel isn't held, and every limit is a dash"
+    with scenarios {
+  var sample = sea_finch((0, 20.0), (90, 0.01), [])
+  sample.ship.thrusters.retain(thruster => thruster.name == "Main engine")
+  expect_usual(sample, 1, "faint-current.txt")
+}
+
+test "a call isn't rounded past a rating, a working angle or a fixed heading" with scenarios {
+  var sample = sea_finch((90, 32.4), (20, 0.5), [50, 60])
+  attach(edit sample, [["Bow"], ["Stern"]])
+  sample.ship.stations = [
+    job.Station { ..samples.line(96.0, from: 73, to: 73, rating_t: 50), name: "Bow" },
+    job.Station { ..samples.line(-97.0, from: 97, to: 120, rating_t: 44), name: "Stern" },
+  ]
+  expect_calls(sample, "", 0, "at-the-edge.txt", step: 135)
+}
+
+test "a booking warns of slack water even if her thrusters do all the work" with scenarios {
+  var sample = sea_finch((90, 18.0), (270, 0.6), [40, 30, 25])
+  refit(edit sample.ship, 40.0, 5200.0, 12, stern_t: 11)
+  expect_booking(sample, "--gust 20", 0, "slack-water-no-tugs.txt", step: 135)
+}
+
+fn expect_refused(input: Str, options: Str, message: Str) {
+  with_tool(() => {
+    expect run_command("- {options}", input: input)
+      == CommandResult { exit_code: 2, stderr: "tugs: {message}\n" }
+  })
+}
+
+test "a coefficient that would draw her upstream is refused" with scenarios {
+  message = `"ship.above_water.coefficients[2]": would draw the ship upstream: `
+    + "cx is positive forward, and cy to starboard"
+  expect_refused(sea_finch_text.replace(`"cy": -1,`, `"cy": 1,`), "", message)
+}
+
+test "an unknown --tug is refused, even beside one that's known" with scenarios {
+  expect_refused(sea_finch_text, "--tug Atlas --tug Zeus", "there's no tug Zeus")
+}
+
+test "a station just over 0.6 lengths from midships is refused, in a booking too" with scenarios {
+  overhanging = sea_finch_text.replace(`"x_m": 96`, `"x_m": 120.5`)
+  expect_refused(
+    overhanging,
+    "--spare",
+    "Bow is off the ship: positions are measured from midships",
+  )
 }
