@@ -96,3 +96,5 @@ pub fn nearest_degree(heading: Heading) -> Int {
 
   (heading + 500) / 1000 % 360
 }
+
+pub fn degrees_text(degrees: Int) -> Text { "{(degrees % 360).zero_pad(3)}°" }

@@ -1,15 +1,16 @@
 // Lays out the results for a pilot to read.
 import unicode
-import ./angles { Degrees }
+import ./angles { Degrees, degrees_text }
 import ./booking { Booking, Verdict }
 import ./chart { Row }
 import ./cover { Cover }
 import ./findings { Findings }
 import ./fleet { Team }
-import ./job { Action, Job, Thruster, Tonnes }
+import ./job { Action, Job, Thruster }
 import ./loads { Flow, Knots, Load }
 import ./orders { Effort, TugOrder }
 import ./plan { Plan }
+import ./rounding { Rounded, Tenths, printed_limit, rounded }
 
 pub fn whole(job: Job, found: Findings, has_calls: Bool = false) -> Text {
   sections = [
@@ -186,47 +187,6 @@ spec fn shows(row: [Text], effort: Effort) -> Bool {
     and row[4] == rounded(effort).force_text()
 }
 
-// An effort as it's printed, in a row or in a call.
-data Rounded { degrees: Degrees, force: Tenths }
-
-fn rounded(effort: Effort) -> Rounded {
-  // Rounding never takes a tug or a thruster outside its angles, or past a limit.
-  claim every job: Job {
-    every order: TugOrder {
-      if order.effort == effort and orders.tug_keeps_limits(job, order) {
-        orders.tug_keeps_limits(job, TugOrder { ..order, effort: result.as_obeyed() })
-      }
-    }
-  }
-
-  claim every thruster: Thruster {
-    if orders.thruster_keeps_limits(thruster, effort) {
-      orders.thruster_keeps_limits(thruster, result.as_obeyed())
-    }
-  }
-
-  Rounded { degrees: angles.nearest_degree(effort.heading), force: printed_force(effort.force) }
-}
-
-// What a tug or a thruster does if it follows the printed figures exactly.
-fn Rounded.as_obeyed(self) -> Effort {
-  Effort { heading: @degrees * 1000, force: Tonnes.units(@force.units * 100) }
-}
-
-fn Rounded.heading_text(self) -> Text { degrees_text(@degrees) }
-fn Rounded.force_text(self) -> Text { "{@force} t" }
-
-type Tenths = Decimal(1)
-
-// Rounding up could print more than a fitting's rating.
-fn printed_force(force: Tonnes) -> Tenths {
-  require force >= 0
-
-  claim result >= 0 and force.units - 100 < result.units * 100 <= force.units
-
-  Tenths.units(force.units / 100)
-}
-
 // The block begins with its blank line, and is empty if there's nobody to call.
 fn radio_block(job: Job, given: [TugOrder]) -> Text {
   if given.is_empty() { return "" }
@@ -373,13 +333,6 @@ fn wind_chart(job: Job, title: Str, rows: [Row]) -> Text {
   "{title}\n" + unicode.format_table(lines, [:left, :right, :right])
 }
 
-// Rounds down, so that a limit isn't overstated.
-fn printed_limit(speed: Knots) -> Tenths {
-  claim F64(result.units) <= speed * 10.0 < F64(result.units) + 1.0
-
-  Tenths.units((speed * 10.0).floor().to_int() else panic("a speed is finite"))
-}
-
 fn limit_text(limit: Knots?) -> Text {
   speed = limit else return "-"
   if speed == loads.top_speed_kn { "{speed}+" } else { "{printed_limit(speed)}" }
@@ -412,5 +365,3 @@ fn signed(amount: F64, places: Int, unit: Str, positive: Str, negative: Str) -> 
 }
 
 fn flow_text(flow: Flow) -> Text { "{flow.speed_kn} kn from {degrees_text(flow.from)}" }
-
-fn degrees_text(degrees: Int) -> Text { "{(degrees % 360).zero_pad(3)}°" }

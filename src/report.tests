@@ -1,5 +1,5 @@
 import random
-import ./job { Limit }
+import ./job { Limit, Tonnes }
 import ./limits { Loss }
 import ./model
 import ./posts
