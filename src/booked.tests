@@ -15,7 +15,7 @@ import ./report
 import ./samples { drawn_booking }
 
 fn parts_of(sample: Job, asked: Cover) -> List<Text> {
-  text = report.of_booking(sample, asked, booking.make(sample, asked, 360))
+  text = report.booking_report(sample, asked, booking.make(sample, asked, 360))
   text.split_text("\n\n").map(part => copy part)
 }
 
@@ -147,7 +147,7 @@ test "each verdict and its orders are the usual report's for those tugs, and are
 
   for index, crew in crews {
     own = with_only(sample, crew)
-    text = report.whole(own, findings.make(own, 360))
+    text = report.usual_report(own, findings.make(own, 360))
     usual = text.split_text("\n\n").list()
     lost = if index == 0 { "" } else { ", if {names[index - 1]} is lost" }
     hint = if index == 0 { hint_after(usual[2], sample) } else { "" }
@@ -182,7 +182,7 @@ const another_placing =
   "Another placing holds her in this wind. To see it, leave out --gust, --swing and --spare."
 
 fn usual_verdict(sample: Job) -> Text {
-  report.whole(sample, findings.make(sample, 360)).split_text("\n\n").list()[2]
+  report.usual_report(sample, findings.make(sample, 360)).split_text("\n\n").list()[2]
 }
 
 // What a booking adds to its first verdict, given the usual one for the tugs as it places them.

@@ -80,14 +80,14 @@ test "--calls adds the closest safe call for each tug on station, and nothing el
   drawn = if is_light { samples.drawn_light(seed, 4, 6) } else { samples.drawn_opposed(seed, 4, 6) }
   sample = with_odd_limits(drawn, seed)
   found = findings.make(sample, 360)
-  expect report.whole(sample, found, has_calls: true)
-    == with_calls(sample, report.whole(sample, found))
+  expect report.usual_report(sample, found, has_calls: true)
+    == with_calls(sample, report.usual_report(sample, found))
 }
 
 test "so it does under every table of a booking" (seed: Int) {
   (drawn, asked) = samples.drawn_booking(seed, 4, 5)
   sample = with_odd_limits(drawn, seed)
   booked = booking.make(sample, asked, 360)
-  expect report.of_booking(sample, asked, booked, has_calls: true)
-    == with_calls(sample, report.of_booking(sample, asked, booked))
+  expect report.booking_report(sample, asked, booked, has_calls: true)
+    == with_calls(sample, report.booking_report(sample, asked, booked))
 }

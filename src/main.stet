@@ -67,10 +67,10 @@ fn cover_asked(options: Options, forecast_kn: loads.Knots) -> Cover? {
 fn answer(berthing: job.Job, to_cover: Cover?, step: chart.Step, has_calls: Bool) -> (Text, Bool) {
   if to_cover is some(asked) {
     booked = booking.make(berthing, asked, step)
-    (report.of_booking(berthing, asked, booked, has_calls), booked.is_covered)
+    (report.booking_report(berthing, asked, booked, has_calls), booked.is_covered)
   } else {
     found = findings.make(berthing, step)
-    (report.whole(berthing, found, has_calls), found.plan.is_held)
+    (report.usual_report(berthing, found, has_calls), found.plan.is_held)
   }
 }
 

@@ -1,4 +1,5 @@
-// Lays out the results for a pilot to read.
+// Lays out the results for a pilot to read. There are two reports: the usual one, which is about
+// the forecast, and a booking's. Each is a list of sections, with a blank line between them.
 import unicode
 import ./angles { degrees_text }
 import ./booking { Booking, Verdict }
@@ -8,42 +9,59 @@ import ./findings { Findings }
 import ./fleet { Team }
 import ./job { Action, Job, Thruster }
 import ./loads { Flow, Knots, Load }
-import ./orders { Effort, TugOrder }
+import ./orders { Effort, Orders, TugOrder }
 import ./plan { Plan }
 import ./radio
 import ./rounding { printed_limit, rounded }
 
-pub fn whole(job: Job, found: Findings, has_calls: Bool = false) -> Text {
+pub fn usual_report(job: Job, found: Findings, has_calls: Bool = false) -> Text {
   sections = [
+    heading(job),
     weather(job),
-    placements(job, found.plan, found.warns_of_a_lull(job), has_calls),
+    verdict(job, found.plan) + line_if(found.warns_of_a_lull(job), lull_warning),
+    orders_and_calls(job, found.plan.orders, has_calls),
     how_many(job, found.teams),
     wind_chart(job, on_station_title, found.on_station),
-    wind_chart(
-      job,
-      "Limiting winds if the tugs move to the best stations for each case",
-      found.moved,
-    ),
+    wind_chart(job, moved_title, found.moved),
     chart_key,
   ]
   sections.join("\n")
 }
 
-pub fn of_booking(job: Job, asked: Cover, booked: Booking, has_calls: Bool = false) -> Text {
+pub fn booking_report(job: Job, asked: Cover, booked: Booking, has_calls: Bool = false) -> Text {
   placed = booked.verdict.placed
+  hint = line_if(booked.is_held_elsewhere, another_placing)
   var sections: List<Text> = [
+    heading(job),
     weather(job),
-    "{cover_text(job, asked)}\n{what_to_order(booked)}\n{limits_by_count(booked.limits)}",
-    "In the forecast wind:\n{booked_orders(booked.verdict, has_calls, booked.is_held_elsewhere)}",
+    cover_text(job, asked)
+      + what_to_order(booked)
+      + line_if(booked.relies_on_current, slack_warning)
+      + limits_by_count(booked.limits),
+    "In the forecast wind:\n{booked_verdict(booked.verdict)}{hint}",
+    orders_and_calls(placed, booked.verdict.plan.orders, has_calls),
   ]
   for lost, left in booked.losses {
-    sections.push(
-      "In the forecast wind, if {placed.tugs[lost].name} is lost:\n{booked_orders(left, has_calls)}"
-    )
+    sections.append([
+      "In the forecast wind, if {placed.tugs[lost].name} is lost:\n{booked_verdict(left)}",
+      orders_and_calls(left.placed, left.plan.orders, has_calls),
+    ])
   }
 
   sections.append([wind_chart(placed, on_station_title, booked.chart), chart_key])
   sections.join("\n")
+}
+
+const lull_warning = "WARNING: with the tugs placed as below, she may be lost in a lull."
+
+const slack_warning =
+  "WARNING: this booking relies on the current, and doesn't cover her at slack water."
+
+const another_placing =
+  "Another placing holds her in this wind. To see it, leave out --gust, --swing and --spare."
+
+fn line_if(is_due: Bool, line: Str) -> Text {
+  if is_due { "{line}\n" } else { "" }
 }
 
 fn cover_text(job: Job, asked: Cover) -> Text {
@@ -55,18 +73,14 @@ fn cover_text(job: Job, asked: Cover) -> Text {
   }
 
   spare = if asked.has_spare { ", with any one tug lost" } else { "" }
-  "To cover: a calm to {asked.gust_kn} kn, from {directions}{spare}."
+  "To cover: a calm to {asked.gust_kn} kn, from {directions}{spare}.\n"
 }
 
-const slack_warning =
-  "WARNING: this booking relies on the current, and doesn't cover her at slack water."
-
 fn what_to_order(booked: Booking) -> Text {
-  if not booked.is_covered { return "NOT COVERED by any choice of these tugs." }
+  if not booked.is_covered { return "NOT COVERED by any choice of these tugs.\n" }
   names = booked.verdict.placed.tugs.map(tug => tug.name)
-  warning = if booked.relies_on_current { "\n{slack_warning}" } else { "" }
-  if names.is_empty() { return "COVERED. No tugs are needed.{warning}" }
-  "COVERED. Order {names.size.with_noun("tug", "tugs")}: {names.join(", ")}.{warning}"
+  if names.is_empty() { return "COVERED. No tugs are needed.\n" }
+  "COVERED. Order {names.size.with_noun("tug", "tugs")}: {names.join(", ")}.\n"
 }
 
 fn limits_by_count(limits: [Knots?]) -> Text {
@@ -75,21 +89,14 @@ fn limits_by_count(limits: [Knots?]) -> Text {
   unicode.format_table(rows, [:right, :right])
 }
 
-fn booked_orders(found: Verdict, has_calls: Bool, is_held_elsewhere: Bool = false) -> Text {
-  placements(found.placed, found.plan, found.warns_of_a_lull(), has_calls, is_held_elsewhere)
+fn booked_verdict(found: Verdict) -> Text {
+  verdict(found.placed, found.plan) + line_if(found.warns_of_a_lull(), lull_warning)
 }
 
-fn weather(job: Job) -> Text {
-  rows: List<List<Text>> = [
-    ["", "Forward", "Sideways", "Turning"],
-    load_row("Wind {flow_text(job.wind)}", job.wind_load(job.wind)),
-    load_row("Current {flow_text(job.current)}", job.current_load()),
-    load_row("Together", job.weather_load(job.wind)),
-  ]
-  "{job.ship.name}\nDirections count clockwise from the bow. A heading is the way a tug moves the ship.\n"
-    + "{angle_warnings(job)}\n"
-    + unicode.format_table(rows, [])
-}
+const directions_key =
+  "Directions count clockwise from the bow. A heading is the way a tug moves the ship."
+
+fn heading(job: Job) -> Text { "{job.ship.name}\n{directions_key}\n{angle_warnings(job)}" }
 
 fn angle_warnings(job: Job) -> Text {
   var lines = ""
@@ -103,38 +110,14 @@ fn angle_warnings(job: Job) -> Text {
   lines
 }
 
-const lull_warning = "WARNING: with the tugs placed as below, she may be lost in a lull."
-
-const another_placing =
-  "Another placing holds her in this wind. To see it, leave out --gust, --swing and --spare."
-
-fn placements(
-  job: Job,
-  plan: Plan,
-  warns_of_a_lull: Bool,
-  has_calls: Bool,
-  is_held_elsewhere: Bool = false,
-) -> Text {
-  var rows: List<List<Text>> = [
-    ["Tug", "Station", "Work", "Heading", "Force", "Of pull", "Of rating"],
+fn weather(job: Job) -> Text {
+  rows: List<List<Text>> = [
+    ["", "Forward", "Sideways", "Turning"],
+    load_row("Wind {flow_text(job.wind)}", job.wind_load(job.wind)),
+    load_row("Current {flow_text(job.current)}", job.current_load()),
+    load_row("Together", job.weather_load(job.wind)),
   ]
-  for index, tug in job.tugs {
-    order = plan.orders.tugs.first_where(order => order.tug == index)
-    rows.push(
-      if order is some(given) { tug_row(job, given) } else { [tug.name, "no station free"] }
-    )
-  }
-
-  for index, effort in plan.orders.thrusters {
-    rows.push(thruster_row(job.ship.thrusters[index], effort))
-  }
-
-  warning = if warns_of_a_lull { "{lull_warning}\n" } else { "" }
-  hint = if is_held_elsewhere { "{another_placing}\n" } else { "" }
-  calls = if has_calls { radio_block(job, plan.orders.tugs) } else { "" }
-  "{verdict(job, plan)}\n{warning}{hint}\n"
-    + unicode.format_table(rows, [:left, :left, :left, :right, :right, :right, :right])
-    + calls
+  unicode.format_table(rows, [])
 }
 
 fn verdict(job: Job, plan: Plan) -> Text {
@@ -142,12 +125,35 @@ fn verdict(job: Job, plan: Plan) -> Text {
     left = plan.orders.unbalanced(job, job.wind)
     parts = load_cells(left).filter(part => part != "none")
     amount = if parts.is_empty() { "less than 0.1 t" } else { parts.join(", ") }
-    return "NOT HELD. Left unbalanced: {amount}.\nThese orders come closest."
+    return "NOT HELD. Left unbalanced: {amount}.\nThese orders come closest.\n"
   }
 
   hardest = plan.orders.hardest_load(job)
-  if hardest == 0.0 { return "HELD, with no work for the tugs." }
-  "HELD, with the hardest-worked tug at {percent(hardest)} of its pull."
+  if hardest == 0.0 { return "HELD, with no work for the tugs.\n" }
+  "HELD, with the hardest-worked tug at {percent(hardest)} of its pull.\n"
+}
+
+fn orders_and_calls(job: Job, given: Orders, has_calls: Bool) -> Text {
+  listed = orders_table(job, given)
+  if not has_calls or given.tugs.is_empty() { return listed }
+  calls = given.tugs.sorted_by(order => order.tug).map(order => radio.call_text(job, order))
+  "{listed}\nOn the radio:\n{calls.join("\n")}\n"
+}
+
+fn orders_table(job: Job, given: Orders) -> Text {
+  var rows: List<List<Text>> = [
+    ["Tug", "Station", "Work", "Heading", "Force", "Of pull", "Of rating"],
+  ]
+  for index, tug in job.tugs {
+    own = given.tugs.first_where(order => order.tug == index)
+    rows.push(if own is some(order) { tug_row(job, order) } else { [tug.name, "no station free"] })
+  }
+
+  for index, effort in given.thrusters {
+    rows.push(thruster_row(job.ship.thrusters[index], effort))
+  }
+
+  unicode.format_table(rows, [:left, :left, :left, :right, :right, :right, :right])
 }
 
 fn tug_row(job: Job, order: TugOrder) -> List<Text> {
@@ -186,13 +192,6 @@ spec fn shows(row: [Text], effort: Effort) -> Bool {
     and row.size >= 5
     and row[3] == rounded(effort).heading_text()
     and row[4] == rounded(effort).force_text()
-}
-
-// The block begins with its blank line, and is empty if there's nobody to call.
-fn radio_block(job: Job, given: [TugOrder]) -> Text {
-  if given.is_empty() { return "" }
-  calls = given.sorted_by(order => order.tug).map(order => radio.call_text(job, order))
-  "\nOn the radio:\n{calls.join("\n")}\n"
 }
 
 fn how_many(job: Job, teams: [Team?]) -> Text {
@@ -240,6 +239,7 @@ const bar_blocks = 30
 const bar_scale = "0    10   20   30   40   50   60"
 
 const on_station_title = "Limiting winds if the tugs stay on these stations"
+const moved_title = "Limiting winds if the tugs move to the best stations for each case"
 
 const chart_key = """
   Limiting winds are in knots, with the same current. * marks the forecast's direction.

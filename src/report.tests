@@ -6,13 +6,14 @@ import ./posts
 import ./printed { expect_sound_orders }
 import ./samples { barge, drawn, line, tugs_of }
 
-fn placements_of(sample: Job) -> Text {
+fn verdict_and_orders(sample: Job) -> Text {
   found = findings.make(sample, 360)
-  placements(sample, found.plan, found.warns_of_a_lull(sample), has_calls: false)
+  warning = line_if(found.warns_of_a_lull(sample), lull_warning)
+  "{verdict(sample, found.plan)}{warning}\n{orders_table(sample, found.plan.orders)}"
 }
 
 test "what's left unbalanced is named, with the way it moves the ship" {
-  expect placements_of(barge([line(50.0, 90, 90, 24.99)], tugs_of([100]))) == """
+  expect verdict_and_orders(barge([line(50.0, 90, 90, 24.99)], tugs_of([100]))) == """
     NOT HELD. Left unbalanced: 35.0 t to port, 1250 t·m bow to starboard.
     These orders come closest.
 
@@ -25,7 +26,7 @@ test "what's left unbalanced is named, with the way it moves the ship" {
 test "tugs with no work stand by, if there's a station for them" {
   var sample = barge([line(0.0)], tugs_of([50, 60]))
   sample.wind.speed_kn = 0.0
-  expect placements_of(sample) == """
+  expect verdict_and_orders(sample) == """
     HELD, with no work for the tugs.
 
     Tug  Station          Work      Heading  Force  Of pull  Of rating
@@ -36,7 +37,7 @@ test "tugs with no work stand by, if there's a station for them" {
 }
 
 test "a shortfall too small to print is still reported" {
-  expect placements_of(barge([line(0.0)], tugs_of([59.99])))
+  expect verdict_and_orders(barge([line(0.0)], tugs_of([59.99])))
     .starts_with("NOT HELD. Left unbalanced: less than 0.1 t.")
 }
 
@@ -109,7 +110,7 @@ test "a lull may need tugs though the forecast needs none" {
 
 const warning_line = "WARNING: with the tugs placed as below, she may be lost in a lull."
 
-fn report_of(sample: Job) -> Text { whole(sample, findings.make(sample, 360)) }
+fn report_of(sample: Job) -> Text { usual_report(sample, findings.make(sample, 360)) }
 
 test "the verdict warns of a lighter wind that loses her, though a calm doesn't" {
   expect report_of(samples.with_gap_below_forecast())
@@ -157,7 +158,7 @@ test "the tugs that are advised hold her in any lighter wind, or the advice says
 ) {
   sample = job_for_a_lull(seed, is_close)
   found = findings.make(sample, 360)
-  said = whole(sample, found).split_text("\n\n").list()[4].lines()[0]
+  said = usual_report(sample, found).split_text("\n\n").list()[4].lines()[0]
   fewest = found.teams.filter_map(team => team).first() else {
     expect said == "No choice of these tugs can hold her."
     return
@@ -187,7 +188,7 @@ const tiny_gain: Str = embed "../test/jobs/tiny-gain.json"
 
 test "jobs that once stopped the solver" {
   sample = job.read(each(cycling, tiny_gain))
-  expect whole(sample, findings.make(sample, 30)).ends_with(chart_key)
+  expect usual_report(sample, findings.make(sample, 30)).ends_with(chart_key)
 }
 
 // Each plan and each limit is checked as it's made, so getting to the end says a good deal.
@@ -199,7 +200,7 @@ test "any job gets a whole report, however lopsided its forces" (seed: Int, pull
 
 fn expect_sound_report(sample: Job, step: chart.Step = 360) {
   found = findings.make(sample, step)
-  text = whole(sample, found)
+  text = usual_report(sample, found)
   expect text.ends_with(chart_key)
   is_due = found.on_station.any(row => row.from == sample.wind.from % 360 and is_short(sample, row))
   expect_sound_orders(sample, text, if is_due { "\n{warning_line}" } else { "" })

@@ -9,7 +9,7 @@ import ./report
 import ./samples { barge, line }
 
 fn warnings_for(sample: Job) -> List<Text> {
-  text = report.whole(sample, findings.make(sample, 360))
+  text = report.usual_report(sample, findings.make(sample, 360))
   text.cut_text("\n\n").0.lines()[2..].map(one => copy one)
 }
 
