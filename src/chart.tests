@@ -9,14 +9,14 @@ test "the chart goes round in steps, and includes the job's wind" {
 
 test "neither losing a tug nor keeping tugs on station raises a limit" {
   sample = example()
-  placed = make(sample, plan.posts_on_station(sample, plan.make(sample).orders.tugs), 180)
+  on_station = make(sample, plan.posts_on_station(sample, plan.make(sample).orders.tugs), 180)
   for index, moved in make(sample, all_posts(sample), 180) {
-    for one in [moved, placed[index]] {
+    for one in [moved, on_station[index]] {
       loss = one.loss else panic("there are tugs")
       expect (loss.limit else 0.0) <= (one.limit else 0.0)
     }
 
-    expect (placed[index].limit else 0.0) <= (moved.limit else 0.0) + 0.02
+    expect (on_station[index].limit else 0.0) <= (moved.limit else 0.0) + 0.02
   }
 }
 

@@ -72,7 +72,7 @@ fn place_of(post: Post) -> Place { Place { tug: post.tug, station: post.station 
 // Tries the next tug at each of its stations, and then leaves it out.
 fn Chooser.explore(edit self, draft: Draft) {
   if draft.room == 0 {
-    @consider(copy draft.placed)
+    @consider(copy draft.taken)
     return
   }
 
@@ -80,11 +80,11 @@ fn Chooser.explore(edit self, draft: Draft) {
   tug = draft.open[0].tug
   own = draft.open.filter(place => place.tug == tug)
   @steps += own.size
-  bounds = own.map(place => (place, @ceiling(draft.once_placed(place))))
+  bounds = own.map(place => (place, @ceiling(draft.once_taken(place))))
   var untried = Draft { ..draft, open: copy draft.open[own.size..] }
   for (place, ceiling) in bounds.sorted_by(bound => -rank(bound.1)) {
     if not @would_improve(ceiling) { break }
-    @explore(untried.once_placed(place))
+    @explore(untried.once_taken(place))
 
     // An equal tug would do no better at that station.
     untried.open.retain(other => other.station != place.station or not @are_equal(tug, other.tug))
@@ -152,16 +152,16 @@ fn Chooser.rules_out(edit self, draft: Draft) -> Bool {
 // Returns the posts that are left after each loss, or with no spare, all of them. Any tug's loss
 // gives a true bound, so this only tries the first ones that would fill the draft.
 fn Chooser.crews(self, draft: Draft) -> List<List<Post>> {
-  places = draft.placed + draft.open
+  places = draft.taken + draft.open
   all = @available.filter(post => places.has(place_of(post)))
   if not @asked.has_spare { return [all] }
   tugs = places.chunks_by(place => place.tug).map(own => own[0].tug)
-  tugs[..draft.placed.size + draft.room].sorted().map(lost => all.filter(post => post.tug != lost))
+  tugs[..draft.taken.size + draft.room].sorted().map(lost => all.filter(post => post.tug != lost))
 }
 
 // A linear program may have a tug push and pull at once, so this is the stricter test.
 fn Chooser.holds_hard_winds(self, chosen: Placing) -> Bool {
-  crews = @crews(Draft { placed: chosen })
+  crews = @crews(Draft { taken: chosen })
   speed_kn = min(@wanted_kn(), loads.top_speed_kn)
   @hard.all(
     from => crews.all(crew => search.holding(@job, crew, Flow { from, speed_kn }) is not none)
@@ -170,7 +170,7 @@ fn Chooser.holds_hard_winds(self, chosen: Placing) -> Bool {
 
 // The cheapest tests come first, and few placings pass them.
 fn Chooser.consider(edit self, take chosen: Placing) {
-  if @rules_out(Draft { placed: chosen }) or not @holds_hard_winds(chosen) { return }
+  if @rules_out(Draft { taken: chosen }) or not @holds_hard_winds(chosen) { return }
   placed = placing.apply(@job, chosen)
   if not @hard.all(from => @would_improve(@asked.limit_from(placed, from))) { return }
   weakest = @asked.weakest(placed)

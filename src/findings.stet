@@ -46,10 +46,10 @@ pub fn make(job: Job, step: chart.Step) -> Findings {
 
   // If she's called held with no warning, the tugs as placed hold every lighter wind too.
   claim if result.plan.is_held and not result.warns_of_a_lull(job) {
-    placed = plan.posts_on_station(job, result.plan.orders.tugs)
+    station_posts = plan.posts_on_station(job, result.plan.orders.tugs)
     any row in result.on_station {
       row.from % 360 == job.wind.from % 360
-        and limits.withstands(job, placed, row.from, job.wind.speed_kn)
+        and limits.withstands(job, station_posts, row.from, job.wind.speed_kn)
     }
   }
 

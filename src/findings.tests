@@ -13,11 +13,11 @@ fn expect_near(lowered: Row, found: Row) {
 // own.
 fn expect_agreement(sample: Job) {
   found = make(sample, 360)
-  placed = plan.posts_on_station(sample, found.plan.orders.tugs)
+  station_posts = plan.posts_on_station(sample, found.plan.orders.tugs)
   for index, moved in found.moved {
     stayed = found.on_station[index]
     expect_near(moved, chart.row(sample, posts.all_posts(sample), moved.from))
-    expect_near(stayed, chart.row(sample, placed, moved.from))
+    expect_near(stayed, chart.row(sample, station_posts, moved.from))
     if sample.is_forecast_from(moved.from) and found.teams[sample.tugs.size] is some(whole) {
       expect speeds(whole.limits) == speeds(stayed)
       expect whole.hardest_load == found.plan.orders.hardest_load(sample)

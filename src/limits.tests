@@ -77,8 +77,8 @@ test "a limit is found if it takes a line at the very end of a half turn" {
 
 test "the worst loss needn't be of the strongest tug" {
   sample = barge([line(100.0), line(90.0), line(-100.0)], tugs_of([90, 80, 30]))
-  placed = all_posts(sample).filter(post => post.tug == post.station)
-  loss = worst_loss(sample, placed, 90) else panic("there are tugs")
+  station_posts = all_posts(sample).filter(post => post.tug == post.station)
+  loss = worst_loss(sample, station_posts, 90) else panic("there are tugs")
   expect loss.tug == 2 and loss.limit.map(speed => speed.round_to(1)) == 11.0
   expect worst_loss(sample, [], 90) is none
 }

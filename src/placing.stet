@@ -1,5 +1,5 @@
 // Some of a job's tugs, each kept to one station. That's put as a job of its own, so that the usual
-// plans, limits and checks all apply to it.
+// plans, limits and checks all apply to it. Throughout the program, `placed` names such a job.
 import ./job { Attachment, Job, Name, Tug }
 import ./orders { TugOrder, tug_keeps_limits }
 
@@ -12,15 +12,15 @@ pub type Placing = List<Place>
   }
 
 // A placing with `room` for more tugs. `open` has the places left, with each tug's together.
-pub data Draft { placed: List<Place> = [], open: List<Place> = [], room: Size = 0 }
+pub data Draft { taken: List<Place> = [], open: List<Place> = [], room: Size = 0 }
 
-pub fn Draft.once_placed(self, taken: Place) -> Draft {
+pub fn Draft.once_taken(self, next: Place) -> Draft {
   require @room > 0
 
-  placed = @placed + [taken]
-  if @room == 1 { return Draft { placed } }
-  open = @open.filter(place => place.tug != taken.tug and place.station != taken.station)
-  Draft { placed, open, room: @room - 1 }
+  taken = @taken + [next]
+  if @room == 1 { return Draft { taken } }
+  open = @open.filter(place => place.tug != next.tug and place.station != next.station)
+  Draft { taken, open, room: @room - 1 }
 }
 
 // Is true if too few tugs or stations are left to fill it.

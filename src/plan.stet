@@ -18,12 +18,12 @@ pub fn make(job: Job) -> Plan {
   available = posts.all_posts(job)
   holding = holding_answer(job, available)
   eased = without_waste(job, holding else search.least_unbalanced(job, available))
-  var placed = orders_of(eased).tugs
-  placed.append(standing_by(job, placed))
+  var first_orders = orders_of(eased).tugs
+  first_orders.append(standing_by(job, first_orders))
 
   // Other work at the same stations may do as well with less force in all.
   max_load = min(holding?.load else eased.load, 1.0)
-  answer = search.least_effort(job, posts_on_station(job, placed), max_load, eased)
+  answer = search.least_effort(job, posts_on_station(job, first_orders), max_load, eased)
   var given = orders_of(answer)
 
   // Tugs that are needed mustn't all seem idle, so the largest force is at least a kilogram.
@@ -32,7 +32,7 @@ pub fn make(job: Job) -> Plan {
     effort.force = max(effort.force, 0.001)
   }
 
-  for order in placed {
+  for order in first_orders {
     if given.tugs.any(working => working.tug == order.tug) { continue }
     given.tugs.push(TugOrder { ..order, effort: Effort { ..order.effort, force: 0 } })
   }

@@ -207,9 +207,9 @@ test "no other work at the same stations holds her with less force in all" (seed
   plan = make(sample)
   holding = holding_answer(sample, posts.all_posts(sample)) else panic("the weather fits")
   question = Question { goal: :least_effort, wind: sample.wind, max_load: min(holding.load, 1.0) }
-  placed = posts_on_station(sample, plan.orders.tugs)
+  station_posts = posts_on_station(sample, plan.orders.tugs)
   for placing in every_placing(sample) {
-    if not placing.all(post => placed.has(post)) { continue }
+    if not placing.all(post => station_posts.has(post)) { continue }
     other = balance.solve(sample, placing, question)
     if other.unbalanced_t > 1e-7 { continue }
     expect plan.total_t() <= Plan { orders: orders_of(other), is_held: true }.total_t() + 0.11
@@ -227,10 +227,10 @@ fn expect_no_waste(sample: Job) {
   expect left <= exact.unbalanced_t + 0.01
   expect plan.orders.hardest_load(sample) <= exact.load + 0.0001
 
-  placed = posts_on_station(sample, plan.orders.tugs)
+  station_posts = posts_on_station(sample, plan.orders.tugs)
   for placing in every_placing(sample) {
     // A tug with a post may still do nothing, so there's no need to try it without one.
-    if placing.count(post => placed.has(post)) < plan.orders.tugs.size { continue }
+    if placing.count(post => station_posts.has(post)) < plan.orders.tugs.size { continue }
     least = thrift.least_force(sample, placing, exact.load, exact.unbalanced_t) else continue
     expect plan.total_t() <= least + 0.105
   }

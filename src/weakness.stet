@@ -97,7 +97,7 @@ fn Weakness.help_from(self, draft: Draft, loses_the_best: Bool) -> F64 {
 
   helps.sort_by(help => -help)
   helps.truncate(draft.room)
-  for place in draft.placed { helps.push(@help[place.tug][place.station]) }
+  for place in draft.taken { helps.push(@help[place.tug][place.station]) }
 
   var total = 0.0, best = 0.0
   for help in helps {

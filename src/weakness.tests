@@ -10,9 +10,9 @@ test "what a beam wind shows of one tug gives the limits of the others" {
   failed = balance.solve(sample, available.filter(post => post.tug + post.station == 0), question)
   asked = Cover { gust_kn: 30.0 }
   found = Weakness.new(sample, asked, available, failed.lacking)
-  expect rank(found.ceiling(sample, asked, Draft { placed: [Place { tug: 0, station: 0 }] }))
+  expect rank(found.ceiling(sample, asked, Draft { taken: [Place { tug: 0, station: 0 }] }))
     .is_near(15.0, 0.01)
-  expect rank(found.ceiling(sample, asked, Draft { placed: [Place { tug: 1, station: 0 }] }))
+  expect rank(found.ceiling(sample, asked, Draft { taken: [Place { tug: 1, station: 0 }] }))
     .is_near(58.09, 0.01)
 }
 
@@ -31,9 +31,9 @@ fn expect_true_ceilings(seed: Int) {
   for chosen in every_choice_of_stations(sample) {
     limit = rank(asked.weakest(placing.apply(sample, chosen)).limit)
     for found in weaknesses {
-      ceiling = rank(found.ceiling(sample, asked, Draft { placed: chosen }))
+      ceiling = rank(found.ceiling(sample, asked, Draft { taken: chosen }))
       for room in 0..=chosen.size {
-        draft = Draft { placed: copy chosen[room..], open: copy anywhere, room }
+        draft = Draft { taken: copy chosen[room..], open: copy anywhere, room }
         expect ceiling <= rank(found.ceiling(sample, asked, draft)) + 1e-6
       }
 
