@@ -39,9 +39,9 @@ fn crews_of(places: [Place], asked: Cover) -> List<List<Place>> {
 }
 
 fn model_holds(sample: Job, asked: Cover, places: [Place], speeds: [F64], slack_t: F64) -> Bool {
-  every_work = samples.every_placing(sample)
+  lineups = samples.every_lineup(sample)
   for crew in crews_of(places, asked) {
-    work = every_work.filter(one => one.all(post => crew.has(Place {
+    work = lineups.filter(one => one.all(post => crew.has(Place {
       tug: post.tug,
       station: post.station,
     })))

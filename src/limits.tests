@@ -1,6 +1,6 @@
 import ./model { can_hold }
 import ./posts { all_posts }
-import ./samples { add_current, barge, drawn, every_placing, line, tugs_of }
+import ./samples { add_current, barge, drawn, every_lineup, line, tugs_of }
 
 fn beam_limit(sample: Job) -> F64? {
   wind_limit(sample, all_posts(sample), 90).map(speed => speed.round_to(1))
@@ -83,9 +83,9 @@ test "the worst loss needn't be of the strongest tug" {
   expect worst_loss(sample, [], 90) is none
 }
 
-fn is_held(sample: Job, placings: [List<Post>], speed_kn: Knots, slack_t: F64 = 1e-4) -> Bool {
+fn is_held(sample: Job, lineups: [List<Post>], speed_kn: Knots, slack_t: F64 = 1e-4) -> Bool {
   question = Question { goal: :least_unbalanced, wind: Flow { ..sample.wind, speed_kn } }
-  placings.any(placing => balance.solve(sample, placing, question).unbalanced_t <= slack_t)
+  lineups.any(lineup => balance.solve(sample, lineup, question).unbalanced_t <= slack_t)
 }
 
 // A limit may stop at a narrow gap, so this lists many speeds, all within 0.03 knots above it.
@@ -93,27 +93,27 @@ fn just_above(limit: Knots) -> List<F64> {
   List.filled_by(1000, step => limit + 0.03 * (1.0 - F64(step) / 1000.0).powi(2))
 }
 
-fn expect_limit_by_every_placing(sample: Job) {
-  placings = every_placing(sample)
+fn expect_limit_by_every_lineup(sample: Job) {
+  lineups = every_lineup(sample)
   limit = wind_limit(sample, all_posts(sample), sample.wind.from) else {
-    expect not is_held(sample, placings, 0.0)
+    expect not is_held(sample, lineups, 0.0)
     return
   }
 
-  for eighth in 0..=8 { expect is_held(sample, placings, limit * F64(eighth) / 8.0) }
+  for eighth in 0..=8 { expect is_held(sample, lineups, limit * F64(eighth) / 8.0) }
 
   // A wind of almost nothing is held to within the solver's tolerance.
   if 1.0 < limit < 199.0 {
-    expect just_above(limit).any(speed => not is_held(sample, placings, speed, slack_t: 1e-6))
+    expect just_above(limit).any(speed => not is_held(sample, lineups, speed, slack_t: 1e-6))
   }
 }
 
-test "winds up to the limit are held by some placing, and one just above by none" (seed: Int) {
-  expect_limit_by_every_placing(drawn(seed, 3, 3))
+test "winds up to the limit are held by some lineup, and one just above by none" (seed: Int) {
+  expect_limit_by_every_lineup(drawn(seed, 3, 3))
 }
 
 test "a limit may be one where 0.03 knots more leaves only 60 grams unbalanced" {
-  expect_limit_by_every_placing(drawn(132712516703735168, 3, 3))
+  expect_limit_by_every_lineup(drawn(132712516703735168, 3, 3))
 }
 
 test "no tug's loss is worse than the worst" (seed: Int) {
@@ -132,21 +132,21 @@ test "no tug's loss is worse than the worst" (seed: Int) {
 }
 
 fn expect_limit_by_the_model(sample: Job) {
-  placings = every_placing(sample)
+  lineups = every_lineup(sample)
   limit = wind_limit(sample, all_posts(sample), sample.wind.from) else {
-    expect not can_hold(sample, placings, Flow { ..sample.wind, speed_kn: 0.0 })
+    expect not can_hold(sample, lineups, Flow { ..sample.wind, speed_kn: 0.0 })
     return
   }
 
   for eighth in 0..=8 {
     lighter = Flow { ..sample.wind, speed_kn: limit * F64(eighth) / 8.0 }
-    expect can_hold(sample, placings, lighter, slack_t: 0.0002)
+    expect can_hold(sample, lineups, lighter, slack_t: 0.0002)
   }
 
   // The model counts 10 grams as nothing, and the wind just above a very low limit adds no more.
   if 1.0 < limit < 199.0 {
     expect just_above(limit)
-      .any(speed_kn => not can_hold(sample, placings, Flow { ..sample.wind, speed_kn }))
+      .any(speed_kn => not can_hold(sample, lineups, Flow { ..sample.wind, speed_kn }))
   }
 }
 

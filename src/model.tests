@@ -8,24 +8,24 @@ import vectors { Vec3, vec3 }
 import ./job { Job, Thruster }
 import ./loads { Flow, Load, Point, force_at }
 import ./posts { Post }
-import ./samples { barge, every_placing, line, tugs_of }
+import ./samples { barge, every_lineup, line, tugs_of }
 
 // No tug may use more than `max_load` of its pull, and `slack_t` may be left unbalanced.
 pub fn can_hold(
   sample: Job,
-  placings: [List<Post>],
+  lineups: [List<Post>],
   wind: Flow,
   max_load: F64 = 1.0,
   slack_t: F64 = 0.0,
 ) -> Bool {
   weather = sample.weather_load(wind)
-  placings.any(placing => Body { sample, placing, weather, max_load, slack_t }.contains_zero())
+  lineups.any(lineup => Body { sample, lineup, weather, max_load, slack_t }.contains_zero())
 }
 
 // A load in tonnes: forward, to starboard, and the moment divided by half the ship's length.
 type Vector = Vec3<F64>
 
-type Body { sample: read Job, placing: [Post], weather: Load, max_load: F64, slack_t: F64 }
+type Body { sample: read Job, lineup: [Post], weather: Load, max_load: F64, slack_t: F64 }
 
 fn Body.contains_zero(self) -> Bool {
   var nearest = Mix { point: @vector(@weather), corners: [@vector(@weather)] }
@@ -46,7 +46,7 @@ fn Body.vector(self, load: Load) -> Vector {
 // Returns what's left on the ship when everything works as hard as it can in one direction.
 fn Body.furthest(self, way: Vector) -> Vector {
   var total = @vector(@weather)
-  for post in @placing {
+  for post in @lineup {
     tonnes = min(post.limit_t, F64(@sample.tugs[post.tug].pull_t) * @max_load)
     at = @sample.ship.stations[post.station].at
     total += @best_tonne(at, post.sector.start, post.sector.end, way) * tonnes
@@ -123,14 +123,14 @@ fn weights_nearest_zero(corners: [Vector]) -> List<F64> {
 
 test "the model finds the load that a lever gives by hand" {
   sample = barge([line(50.0, 0, 180), line(-100.0, 0, 180)], tugs_of([50, 50]))
-  expect can_hold(sample, every_placing(sample), sample.wind, max_load: 0.8001)
-  expect not can_hold(sample, every_placing(sample), sample.wind, max_load: 0.7999)
+  expect can_hold(sample, every_lineup(sample), sample.wind, max_load: 0.8001)
+  expect not can_hold(sample, every_lineup(sample), sample.wind, max_load: 0.7999)
 }
 
 test "the model finds what a weak fitting leaves unbalanced" {
   sample = barge([line(0.0, 0, 180, 25)], tugs_of([100]))
-  expect can_hold(sample, every_placing(sample), sample.wind, slack_t: 35.001)
-  expect not can_hold(sample, every_placing(sample), sample.wind, slack_t: 34.999)
+  expect can_hold(sample, every_lineup(sample), sample.wind, slack_t: 35.001)
+  expect not can_hold(sample, every_lineup(sample), sample.wind, slack_t: 34.999)
 }
 
 test "in the model, only a thruster that can drive sideways helps against a beam wind" {
@@ -140,6 +140,6 @@ test "in the model, only a thruster that can drive sideways helps against a beam
   sample.ship.thrusters = [
     Thruster { name: "Bow", kind, at: Point { x_m: 100.0 }, thrust_t, astern_t: none },
   ]
-  expect can_hold(sample, every_placing(sample), sample.wind)
+  expect can_hold(sample, every_lineup(sample), sample.wind)
     == (kind != :propeller and thrust_t > 30)
 }

@@ -2,7 +2,7 @@ import random
 import ./job { Limit }
 import ./loads { Coefficients, Load }
 import ./model { can_hold }
-import ./samples { barge, drawn, every_placing, line, tugs_of }
+import ./samples { barge, drawn, every_lineup, line, tugs_of }
 import ./thrift
 
 fn Plan.efforts(self) -> List<(Int, Tonnes)> {
@@ -175,15 +175,15 @@ test "a plan that doesn't hold leaves no more unbalanced than random orders do" 
 
 fn expect_best_by_the_model(sample: Job) {
   plan = make(sample)
-  placings = every_placing(sample)
+  lineups = every_lineup(sample)
   if plan.is_held {
     // The search may settle for 0.0005 more, and whole degrees and kilograms cost a little.
     load = plan.orders.hardest_load(sample)
-    expect can_hold(sample, placings, sample.wind, max_load: load + 0.0001, slack_t: 0.001)
-    expect load < 0.0006 or not can_hold(sample, placings, sample.wind, max_load: load - 0.0006)
+    expect can_hold(sample, lineups, sample.wind, max_load: load + 0.0001, slack_t: 0.001)
+    expect load < 0.0006 or not can_hold(sample, lineups, sample.wind, max_load: load - 0.0006)
   } else {
     left = plan.orders.unbalanced(sample, sample.wind).tonnes(sample.ship.length_m)
-    expect not can_hold(sample, placings, sample.wind, slack_t: max(left - 0.04, 0.0))
+    expect not can_hold(sample, lineups, sample.wind, slack_t: max(left - 0.04, 0.0))
   }
 }
 
@@ -208,9 +208,9 @@ test "no other work at the same stations holds her with less force in all" (seed
   holding = holding_answer(sample, posts.all_posts(sample)) else panic("the weather fits")
   question = Question { goal: :least_effort, wind: sample.wind, max_load: min(holding.load, 1.0) }
   station_posts = posts_on_station(sample, plan.orders.tugs)
-  for placing in every_placing(sample) {
-    if not placing.all(post => station_posts.has(post)) { continue }
-    other = balance.solve(sample, placing, question)
+  for lineup in every_lineup(sample) {
+    if not lineup.all(post => station_posts.has(post)) { continue }
+    other = balance.solve(sample, lineup, question)
     if other.unbalanced_t > 1e-7 { continue }
     expect plan.total_t() <= Plan { orders: orders_of(other), is_held: true }.total_t() + 0.11
   }
@@ -228,10 +228,10 @@ fn expect_no_waste(sample: Job) {
   expect plan.orders.hardest_load(sample) <= exact.load + 0.0001
 
   station_posts = posts_on_station(sample, plan.orders.tugs)
-  for placing in every_placing(sample) {
+  for lineup in every_lineup(sample) {
     // A tug with a post may still do nothing, so there's no need to try it without one.
-    if placing.count(post => station_posts.has(post)) < plan.orders.tugs.size { continue }
-    least = thrift.least_force(sample, placing, exact.load, exact.unbalanced_t) else continue
+    if lineup.count(post => station_posts.has(post)) < plan.orders.tugs.size { continue }
+    least = thrift.least_force(sample, lineup, exact.load, exact.unbalanced_t) else continue
     expect plan.total_t() <= least + 0.105
   }
 }
@@ -263,15 +263,15 @@ fn expect_verdict_by_the_model(sample: Job) {
   plan = make(sample)
 
   // The verdict turns at 0.0001 t.
-  for (placings, is_held) in [
-    (every_placing(sample), plan.is_held),
+  for (lineups, is_held) in [
+    (every_lineup(sample), plan.is_held),
     (
-      every_placing(Job { ..sample, tugs: [] }),
+      every_lineup(Job { ..sample, tugs: [] }),
       plan.is_held and not plan.orders.have_tugs_working(),
     ),
   ] {
     slack_t = if is_held { 0.00011 } else { 0.00008 }
-    expect can_hold(sample, placings, sample.wind, slack_t: slack_t) == is_held
+    expect can_hold(sample, lineups, sample.wind, slack_t: slack_t) == is_held
   }
 }
 
@@ -289,6 +289,6 @@ test "she's held if that takes a line at the very end of a half turn" {
     angles.Arc { from: 90, to: 270 },
   )
   sample.wind.speed_kn = 0.0
-  expect can_hold(sample, every_placing(sample), sample.wind)
+  expect can_hold(sample, every_lineup(sample), sample.wind)
   expect make(sample).is_held
 }

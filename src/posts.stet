@@ -1,5 +1,8 @@
 // The jobs that a tug can be given. Choosing among these is the hard part of the problem: once each
 // tug has just one, what's left is a linear program.
+//
+// A list of posts in which no two clash is a lineup. It fixes each tug's work as well as its
+// station, where a placing (placing.stet) fixes only the station.
 import ./angles { Arc, Heading, Sector }
 import ./job { Action, Job }
 import ./orders { Effort, TugOrder, tug_keeps_limits }

@@ -29,11 +29,11 @@ spec fn is_sound_end(case: Case, chosen: [Post], end: Hold) -> Bool {
 }
 
 pub spec fn is_sound(case: Case, range: Range) -> Bool {
-  is_one_placing = every a in range.posts {
+  is_one_lineup = every a in range.posts {
     every b in range.posts { a == b or (a.tug != b.tug and a.station != b.station) }
   }
 
-  is_one_placing
+  is_one_lineup
     and (every post in range.posts { case.posts.has(post) })
     and is_sound_end(case, range.posts, range.lowest)
     and is_sound_end(case, range.posts, range.highest)

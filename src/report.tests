@@ -145,11 +145,11 @@ fn is_short(sample: Job, row: Row) -> Bool { (row.limit else -1.0) < sample.wind
 // Asks the model, which knows nothing of the limits.
 fn expect_held_in_a_lull(sample: Job, given: [TugOrder]) {
   station_posts = plan.posts_on_station(sample, given)
-  placings =
-    samples.every_placing(sample).filter(placing => placing.all(post => station_posts.has(post)))
+  lineups =
+    samples.every_lineup(sample).filter(lineup => lineup.all(post => station_posts.has(post)))
   for sixteenths in 0..16 {
     lighter = Flow { ..sample.wind, speed_kn: sample.wind.speed_kn * F64(sixteenths) / 16.0 }
-    expect model.can_hold(sample, placings, lighter, slack_t: 0.0002)
+    expect model.can_hold(sample, lineups, lighter, slack_t: 0.0002)
   }
 }
 

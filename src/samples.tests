@@ -260,24 +260,24 @@ pub fn drawn_attachments(edit rng: random.Rng, stations: [Station]) -> List<Atta
 }
 
 // Every way to give the tugs from `first_tug` on at most one post each, at different stations.
-pub fn every_placing(sample: Job, first_tug: Int = 0) -> List<List<Post>> {
+pub fn every_lineup(sample: Job, first_tug: Int = 0) -> List<List<Post>> {
   if first_tug == sample.tugs.size { return [[]] }
   own = posts.all_posts(sample).filter(post => post.tug == first_tug)
-  var placings = List<List<Post>>()
-  for rest in every_placing(sample, first_tug + 1) {
-    placings.push(rest)
+  var lineups = List<List<Post>>()
+  for rest in every_lineup(sample, first_tug + 1) {
+    lineups.push(rest)
     for post in own {
-      if rest.all(other => other.station != post.station) { placings.push(rest + [post]) }
+      if rest.all(other => other.station != post.station) { lineups.push(rest + [post]) }
     }
   }
 
-  placings
+  lineups
 }
 
 // Every way to put some of the tugs, or none, on stations where they can work.
 pub fn every_choice_of_stations(sample: Job) -> List<List<Place>> {
   var choices = List<List<Place>>()
-  for chosen in every_placing(sample) {
+  for chosen in every_lineup(sample) {
     places = chosen.map(post => Place { tug: post.tug, station: post.station })
     choices.push_unique(places.sorted_by(place => place.tug))
   }

@@ -5,13 +5,13 @@ import ./job { Job }
 import ./loads { Flow }
 import ./posts { Post, can_replace }
 
-// Placings that differ by less than these count as equally good.
+// Lineups that differ by less than these count as equally good.
 pub const load_tolerance = 0.0005
 pub const speed_tolerance_kn = 0.02
 const unbalanced_tolerance_t = 0.02
 const effort_tolerance_t = 0.1
 
-// With many tugs of nearly the same pull, there are millions of nearly equal placings. After this
+// With many tugs of nearly the same pull, there are millions of nearly equal lineups. After this
 // many steps, a search that has an answer only looks for one that's clearly better. It never gives
 // up on finding one.
 const patience = 5000
@@ -178,7 +178,7 @@ fn most_disputed(answer: Answer, are_rivals: fn(Post, Post) -> Bool) -> (Post, P
   none
 }
 
-// Is true if any placing that uses `other` can be matched by swapping its tug with that of `post`,
+// Is true if any lineup that uses `other` can be matched by swapping its tug with that of `post`,
 // given that the hardest-worked tug is at `load` or above. So it is for equal tugs, and where a
 // fitting's rating would waste the stronger one. Without this, the search tries every permutation.
 fn is_as_good(job: Job, posts: [Post], load: F64, post: Post, other: Post) -> Bool {

@@ -1,5 +1,5 @@
 import ./posts { all_posts }
-import ./samples { barge, drawn, every_placing, line, tugs_of }
+import ./samples { barge, drawn, every_lineup, line, tugs_of }
 
 test "the strongest tug goes where the most force is needed" {
   sample = barge([line(-100.0), line(50.0)], tugs_of([80, 40]))
@@ -20,9 +20,9 @@ test "a line that can lead to either side of a gap can't pull through it" {
   expect least_unbalanced(sample, all_posts(sample)).unbalanced_t.is_near(10.58, 0.01)
 }
 
-fn expect_best_placing(sample: Job) {
+fn expect_best_lineup(sample: Job) {
   question = Question { goal: :lightest_load, wind: sample.wind }
-  answers = every_placing(sample).map(placing => balance.solve(sample, placing, question))
+  answers = every_lineup(sample).map(lineup => balance.solve(sample, lineup, question))
   lightest = answers.filter(one => one.is_held()).min_by(one => one.load)
   found = lightest_load(sample, all_posts(sample))
   expect (found is none) == (lightest is none)
@@ -37,17 +37,17 @@ fn expect_best_placing(sample: Job) {
     expect (team?.load else -1.0).is_near(allowed.min_by(one => one.load)?.load else -1.0, 0.0005)
   }
 
-  closest = answers.min_by(one => one.unbalanced_t) else panic("no tugs is a placing too")
+  closest = answers.min_by(one => one.unbalanced_t) else panic("no tugs is a lineup too")
   expect least_unbalanced(sample, all_posts(sample)).unbalanced_t
     .is_near(closest.unbalanced_t, 0.02)
 }
 
-test "the search does as well as trying every placing" (seed: Int) {
-  expect_best_placing(drawn(seed, 3, 4))
+test "the search does as well as trying every lineup" (seed: Int) {
+  expect_best_lineup(drawn(seed, 3, 4))
 }
 
 test "so it does with more tugs than stations" (seed: Int) {
-  expect_best_placing(samples.drawn_fleet(seed, 5, 3))
+  expect_best_lineup(samples.drawn_fleet(seed, 5, 3))
 }
 
 test "a search that has run out of patience still comes within a hundredth" (seed: Int) {

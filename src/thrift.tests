@@ -8,7 +8,7 @@ import ./simplex { Column, Entry }
 
 // Returns the least total force of the thrusters and the placed tugs, if they can leave at most
 // `slack_t` unbalanced with no tug above `max_load` of its pull.
-pub fn least_force(sample: Job, placing: [Post], max_load: F64, slack_t: F64) -> F64? {
+pub fn least_force(sample: Job, lineup: [Post], max_load: F64, slack_t: F64) -> F64? {
   var program = Program { half_length: sample.ship.length_m / 2.0 }
   program.targets = program.balances(sample.weather_load(sample.wind).times(-1.0))
 
@@ -17,7 +17,7 @@ pub fn least_force(sample: Job, placing: [Post], max_load: F64, slack_t: F64) ->
     for amount in [1.0, -1.0] { program.add_column(0.0, [Entry { row, amount }, slack]) }
   }
 
-  for post in placing {
+  for post in lineup {
     limit = program.add_limit(min(post.limit_t, F64(sample.tugs[post.tug].pull_t) * max_load))
     at = sample.ship.stations[post.station].at
     for degrees in post.sector.start..=post.sector.end { program.add_tonne(at, degrees, limit) }
@@ -63,8 +63,8 @@ fn Program.add_tonne(edit self, at: Point, degrees: Int, limit: Entry) {
 
 test "the least force is what the weather needs, less what may be left unbalanced" {
   sample = barge([line(0.0, 0, 180)], tugs_of([100]))
-  placing = posts.all_posts(sample)
-  expect least_force(sample, placing, 1.0, 0.0)?.round_to(6) == 60.0
-  expect least_force(sample, placing, 0.5, 15.0)?.round_to(6) == 45.0
-  expect least_force(sample, placing, 0.5, 9.99) is none
+  lineup = posts.all_posts(sample)
+  expect least_force(sample, lineup, 1.0, 0.0)?.round_to(6) == 60.0
+  expect least_force(sample, lineup, 0.5, 15.0)?.round_to(6) == 45.0
+  expect least_force(sample, lineup, 0.5, 9.99) is none
 }
