@@ -69,7 +69,7 @@ type Unknown =
   | wind
   | unbalanced(row: Size, sign: F64)
 
-data Drive { thruster: Size, sector: Sector, limit_t: F64 }
+data Drive { thruster: Size, sector: Sector, capacity_t: F64 }
 
 // The rows are the three balances, the goal's limit, and then a limit for each thruster, tug and
 // station, and for any quota. To find the lightest load, each tug, station and quota also has a row
@@ -135,13 +135,13 @@ fn Program.new(job: Job, posts: [Post], question: Question) -> Program {
   for index, thruster in job.ship.thrusters {
     for (arc, most) in thruster.ranges() {
       for sector in angles.common_sectors(arc, arc) {
-        drives.push(Drive { thruster: index, sector, limit_t: F64(most) })
+        drives.push(Drive { thruster: index, sector, capacity_t: F64(most) })
       }
     }
   }
 
-  for drive in drives { unit_t = max(unit_t, drive.limit_t) }
-  for post in posts { unit_t = max(unit_t, post.limit_t) }
+  for drive in drives { unit_t = max(unit_t, drive.capacity_t) }
+  for post in posts { unit_t = max(unit_t, post.capacity_t) }
   strongest_wind = job.wind_load(question.wind)
   wind_units = max(strongest_wind.tonnes(job.ship.length_m) / unit_t, 1.0)
   Program { job, posts, question, drives, unit_t, strongest_wind, wind_units }
@@ -198,7 +198,7 @@ fn Program.best_column(self, prices: Prices) -> Column<Unknown>? {
   at_stations = ship.stations.map(station => @worth_at(station.at, prices))
   for index, post in @posts {
     pull_t = F64(@job.tugs[post.tug].pull_t)
-    tonnes = min(post.limit_t, pull_t * @question.max_load)
+    tonnes = min(post.capacity_t, pull_t * @question.max_load)
     force = at_stations[post.station].best_force(post.sector, tonnes)
     (tug_row, station_row) = (@tug_row(post.tug), @station_row(post.station))
     var gain = force.dot(at_stations[post.station].per_tonne)
@@ -222,10 +222,10 @@ fn Program.best_column(self, prices: Prices) -> Column<Unknown>? {
 
   for drive in @drives {
     worth = @worth_at(ship.thrusters[drive.thruster].at, prices)
-    force = worth.best_force(drive.sector, drive.limit_t)
+    force = worth.best_force(drive.sector, drive.capacity_t)
     gain = force.dot(worth.per_tonne)
       + prices.rows[@thruster_row(drive.thruster)]
-      - @effort_cost(drive.limit_t) * prices.cost_weight
+      - @effort_cost(drive.capacity_t) * prices.cost_weight
     if gain > best_gain { (best, best_gain) = (:thruster(drive.thruster, force), gain) }
   }
 

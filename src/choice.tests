@@ -88,7 +88,7 @@ test "the search does as well when most of the tugs have to be left out" (
 }
 
 test "a station that's better by less than the tolerance is found, if only that one covers" {
-  var stations = [job.Limit(59.99), 60.01].map(rating_t => {
+  var stations = [job.Capacity(59.99), 60.01].map(rating_t => {
     job.Station { ..line(0.0, rating_t: rating_t), name: "{rating_t}" }
   })
 

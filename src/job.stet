@@ -6,8 +6,9 @@ import ./loads { Flow, Load, Point, Profile }
 
 pub type Tonnes = Decimal(3)
 
-// The ranges here are far beyond any real ship or tug. They catch wrong units.
-pub type Limit = Tonnes where 0 < it <= 10_000, "must be above 0, and at most 10000"
+// A capacity is the most that a tug, a fitting or a thruster is good for. The ranges here are far
+// beyond any real ship or tug. They catch wrong units.
+pub type Capacity = Tonnes where 0 < it <= 10_000, "must be above 0, and at most 10000"
 pub type Length = F64 where 1.0 <= it <= 2000.0, "must be 1 to 2000"
 pub type AirDensity = F64 where 0.5 <= it <= 2.0, "must be 0.5 to 2"
 pub type WaterDensity = F64 where 900.0 <= it <= 1300.0, "must be 900 to 1300"
@@ -20,7 +21,7 @@ pub type Action = pull | push
 
 // A fitting for a towline, or a part of the hull to push on. The angles are the directions in which
 // a tug may move the ship from there, so for a towline they're where it may lead.
-pub data Fitting { angles: Arc, rating_t: Limit }
+pub data Fitting { angles: Arc, rating_t: Capacity }
 
 pub data Station { name: Name, at: Point, pull: Fitting?, push: Fitting? }
   where pull is not none or push is not none, "needs pull, push or both"
@@ -48,7 +49,7 @@ pub data Attachment { station: Name, only: Action?, angles: Arc = angles.all_rou
 pub fn Attachment.permits(self, action: Action) -> Bool { @only is none or @only == action }
 
 // A tug that leaves out `attachments` can take any station.
-pub data Tug { name: Name, pull_t: Limit, attachments: List<Attachment>? }
+pub data Tug { name: Name, pull_t: Capacity, attachments: List<Attachment>? }
 
 // Returns each range of angles through which this tug can work at a station.
 pub fn Tug.arcs_at(self, station: Station, action: Action) -> List<Arc> {
@@ -58,11 +59,16 @@ pub fn Tug.arcs_at(self, station: Station, action: Action) -> List<Arc> {
 
 pub type ThrusterKind = tunnel | propeller | azimuth
 
-pub data Thruster { name: Name, kind: ThrusterKind, at: Point, thrust_t: Limit, astern_t: Limit? }
-  where astern_t is none or kind == :propeller, "only a propeller has astern_t"
+pub data Thruster {
+  name: Name,
+  kind: ThrusterKind,
+  at: Point,
+  thrust_t: Capacity,
+  astern_t: Capacity?,
+} where astern_t is none or kind == :propeller, "only a propeller has astern_t"
 
 // Returns each range of angles in which the thruster can drive the ship, and how hard.
-pub fn Thruster.ranges(self) -> List<(Arc, Limit)> {
+pub fn Thruster.ranges(self) -> List<(Arc, Capacity)> {
   match @kind {
     :tunnel => [(Arc { from: 90, to: 90 }, @thrust_t), (Arc { from: 270, to: 270 }, @thrust_t)]
     :azimuth => [(angles.all_round, @thrust_t)]

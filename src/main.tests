@@ -1,7 +1,7 @@
 // These tests run the real main on a simulated machine.
 import json
 import server/scenarios { CommandResult, run_command, start_command }
-import ./job { Job, Limit }
+import ./job { Job, Capacity }
 import ./loads { Flow }
 import ./samples { example_text }
 
@@ -114,7 +114,7 @@ const sea_finch_text: Str = embed "../test/jobs/sea-finch.json"
 const bookings = embed "../test/bookings/"
 
 // Her wind and current are each a direction and a speed.
-fn sea_finch(wind: (Int, F64), current: (Int, F64), pulls: [Limit]) -> Job {
+fn sea_finch(wind: (Int, F64), current: (Int, F64), pulls: [Capacity]) -> Job {
   names = ["Atlas", "Brage", "Castor", "Dolly"]
   Job {
     ..job.read(sea_finch_text),
@@ -128,7 +128,13 @@ fn sea_finch(wind: (Int, F64), current: (Int, F64), pulls: [Limit]) -> Job {
   }
 }
 
-fn refit(edit ship: job.Ship, front_m2: F64, side_m2: F64, bow_t: Limit, stern_t: Limit? = none) {
+fn refit(
+  edit ship: job.Ship,
+  front_m2: F64,
+  side_m2: F64,
+  bow_t: Capacity,
+  stern_t: Capacity? = none,
+) {
   ship.above_water.front_area_m2 = front_m2
   ship.above_water.side_area_m2 = side_m2
   ship.thrusters[0].thrust_t = bow_t
@@ -274,7 +280,7 @@ fn strip(edit ship: job.Ship, station: Str, from: angles.Degrees, to: angles.Deg
   ship.stations[0].pull = job.Fitting { angles: angles.Arc { from, to }, rating_t: 50 }
 }
 
-fn towed_by_the_stern(pulls: [Limit]) -> Job {
+fn towed_by_the_stern(pulls: [Capacity]) -> Job {
   var sample = sea_finch((90, 18.0), (20, 0.5), pulls)
   strip(edit sample.ship, "Stern", 60, 300)
   sample.ship.thrusters[0].thrust_t = 20
@@ -320,7 +326,7 @@ test "slack water is tried with the same gust and losses" with scenarios {
   expect_booking(spared, "--gust 29 --spare", 0, "slack-water-spare.txt")
 }
 
-fn rate_towlines(edit ship: job.Ship, ratings: [Limit]) {
+fn rate_towlines(edit ship: job.Ship, ratings: [Capacity]) {
   for index, edit station in ship.stations {
     station.pull = station.pull.map(fitting => job.Fitting { ..fitting, rating_t: ratings[index] })
   }

@@ -47,7 +47,7 @@ fn Body.vector(self, load: Load) -> Vector {
 fn Body.furthest(self, way: Vector) -> Vector {
   var total = @vector(@weather)
   for post in @lineup {
-    tonnes = min(post.limit_t, F64(@sample.tugs[post.tug].pull_t) * @max_load)
+    tonnes = min(post.capacity_t, F64(@sample.tugs[post.tug].pull_t) * @max_load)
     at = @sample.ship.stations[post.station].at
     total += @best_tonne(at, post.sector.start, post.sector.end, way) * tonnes
   }
@@ -136,7 +136,7 @@ test "the model finds what a weak fitting leaves unbalanced" {
 test "in the model, only a thruster that can drive sideways helps against a beam wind" {
   var sample = barge([line(-100.0, 90, 90)], tugs_of([60]))
   kind = each(job.ThrusterKind.all)
-  thrust_t: job.Limit = each(29.99, 30.01)
+  thrust_t: job.Capacity = each(29.99, 30.01)
   sample.ship.thrusters = [
     Thruster { name: "Bow", kind, at: Point { x_m: 100.0 }, thrust_t, astern_t: none },
   ]

@@ -1,5 +1,5 @@
 import random
-import ./job { Limit }
+import ./job { Capacity }
 import ./loads { Coefficients, Load }
 import ./model { can_hold }
 import ./samples { barge, drawn, every_lineup, line, tugs_of }
@@ -250,7 +250,7 @@ test "nor does it where many kinds of work come equally close to holding her" (s
     name: "S{index}",
   })
 
-  sample.tugs = tugs_of(List.filled_by(4, _ => Limit(Tonnes(rng.between(1, 7) * 10))))
+  sample.tugs = tugs_of(List.filled_by(4, _ => Capacity(Tonnes(rng.between(1, 7) * 10))))
   expect_no_waste(sample)
 }
 

@@ -7,9 +7,9 @@ import ./angles { Arc, Heading, Sector }
 import ./job { Action, Job }
 import ./orders { Effort, TugOrder, tug_keeps_limits }
 
-// One tug at one station, pulling or pushing within one sector. `limit_t` is the lesser of the
+// One tug at one station, pulling or pushing within one sector. `capacity_t` is the lesser of the
 // tug's pull and the fitting's rating.
-pub data Post { tug: Size, station: Size, action: Action, sector: Sector, limit_t: F64 }
+pub data Post { tug: Size, station: Size, action: Action, sector: Sector, capacity_t: F64 }
 
 // Two different posts can't both be used if they need the same tug or the same station.
 pub fn Post.clashes_with(self, other: Post) -> Bool {
@@ -109,9 +109,10 @@ fn posts_at(job: Job, tug: Size, station: Size, action: Action) -> List<Post> {
   }
 
   fitting = job.ship.stations[station].fitting(action) else return []
-  limit_t = F64(min(job.tugs[tug].pull_t, fitting.rating_t))
+  capacity_t = F64(min(job.tugs[tug].pull_t, fitting.rating_t))
   arcs = job.tugs[tug].arcs_at(job.ship.stations[station], action)
-  sectors_within(fitting.angles, arcs).map(sector => Post { tug, station, action, sector, limit_t })
+  sectors_within(fitting.angles, arcs)
+    .map(sector => Post { tug, station, action, sector, capacity_t })
 }
 
 fn sectors_within(outer: Arc, arcs: [Arc]) -> List<Sector> {

@@ -13,7 +13,7 @@ test "a tug has a post for each sector in which it can work" {
 
 test "a post is limited by the weaker of the tug and the fitting" {
   posts = all_posts(example()).filter(post => post.tug == 0 and post.station == 1)
-  expect posts.map(post => (post.action, post.limit_t)) == [(:pull, 45.0), (:push, 70.0)]
+  expect posts.map(post => (post.action, post.capacity_t)) == [(:pull, 45.0), (:push, 70.0)]
 }
 
 test "a tug can replace, and comes before, one that's no stronger and can do no more" {

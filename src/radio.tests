@@ -1,8 +1,8 @@
-import ./job { Limit, Tonnes }
+import ./job { Capacity, Tonnes }
 import ./orders { Effort }
 import ./samples { barge, line, tugs_of }
 
-fn one_tug(pull_t: Limit = 100, station: job.Station = line(0.0)) -> Job {
+fn one_tug(pull_t: Capacity = 100, station: job.Station = line(0.0)) -> Job {
   barge([station], tugs_of([pull_t]))
 }
 

@@ -1,5 +1,5 @@
 import random
-import ./job { Limit }
+import ./job { Capacity }
 import ./limits { Loss }
 import ./model
 import ./posts
@@ -193,7 +193,7 @@ test "jobs that once stopped the solver" {
 }
 
 // Each plan and each limit is checked as it's made, so getting to the end says a good deal.
-test "any job gets a whole report, however lopsided its forces" (seed: Int, pulls: List<Limit>) {
+test "any job gets a whole report, however lopsided its forces" (seed: Int, pulls: List<Capacity>) {
   var sample = drawn(seed, 4, 6)
   for index, pull_t in pulls.first_items(sample.tugs.size) { sample.tugs[index].pull_t = pull_t }
   expect_sound_report(sample, 90)

@@ -2,7 +2,7 @@
 import random
 import ./angles { Arc, Degrees }
 import ./cover { Cover }
-import ./job { Action, Attachment, Fitting, Job, Limit, Ship, Station, Thruster, Tonnes, Tug }
+import ./job { Action, Attachment, Fitting, Job, Capacity, Ship, Station, Thruster, Tonnes, Tug }
 import ./loads { Coefficients, Flow, Point, Profile }
 import ./placing { Place }
 import ./posts { Post }
@@ -56,7 +56,7 @@ pub fn with_narrow_gap() -> Job {
 }
 
 // A fitting on the centerline for a towline.
-pub fn line(x_m: F64, from: Degrees = 0, to: Degrees = 360, rating_t: Limit = 500) -> Station {
+pub fn line(x_m: F64, from: Degrees = 0, to: Degrees = 360, rating_t: Capacity = 500) -> Station {
   Station {
     name: "Line at {x_m}",
     at: Point { x_m },
@@ -66,7 +66,7 @@ pub fn line(x_m: F64, from: Degrees = 0, to: Degrees = 360, rating_t: Limit = 50
 }
 
 // Tugs with these pulls, named T1, T2 and so on.
-pub fn tugs_of(pulls: [Limit]) -> List<Tug> {
+pub fn tugs_of(pulls: [Capacity]) -> List<Tug> {
   List.filled_by(pulls.size, i => Tug { name: "T{i + 1}", pull_t: pulls[i], attachments: none })
 }
 
@@ -152,7 +152,7 @@ pub fn drawn_fleet(seed: Int, tugs: Int, stations: Int) -> Job {
   var rng = random.stream(seed, 5), sample = Job { ..drawn(seed, 1, 1), ship: example().ship }
   rng.shuffle(edit sample.ship.stations)
   sample.ship.stations.truncate(stations)
-  sample.tugs = tugs_of(List.filled_by(tugs, _ => Limit(rng.between(3, 7) * 10)))
+  sample.tugs = tugs_of(List.filled_by(tugs, _ => Capacity(rng.between(3, 7) * 10)))
   for edit tug in sample.tugs {
     tug.attachments = sample.ship.stations.flat_map(station => drawn_work(edit rng, station))
   }

@@ -184,6 +184,6 @@ fn most_disputed(answer: Answer, are_rivals: fn(Post, Post) -> Bool) -> (Post, P
 fn is_as_good(job: Job, posts: [Post], load: F64, post: Post, other: Post) -> Bool {
   if not post.shares_fitting(other) or post.sector != other.sector { return false }
   pull_t = job.tugs[post.tug].pull_t
-  (pull_t == job.tugs[other.tug].pull_t or other.limit_t <= load * F64(pull_t))
+  (pull_t == job.tugs[other.tug].pull_t or other.capacity_t <= load * F64(pull_t))
     and can_replace(job, posts, other.tug, post.tug)
 }

@@ -18,7 +18,7 @@ pub fn least_force(sample: Job, lineup: [Post], max_load: F64, slack_t: F64) -> 
   }
 
   for post in lineup {
-    limit = program.add_limit(min(post.limit_t, F64(sample.tugs[post.tug].pull_t) * max_load))
+    limit = program.add_limit(min(post.capacity_t, F64(sample.tugs[post.tug].pull_t) * max_load))
     at = sample.ship.stations[post.station].at
     for degrees in post.sector.start..=post.sector.end { program.add_tonne(at, degrees, limit) }
   }

@@ -27,8 +27,10 @@ pub fn Weakness.new(job: Job, asked: Cover, available: [Post], lacking: Load) ->
   var help = List.filled(job.tugs.size, List.filled(job.ship.stations.size, 0.0))
   for post in available {
     edit most = help[post.tug][post.station]
-    most =
-      max(most, best_worth(lacking, job.ship.stations[post.station].at, post.sector, post.limit_t))
+    most = max(
+      most,
+      best_worth(lacking, job.ship.stations[post.station].at, post.sector, post.capacity_t),
+    )
   }
 
   var own = worth(lacking, job.current_load())
