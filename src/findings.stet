@@ -31,8 +31,8 @@ pub fn make(job: Job, step: chart.Step) -> Findings {
   claim fleet.agrees_with(result.plan, result.teams)
 
   // No chart tells a pilot that she withstands a forecast that isn't held.
-  claim result.plan.is_held or every row in result.moved { falls_short(job, row) }
-  claim result.plan.is_held or every row in result.on_station { falls_short(job, row) }
+  claim result.plan.is_held or every row in result.moved { agrees_with_not_held(job, row) }
+  claim result.plan.is_held or every row in result.on_station { agrees_with_not_held(job, row) }
 
   // Being free to move never seems to make the tugs weaker.
   claim result.on_station.size == result.moved.size and every i, row in result.on_station {
@@ -78,7 +78,8 @@ fn team_within(best: Team?, ceiling: Row) -> Team? {
   Team { ..team, limits: team.limits.within(ceiling) }
 }
 
-spec fn falls_short(job: Job, row: Row) -> Bool {
+// The row doesn't say that she withstands the forecast. One for another direction never does.
+spec fn agrees_with_not_held(job: Job, row: Row) -> Bool {
   if row.from % 360 == job.wind.from % 360 and row.limit is some(limit) {
     limit < job.wind.speed_kn
   }
@@ -91,7 +92,7 @@ fn chart_for_verdict(
   is_held: Bool,
 ) -> List<Row> {
   claim every row in result { chart.is_backed(job, available, row) }
-  claim is_held or every row in result { falls_short(job, row) }
+  claim is_held or every row in result { agrees_with_not_held(job, row) }
 
   rows = chart.make(job, available, step)
   if is_held { return rows }
@@ -103,7 +104,7 @@ fn chart_for_verdict(
 }
 
 pub fn short_of_forecast(job: Job, row: Row) -> Row {
-  claim falls_short(job, result) and result.from == row.from and result.is_within(row)
+  claim agrees_with_not_held(job, result) and result.from == row.from and result.is_within(row)
 
   forecast = job.wind.speed_kn
   if not (job.is_forecast_from(row.from) and row.limit is some(limit) and limit >= forecast) {

@@ -38,6 +38,7 @@ Options is cli.Cli {
 }
 
 const exit_not_held: u8 = 1
+const exit_not_covered: u8 = 1
 const exit_bad_input: u8 = 2
 const exit_output_lost: u8 = 3
 
@@ -63,14 +64,16 @@ fn cover_asked(options: Options, forecast_kn: loads.Knots) -> Cover? {
   Cover { gust_kn, swing: options.swing else 0, has_spare: options.spare }
 }
 
-// Returns the report, and whether the ship is held in all the weather that was asked about.
-fn answer(berthing: job.Job, to_cover: Cover?, step: chart.Step, has_calls: Bool) -> (Text, Bool) {
+// Returns the report and its exit code.
+fn answer(berthing: job.Job, to_cover: Cover?, step: chart.Step, has_calls: Bool) -> (Text, u8) {
   if to_cover is some(asked) {
     booked = booking.make(berthing, asked, step)
-    (report.booking_report(berthing, asked, booked, has_calls), booked.is_covered)
+    text = report.booking_report(berthing, asked, booked, has_calls)
+    (text, if booked.is_covered { 0 } else { exit_not_covered })
   } else {
     found = findings.make(berthing, step)
-    (report.usual_report(berthing, found, has_calls), found.plan.is_held)
+    text = report.usual_report(berthing, found, has_calls)
+    (text, if found.plan.is_held { 0 } else { exit_not_held })
   }
 }
 
@@ -91,10 +94,10 @@ fn main() -> u8 {
     return complain(exit_bad_input, e.message)
   }
 
-  (text, is_held) = answer(berthing, to_cover, options.step, options.calls)
+  (text, exit_code) = answer(berthing, to_cover, options.step, options.calls)
   io.with_stdout(print => print(text)) catch e {
     return complain(exit_output_lost, "the output is incomplete: {e}")
   }
 
-  if is_held { 0 } else { exit_not_held }
+  exit_code
 }
