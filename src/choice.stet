@@ -164,7 +164,7 @@ fn Chooser.holds_hard_winds(self, chosen: Placing) -> Bool {
   crews = @crews(Draft { taken: chosen })
   speed_kn = min(@wanted_kn(), loads.top_speed_kn)
   @hard.all(
-    from => crews.all(crew => search.holding(@job, crew, Flow { from, speed_kn }) is not none)
+    from => crews.all(crew => search.lightest_load(@job, crew, Flow { from, speed_kn }) is not none)
   )
 }
 

@@ -69,7 +69,8 @@ fn best_team(job: Job, ranked: [Size], count: Size) -> Team? {
 // the limits even if it doesn't lower that load, so each post goes to the best that's free for it.
 fn least_loaded(job: Job, ranked: [Size], count: Size) -> List<Size>? {
   available = posts.all_posts(job).filter(post => ranked.has(post.tug))
-  likeliest = search.lightest_load(job, available.filter(post => ranked[..count].has(post.tug)))
+  of_the_best = available.filter(post => ranked[..count].has(post.tug))
+  likeliest = search.lightest_load(job, of_the_best, job.wind)
   taken = (try search.lightest_team(job, available, count, likeliest)).posts()
   var team = List<Size>(), idle = ranked.filter(tug => not taken.any(post => post.tug == tug))
   for post in ranked.flat_map(tug => taken.filter(post => post.tug == tug)) {

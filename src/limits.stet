@@ -15,22 +15,14 @@ pub fn wind_limit(job: Job, posts: [Post], from: Degrees) -> Knots? {
 
   case = Case { job, posts, from }
   limit = try unbroken_limit(case)
-  if job.is_forecast_from(from) and reaches_forecast(case, limit) {
-    job.wind.speed_kn
-  } else {
-    limit
-  }
-}
+  forecast = job.wind.speed_kn
+  if not job.is_forecast_from(from) or forecast <= limit { return limit }
 
-// The search for a limit may stop a little short, and unlike the verdict it leaves not even a
-// negligible force unbalanced. So a forecast above the limit may be held, with no gap below it.
-fn reaches_forecast(case: Case, limit: Knots) -> Bool {
-  claim if result { holds_between(case, limit, case.job.wind.speed_kn) }
-
-  forecast = case.job.wind.speed_kn
-  if forecast <= limit { return false }
-  found = plan.holding_answer(case.job, case.posts) else return false
-  lowest_held(case, found, Hold { speed_kn: forecast, orders: plan.orders_of(found) }) <= limit
+  // The limit has to agree with the verdict, so this asks for the verdict's own answer, which does
+  // without tugs if it can. Unlike the search for a limit, that may leave a negligible force
+  // unbalanced, so it may hold a forecast that's well above the limit.
+  holding = plan.holding_answer(job, posts)
+  if holds_down_to(case, holding, forecast, limit) { forecast } else { limit }
 }
 
 // Like `wind_limit`, but the search's tolerance never leaves it just short of a gust that's held.
@@ -40,10 +32,20 @@ pub fn limit_for_gust(job: Job, posts: [Post], from: Degrees, gust_kn: Knots) ->
   limit = try wind_limit(job, posts, from)
   is_just_short = limit < gust_kn <= limit * search.clear_speed_ratio + speed_tolerance_kn
   if not is_just_short { return limit }
+
+  // No verdict is printed for the gust, so there's none to agree with, and one search will do.
   case = Case { job, posts, from }
-  found = search.holding(job, posts, case.wind(gust_kn)) else return limit
-  lowest = lowest_held(case, found, Hold { speed_kn: gust_kn, orders: plan.orders_of(found) })
-  if lowest <= limit { gust_kn } else { limit }
+  holding = search.lightest_load(job, posts, case.wind(gust_kn))
+  if holds_down_to(case, holding, gust_kn, limit) { gust_kn } else { limit }
+}
+
+// Is true if a limit may be raised to `speed_kn`. `holding` is the answer for that wind, if it's
+// held, and its posts have to leave no gap above the limit.
+fn holds_down_to(case: Case, holding: Answer?, speed_kn: Knots, limit: Knots) -> Bool {
+  claim if result { holds_between(case, limit, speed_kn) }
+
+  found = holding else return false
+  lowest_held(case, found, Hold { speed_kn, orders: plan.orders_of(found) }) <= limit
 }
 
 // A wind can help against the current, and a tug can't work every way from every post, so there may

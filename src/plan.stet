@@ -44,7 +44,7 @@ pub fn make(job: Job) -> Plan {
 // Decides whether these posts can hold the job's own weather. The solver would use tugs to cancel
 // even a negligible force, so this first tries doing without them.
 pub fn holding_answer(job: Job, available: [Post]) -> Answer? {
-  search.lightest_load(job, []) else search.lightest_load(job, available)
+  search.lightest_load(job, [], job.wind) else search.lightest_load(job, available, job.wind)
 }
 
 // Gives the tugs that have no work the free stations that would help most if the wind rose, and

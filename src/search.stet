@@ -20,19 +20,15 @@ pub const clear_speed_ratio = 1.01
 const clear_unbalanced_gain_t = 1.0
 const clear_effort_gain_t = 1.0
 
-// Returns the answer in which the hardest-worked tug is least loaded, if any holds the ship.
-pub fn lightest_load(job: Job, posts: [Post]) -> Answer? {
-  best(job, posts, Question { goal: :lightest_load, wind: job.wind })
+// Returns the answer in which the hardest-worked tug is least loaded, if any holds this wind.
+pub fn lightest_load(job: Job, posts: [Post], wind: Flow) -> Answer? {
+  best(job, posts, Question { goal: :lightest_load, wind })
 }
 
-// Like `lightest_load`, but at most this many tugs may work. `known` is such an answer, to beat.
+// Like `lightest_load` in the forecast, but at most this many tugs may work. `known` is such an
+// answer, to beat.
 pub fn lightest_team(job: Job, posts: [Post], tugs: Size, take known: Answer?) -> Answer? {
   best(job, posts, Question { goal: :lightest_load, wind: job.wind, quota: Quota { tugs } }, known)
-}
-
-// Returns an answer that holds this wind, if there is one.
-pub fn holding(job: Job, posts: [Post], wind: Flow) -> Answer? {
-  best(job, posts, Question { goal: :lightest_load, wind })
 }
 
 // Returns the answer that comes closest to holding the ship.

@@ -3,7 +3,7 @@ import ./samples { barge, drawn, every_lineup, line, tugs_of }
 
 test "the strongest tug goes where the most force is needed" {
   sample = barge([line(-100.0), line(50.0)], tugs_of([80, 40]))
-  answer = lightest_load(sample, all_posts(sample)) else panic("she can be held")
+  answer = lightest_load(sample, all_posts(sample), sample.wind) else panic("she can be held")
   expect answer.load.is_near(0.5, 1e-6)
   expect answer.work.map(one => (one.post.tug, one.post.station)) == [(0, 1), (1, 0)]
 }
@@ -11,12 +11,12 @@ test "the strongest tug goes where the most force is needed" {
 test "one tug can't be at both ends, and two can't share a station" {
   sample =
     each(barge([line(100.0), line(-100.0)], tugs_of([200])), barge([line(0.0)], tugs_of([40, 40])))
-  expect lightest_load(sample, all_posts(sample)) is none
+  expect lightest_load(sample, all_posts(sample), sample.wind) is none
 }
 
 test "a line that can lead to either side of a gap can't pull through it" {
   sample = barge([line(0.0, 100, 80)], tugs_of([100]))
-  expect lightest_load(sample, all_posts(sample)) is none
+  expect lightest_load(sample, all_posts(sample), sample.wind) is none
   expect least_unbalanced(sample, all_posts(sample)).unbalanced_t.is_near(10.58, 0.01)
 }
 
@@ -24,7 +24,7 @@ fn expect_best_lineup(sample: Job) {
   question = Question { goal: :lightest_load, wind: sample.wind }
   answers = every_lineup(sample).map(lineup => balance.solve(sample, lineup, question))
   lightest = answers.filter(one => one.is_held()).min_by(one => one.load)
-  found = lightest_load(sample, all_posts(sample))
+  found = lightest_load(sample, all_posts(sample), sample.wind)
   expect (found is none) == (lightest is none)
   if found is some(answer) and lightest is some(expected) {
     expect answer.load.is_near(expected.load, 0.0005)
