@@ -5,6 +5,7 @@ import ./job { Job }
 import ./limits { Loss }
 import ./loads { Knots }
 import ./posts { Post }
+import ./search
 
 // A limit is none if the current can't be held in a calm. There's no loss if there's no tug to
 // lose.
@@ -39,6 +40,28 @@ pub fn Row.within(self, ceiling: Row) -> Row {
     from: @from,
     limit: lower(@limit, ceiling.limit),
     loss: Loss { ..loss, limit: lower(loss.limit, after_loss) },
+  }
+}
+
+// The row doesn't say that she withstands the forecast. One for another direction never does.
+pub spec fn agrees_with_not_held(job: Job, row: Row) -> Bool {
+  if row.from % 360 == job.wind.from % 360 and row.limit is some(limit) {
+    limit < job.wind.speed_kn
+  }
+}
+
+// Lowers a row so that it doesn't contradict a verdict of NOT HELD.
+pub fn short_of_forecast(job: Job, row: Row) -> Row {
+  claim agrees_with_not_held(job, result) and result.from == row.from and result.is_within(row)
+
+  forecast = job.wind.speed_kn
+  if not (job.is_forecast_from(row.from) and row.limit is some(limit) and limit >= forecast) {
+    return row
+  }
+
+  Row {
+    ..row,
+    limit: if forecast > 0.0 { max(forecast - search.speed_tolerance_kn, 0.0) } else { none },
   }
 }
 

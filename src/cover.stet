@@ -3,7 +3,6 @@
 import parallel
 import ./angles { Degrees }
 import ./chart { Row }
-import ./findings
 import ./job { Job }
 import ./limits { Loss }
 import ./loads { Knots }
@@ -94,7 +93,7 @@ pub fn Cover.all_tugs(self, placed: Job, from: Degrees) -> Row {
   available = posts.all_posts(placed)
   found = Row { from, limit: limits.limit_for_gust(placed, available, from, @gust_kn), loss: none }
   if placed.is_forecast_from(from) and plan.holding_answer(placed, available) is none {
-    findings.short_of_forecast(placed, found)
+    chart.short_of_forecast(placed, found)
   } else {
     found
   }

@@ -1,13 +1,12 @@
 // All that a report says. Its parts come from separate searches, each with its own tolerance, so
 // where they might contradict each other the limiting wind is lowered.
-import ./chart { Row }
+import ./chart { Row, agrees_with_not_held, short_of_forecast }
 import ./fleet { Team }
 import ./job { Job }
 import ./limits
 import ./orders
 import ./plan { Plan }
 import ./posts
-import ./search
 
 // In `on_station` the tugs keep the plan's stations, and in `moved` they may take any.
 pub data Findings { plan: Plan, teams: List<Team?>, on_station: List<Row>, moved: List<Row> }
@@ -78,13 +77,6 @@ fn team_within(best: Team?, ceiling: Row) -> Team? {
   Team { ..team, limits: team.limits.within(ceiling) }
 }
 
-// The row doesn't say that she withstands the forecast. One for another direction never does.
-spec fn agrees_with_not_held(job: Job, row: Row) -> Bool {
-  if row.from % 360 == job.wind.from % 360 and row.limit is some(limit) {
-    limit < job.wind.speed_kn
-  }
-}
-
 fn chart_for_verdict(
   job: Job,
   available: [posts.Post],
@@ -101,18 +93,4 @@ fn chart_for_verdict(
   }
 
   rows.map(row => short_of_forecast(job, row))
-}
-
-pub fn short_of_forecast(job: Job, row: Row) -> Row {
-  claim agrees_with_not_held(job, result) and result.from == row.from and result.is_within(row)
-
-  forecast = job.wind.speed_kn
-  if not (job.is_forecast_from(row.from) and row.limit is some(limit) and limit >= forecast) {
-    return row
-  }
-
-  Row {
-    ..row,
-    limit: if forecast > 0.0 { max(forecast - search.speed_tolerance_kn, 0.0) } else { none },
-  }
 }
