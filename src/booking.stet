@@ -118,6 +118,12 @@ fn covers(placed: Job, asked: Cover) -> Bool {
   prove asked.directions(placed).has(placed.wind.from % 360)
   lowest = asked.weakest(placed).limit
   prove limits.is_at_most(lowest, asked.limit_from(placed, placed.wind.from % 360))
+  prove every from in 0..360 {
+    if asked.is_met_by(lowest) and asked.asks_for(placed, from) {
+      asked.is_met_by(asked.limit_from(placed, from))
+    }
+  }
+
   asked.is_met_by(lowest)
 }
 

@@ -2,7 +2,7 @@
 import parallel
 import ./angles { Degrees }
 import ./job { Job }
-import ./limits { Loss }
+import ./limits { Loss, lower, reaches }
 import ./loads { Knots }
 import ./posts { Post }
 import ./search
@@ -19,12 +19,7 @@ pub fn Row.limit_after_loss(self) -> Knots? {
 }
 
 // Is true if the limit is a dash or below the forecast, so that a lighter wind may lose her.
-pub fn Row.falls_short_of(self, forecast: Knots) -> Bool {
-  speed = @limit else return true
-  speed < forecast
-}
-
-fn lower(a: Knots?, b: Knots?) -> Knots? { min(try a, try b) }
+pub fn Row.falls_short_of(self, forecast: Knots) -> Bool { not reaches(@limit, forecast) }
 
 pub spec fn Row.is_within(self, ceiling: Row) -> Bool {
   limits.is_at_most(@limit, ceiling.limit)

@@ -2,9 +2,10 @@
 // out one at a time, and the bounds come from the weaknesses of placings that were tried earlier.
 import ./angles { Degrees }
 import ./balance { Question }
-import ./cover { Cover, rank }
+import ./cover { Cover }
 import ./fleet
 import ./job { Job }
+import ./limits { rank }
 import ./loads { Flow, Knots }
 import ./placing { Draft, Place, Placing }
 import ./posts { Post, can_replace, can_take_over }

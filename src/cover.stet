@@ -4,7 +4,7 @@ import parallel
 import ./angles { Degrees }
 import ./chart { Row }
 import ./job { Job }
-import ./limits { Loss }
+import ./limits { Loss, rank, reaches }
 import ./loads { Knots }
 import ./placing
 import ./plan
@@ -28,7 +28,7 @@ pub fn Cover.directions(self, job: Job) -> List<Degrees> {
     .filter(from => (from - first).floor_mod(360) <= 2 * @swing)
 }
 
-pub fn Cover.is_met_by(self, limit: Knots?) -> Bool { limit is some(speed) and speed >= @gust_kn }
+pub fn Cover.is_met_by(self, limit: Knots?) -> Bool { reaches(limit, @gust_kn) }
 
 // These tugs hold every wind from a calm to the gust, from this direction.
 pub spec fn Cover.is_withstood(self, placed: Job, from: Degrees) -> Bool {
@@ -56,11 +56,14 @@ pub fn Cover.limit_from(self, placed: Job, from: Degrees) -> Knots? {
     }
   }
 
+  // If this limit meets the gust, the tugs withstand all that's asked from this direction.
+  claim if @is_met_by(result) { @is_withstood(placed, from) }
+  claim if @is_met_by(result) and @has_spare {
+    every lost in 0..placed.tugs.size { @is_withstood(placing.without(placed, lost), from) }
+  }
+
   if @has_spare { @row(placed, from).limit_after_loss() } else { @all_tugs(placed, from).limit }
 }
-
-// A dash is the lowest limit.
-pub fn rank(limit: Knots?) -> F64 { limit else -1.0 }
 
 // A booking prints a verdict for each loss too. So unlike `chart.row`, this takes each loss's limit
 // from the very job that its verdict is for, and the two can't disagree.

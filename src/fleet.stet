@@ -55,7 +55,7 @@ pub fn Team.survives_a_lull(self, job: Job) -> Bool {
 }
 
 pub fn Team.survives_a_loss(self, job: Job) -> Bool {
-  @limits.limit_after_loss() is some(speed) and speed >= job.wind.speed_kn
+  limits.reaches(@limits.limit_after_loss(), job.wind.speed_kn)
 }
 
 fn best_team(job: Job, ranked: [Size], count: Size) -> Team? {

@@ -8,6 +8,26 @@ import ./posts { Post, best_tugs_first, can_replace, stands_in_for }
 import ./ranges { Case, Hold, Range, holds_between }
 import ./search { speed_tolerance_kn }
 
+// A limit of none is printed as a dash, and is below every speed, even a calm. The code compares
+// limits by this rank, and the claims by `is_at_most`.
+pub fn rank(limit: Knots?) -> F64 { limit else -1.0 }
+
+pub spec fn is_at_most(low: Knots?, high: Knots?) -> Bool {
+  if low is some(speed) { high is some(top) and speed <= top }
+}
+
+pub fn reaches(limit: Knots?, speed_kn: Knots) -> Bool {
+  claim result == is_at_most(speed_kn, limit)
+
+  rank(limit) >= speed_kn
+}
+
+pub fn lower(a: Knots?, b: Knots?) -> Knots? {
+  claim result == if is_at_most(a, b) { a } else { b }
+
+  if rank(a) <= rank(b) { a } else { b }
+}
+
 // Returns the speed up to which every wind from this direction can be held. Returns none if
 // the current can't be held in a calm.
 pub fn wind_limit(job: Job, posts: [Post], from: Degrees) -> Knots? {
@@ -142,11 +162,6 @@ pub spec fn withstands_a_loss(job: Job, posts: [Post], from: Degrees, limit: Kno
   every tug in tugs_to_lose(job, posts) {
     withstands(job, posts.filter(post => post.tug != tug), from, limit)
   }
-}
-
-// No limit at all is the lowest.
-pub spec fn is_at_most(low: Knots?, high: Knots?) -> Bool {
-  if low is some(speed) { high is some(top) and speed <= top }
 }
 
 pub proof fn lower_is_withstood(job: Job, posts: [Post], from: Degrees, low: Knots?, high: Knots?) {

@@ -1,5 +1,5 @@
 import random
-import ./cover { rank }
+import ./limits { rank }
 import ./placing { Place }
 import ./samples { barge, drawn_booking, every_choice_of_stations, line, tugs_of }
 
