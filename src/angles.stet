@@ -38,6 +38,14 @@ pub fn Sector.covers(self, heading: Heading) -> Bool {
     or @start * 1000 <= heading + 720_000 <= @end * 1000
 }
 
+pub fn Arc.sectors(self) -> List<Sector> {
+  claim every heading: Heading {
+    @allows(heading) == any sector in result { sector.covers(heading) }
+  }
+
+  sectors_between(@from, @end())
+}
+
 // Cuts the directions that both arcs allow into sectors.
 pub fn common_sectors(a: Arc, b: Arc) -> List<Sector> {
   claim every heading: Heading {
@@ -45,8 +53,8 @@ pub fn common_sectors(a: Arc, b: Arc) -> List<Sector> {
   }
 
   // Otherwise these would be cut at the bow, and each extra sector slows the search.
-  if a == all_round { return sectors_between(b.from, b.end()) }
-  if b == all_round { return sectors_between(a.from, a.end()) }
+  if a == all_round { return b.sectors() }
+  if b == all_round { return a.sectors() }
 
   earlier = sectors_between(max(a.from, b.from - 360), min(a.end(), b.end() - 360))
   level = sectors_between(max(a.from, b.from), min(a.end(), b.end()))

@@ -7,7 +7,7 @@
 // 0.004% of a tug's pull.
 import vectors { Vec2, vec2 }
 import ./angles { Sector }
-import ./job { Job }
+import ./job { Drive, Job }
 import ./loads { Flow, Load, Point }
 import ./posts { Post }
 import ./simplex { Column, Entry, Prices }
@@ -69,8 +69,6 @@ type Unknown =
   | wind
   | unbalanced(row: Size, sign: F64)
 
-data Drive { thruster: Size, sector: Sector, capacity_t: F64 }
-
 // The rows are the three balances, the goal's limit, and then a limit for each thruster, tug and
 // station, and for any quota. To find the lightest load, each tug, station and quota also has a row
 // that keeps it under that.
@@ -78,7 +76,8 @@ type Program {
   job: read Job,
   posts: [Post],
   question: read Question,
-  drives: List<Drive>,
+  // Each drive comes with the index of its thruster.
+  drives: List<(Size, Drive)>,
   // The balances are in this unit, which is the largest force available.
   unit_t: F64,
   // The wind's column is the strongest wind divided by `wind_units`, so that it isn't large.
@@ -131,16 +130,14 @@ pub fn solve(job: Job, posts: [Post], question: Question) -> Answer {
 }
 
 fn Program.new(job: Job, posts: [Post], question: Question) -> Program {
-  var drives = List<Drive>(), unit_t = 1.0
+  var drives = List<(Size, Drive)>(), unit_t = 1.0
   for index, thruster in job.ship.thrusters {
-    for (arc, most) in thruster.ranges() {
-      for sector in angles.common_sectors(arc, arc) {
-        drives.push(Drive { thruster: index, sector, capacity_t: F64(most) })
-      }
+    for drive in thruster.drives() {
+      drives.push((index, drive))
+      unit_t = max(unit_t, drive.capacity_t)
     }
   }
 
-  for drive in drives { unit_t = max(unit_t, drive.capacity_t) }
   for post in posts { unit_t = max(unit_t, post.capacity_t) }
   strongest_wind = job.wind_load(question.wind)
   wind_units = max(strongest_wind.tonnes(job.ship.length_m) / unit_t, 1.0)
@@ -220,13 +217,13 @@ fn Program.best_column(self, prices: Prices) -> Column<Unknown>? {
     if gain > best_gain { (best, best_gain) = (:tug(index, force), gain) }
   }
 
-  for drive in @drives {
-    worth = @worth_at(ship.thrusters[drive.thruster].at, prices)
+  for (index, drive) in @drives {
+    worth = @worth_at(ship.thrusters[index].at, prices)
     force = worth.best_force(drive.sector, drive.capacity_t)
     gain = force.dot(worth.per_tonne)
-      + prices.rows[@thruster_row(drive.thruster)]
+      + prices.rows[@thruster_row(index)]
       - @effort_cost(drive.capacity_t) * prices.cost_weight
-    if gain > best_gain { (best, best_gain) = (:thruster(drive.thruster, force), gain) }
+    if gain > best_gain { (best, best_gain) = (:thruster(index, force), gain) }
   }
 
   if @goal_unknown(prices) is some(unknown) {

@@ -1,7 +1,7 @@
 // A berthing job as the pilot enters it: the ship, the tugs and the weather.
 import json { Json }
 import unicode
-import ./angles { Arc }
+import ./angles { Arc, Sector }
 import ./loads { Flow, Load, Point, Profile }
 
 pub type Tonnes = Decimal(3)
@@ -81,6 +81,19 @@ pub fn Thruster.ranges(self) -> List<(Arc, Capacity)> {
       }
     }
   }
+}
+
+// One way for a thruster to work, as a post is for a tug.
+pub data Drive { sector: Sector, capacity_t: F64 }
+
+// The best force is found a sector at a time, and an azimuth's range is too wide to be one.
+pub fn Thruster.drives(self) -> List<Drive> {
+  var drives = List<Drive>()
+  for (arc, most) in @ranges() {
+    for sector in arc.sectors() { drives.push(Drive { sector, capacity_t: F64(most) }) }
+  }
+
+  drives
 }
 
 pub data Ship {

@@ -26,20 +26,16 @@ pub type Weakness {
 pub fn Weakness.new(job: Job, asked: Cover, available: [Post], lacking: Load) -> Weakness {
   var help = List.filled(job.tugs.size, List.filled(job.ship.stations.size, 0.0))
   for post in available {
+    at = job.ship.stations[post.station].at
     edit most = help[post.tug][post.station]
-    most = max(
-      most,
-      best_worth(lacking, job.ship.stations[post.station].at, post.sector, post.capacity_t),
-    )
+    most = max(most, best_worth(lacking, at, post.sector, post.capacity_t))
   }
 
   var own = worth(lacking, job.current_load())
   for thruster in job.ship.thrusters {
     var most = 0.0
-    for (arc, thrust_t) in thruster.ranges() {
-      for sector in angles.common_sectors(arc, arc) {
-        most = max(most, best_worth(lacking, thruster.at, sector, F64(thrust_t)))
-      }
+    for drive in thruster.drives() {
+      most = max(most, best_worth(lacking, thruster.at, drive.sector, drive.capacity_t))
     }
 
     own += most
