@@ -69,9 +69,13 @@ type Unknown =
   | wind
   | unbalanced(row: Size, sign: F64)
 
-// The rows are the three balances, the goal's limit, and then a limit for each thruster, tug and
-// station, and for any quota. To find the lightest load, each tug, station and quota also has a row
-// that keeps it under that.
+// The rows are, in order:
+// - The three balances.
+// - The goal's row.
+// - A row for each thruster, which keeps it within its thrust.
+// - A room row for each tug, each station and any quota, which limits the posts that draw on it.
+// - If the goal is the lightest load, a load row for each room row, in the same order. It keeps the
+//   total load of those posts within the hardest load, times the room.
 type Program {
   job: read Job,
   posts: [Post],
@@ -91,29 +95,35 @@ const balance_rows = 3
 const goal_row = 3
 
 fn Program.thruster_row(self, thruster: Size) -> Size { goal_row + 1 + thruster }
-fn Program.tug_row(self, tug: Size) -> Size { @thruster_row(@job.ship.thrusters.size) + tug }
+fn Program.first_room_row(self) -> Size { @thruster_row(@job.ship.thrusters.size) }
+fn Program.tug_row(self, tug: Size) -> Size { @first_room_row() + tug }
 fn Program.station_row(self, station: Size) -> Size { @tug_row(@job.tugs.size) + station }
-fn Program.quota_row(self) -> Size { @station_row(@job.ship.stations.size) }
 
-fn Program.first_load_row(self) -> Size {
-  if @question.quota is none { @quota_row() } else { @quota_row() + 1 }
+fn Program.quota_row(self) -> Size? {
+  if @question.quota is none { none } else { @station_row(@job.ship.stations.size) }
 }
 
-fn Program.load_rows(self) -> Size {
-  if @question.goal == :lightest_load { @first_load_row() - @tug_row(0) } else { 0 }
+// Returns none if this post doesn't draw on a quota. At a manned station, its tug is already
+// counted.
+fn Program.quota_row_for(self, post: Post) -> Size? {
+  quota = try @question.quota
+  if quota.manned.has(post.station) { none } else { @quota_row() }
 }
+
+fn Program.room_rows(self) -> Size {
+  @job.tugs.size + @job.ship.stations.size + if @question.quota is none { 0 } else { 1 }
+}
+
+fn Program.has_load_rows(self) -> Bool { @question.goal == :lightest_load }
+fn Program.load_row(self, room_row: Size) -> Size { room_row + @room_rows() }
 
 // A tug or a station has room for one post, and a quota for as many as it has tugs left.
-fn Program.room_in(self, row: Size) -> F64 {
-  if row == @quota_row() and @question.quota is some(quota) {
+fn Program.room_in(self, room_row: Size) -> F64 {
+  if @question.quota is some(quota) and room_row == @quota_row() {
     F64(quota.tugs - quota.manned.size)
   } else {
     1.0
   }
-}
-
-fn Program.draws_on_quota(self, post: Post) -> Bool {
-  @question.quota is some(quota) and not quota.manned.has(post.station)
 }
 
 fn Goal.is_a_wind(self) -> Bool { self is :strongest_wind | :weakest_wind }
@@ -161,8 +171,9 @@ fn Program.targets(self) -> List<F64> {
   targets.push(
     if @question.goal.is_a_wind() { @wind_units } else { @question.may_leave_t / @unit_t }
   )
-  for row in @thruster_row(0)..@first_load_row() { targets.push(@room_in(row)) }
-  targets.grow_by(@load_rows(), 0.0)
+  targets.grow_by(@job.ship.thrusters.size, 1.0)
+  for at in 0..@room_rows() { targets.push(@room_in(@first_room_row() + at)) }
+  if @has_load_rows() { targets.grow_by(@room_rows(), 0.0) }
   targets
 }
 
@@ -189,40 +200,20 @@ fn Worth.best_force(self, sector: Sector, tonnes: F64) -> Force {
   compass[sector.closest_to(@best_degrees)] * tonnes
 }
 
+// This is the solver's inner loop, and building a column takes an allocation. So it only builds the
+// best one, and has the others' gains from `post_gain` and `drive_gain`. Those must agree with
+// `column`, or the solver would be offered the wrong column, and might stop before the optimum.
 fn Program.best_column(self, prices: Prices) -> Column<Unknown>? {
   ship = @job.ship
   var best: Unknown? = none, best_gain = 0.0
   at_stations = ship.stations.map(station => @worth_at(station.at, prices))
   for index, post in @posts {
-    pull_t = F64(@job.tugs[post.tug].pull_t)
-    tonnes = min(post.capacity_t, pull_t * @question.max_load)
-    force = at_stations[post.station].best_force(post.sector, tonnes)
-    (tug_row, station_row) = (@tug_row(post.tug), @station_row(post.station))
-    var gain = force.dot(at_stations[post.station].per_tonne)
-      + prices.rows[tug_row]
-      + prices.rows[station_row]
-      - @effort_cost(tonnes) * prices.cost_weight
-    if @load_rows() > 0 {
-      gain += tonnes / pull_t
-        * (prices.rows[tug_row + @load_rows()] + prices.rows[station_row + @load_rows()])
-    }
-
-    if @draws_on_quota(post) {
-      gain += prices.rows[@quota_row()]
-      if @load_rows() > 0 {
-        gain += tonnes / pull_t * prices.rows[@quota_row() + @load_rows()]
-      }
-    }
-
+    (force, gain) = @post_gain(post, at_stations[post.station], prices)
     if gain > best_gain { (best, best_gain) = (:tug(index, force), gain) }
   }
 
   for (index, drive) in @drives {
-    worth = @worth_at(ship.thrusters[index].at, prices)
-    force = worth.best_force(drive.sector, drive.capacity_t)
-    gain = force.dot(worth.per_tonne)
-      + prices.rows[@thruster_row(index)]
-      - @effort_cost(drive.capacity_t) * prices.cost_weight
+    (force, gain) = @drive_gain(index, drive, prices)
     if gain > best_gain { (best, best_gain) = (:thruster(index, force), gain) }
   }
 
@@ -232,6 +223,39 @@ fn Program.best_column(self, prices: Prices) -> Column<Unknown>? {
   }
 
   @column(try best)
+}
+
+// Returns the post's best force at these prices, and what the column for that would gain.
+fn Program.post_gain(self, post: Post, worth: Worth, prices: Prices) -> (Force, F64) {
+  pull_t = F64(@job.tugs[post.tug].pull_t)
+  tonnes = min(post.capacity_t, pull_t * @question.max_load)
+  force = worth.best_force(post.sector, tonnes)
+  (tug_row, station_row) = (@tug_row(post.tug), @station_row(post.station))
+  var gain = force.dot(worth.per_tonne)
+    + prices.rows[tug_row]
+    + prices.rows[station_row]
+    - @effort_cost(tonnes) * prices.cost_weight
+  if @has_load_rows() {
+    gain += tonnes / pull_t
+      * (prices.rows[@load_row(tug_row)] + prices.rows[@load_row(station_row)])
+  }
+
+  if @quota_row_for(post) is some(quota_row) {
+    gain += prices.rows[quota_row]
+    if @has_load_rows() { gain += tonnes / pull_t * prices.rows[@load_row(quota_row)] }
+  }
+
+  (force, gain)
+}
+
+// Returns the drive's best force at these prices, and what the column for that would gain.
+fn Program.drive_gain(self, thruster: Size, drive: Drive, prices: Prices) -> (Force, F64) {
+  worth = @worth_at(@job.ship.thrusters[thruster].at, prices)
+  force = worth.best_force(drive.sector, drive.capacity_t)
+  gain = force.dot(worth.per_tonne)
+    + prices.rows[@thruster_row(thruster)]
+    - @effort_cost(drive.capacity_t) * prices.cost_weight
+  (force, gain)
 }
 
 fn Program.goal_unknown(self, prices: Prices) -> Unknown? {
@@ -252,14 +276,9 @@ fn Program.column(self, unknown: Unknown) -> Column<Unknown> {
       post = @posts[index]
       var entries = @force_entries(@job.ship.stations[post.station].at, force)
       load = force.length() / F64(@job.tugs[post.tug].pull_t)
-      for row in [@tug_row(post.tug), @station_row(post.station), @quota_row()] {
-        if row == @quota_row() and not @draws_on_quota(post) { continue }
-        entries.push(Entry { row, amount: 1.0 })
-        if @load_rows() > 0 {
-          entries.push(Entry { row: row + @load_rows(), amount: load })
-        }
-      }
-
+      @draw_on(edit entries, @tug_row(post.tug), load)
+      @draw_on(edit entries, @station_row(post.station), load)
+      if @quota_row_for(post) is some(quota_row) { @draw_on(edit entries, quota_row, load) }
       Column { tag: unknown, cost: @effort_cost(force.length()), entries }
     }
     :thruster(index, force) => {
@@ -268,8 +287,9 @@ fn Program.column(self, unknown: Unknown) -> Column<Unknown> {
       Column { tag: unknown, cost: @effort_cost(force.length()), entries }
     }
     :load => {
-      entries = List.filled_by(@load_rows(), at => {
-        Entry { row: @first_load_row() + at, amount: -@room_in(@tug_row(0) + at) }
+      entries = List.filled_by(@room_rows(), at => {
+        room_row = @first_room_row() + at
+        Entry { row: @load_row(room_row), amount: -@room_in(room_row) }
       })
 
       Column { tag: unknown, cost: 1.0, entries }
@@ -288,6 +308,14 @@ fn Program.column(self, unknown: Unknown) -> Column<Unknown> {
       cost: 0.0,
       entries: [Entry { row, amount: sign }, Entry { row: goal_row, amount: 1.0 }],
     }
+  }
+}
+
+// Counts a post against a tug, a station or the quota. `load` is its share of its tug's pull.
+fn Program.draw_on(self, edit entries: List<Entry>, room_row: Size, load: F64) {
+  entries.push(Entry { row: room_row, amount: 1.0 })
+  if @has_load_rows() {
+    entries.push(Entry { row: @load_row(room_row), amount: load })
   }
 }
 

@@ -78,3 +78,26 @@ test "no force in a sector gains more than the one that's offered" (seed: Int) {
     expect program.column(:tug(0, compass[degrees] * 50.0)).gain(prices) <= offered + 1e-12
   }
 }
+
+test "each post and drive is said to gain what its column does, with or without a quota" (
+  seed: Int,
+) {
+  var sample = samples.drawn(seed, 4, 6), rng = random.stream(seed, 1)
+  sample.ship.thrusters = job.ThrusterKind.all.map(kind => samples.drawn_thruster(edit rng, kind))
+  available = all_posts(sample)
+  quota: Quota? = each(none, Quota { tugs: 2 }, Quota { tugs: 2, manned: [0] })
+  question = Question { goal: each(Goal.all), wind: sample.wind, max_load: rng.float(), quota }
+  program = Program.new(sample, available, question)
+  prices = Prices { rows: program.targets().map(_ => rng.float() - 0.5), cost_weight: 1.0 }
+
+  for index, post in available {
+    worth = program.worth_at(sample.ship.stations[post.station].at, prices)
+    (force, gain) = program.post_gain(post, worth, prices)
+    expect program.column(:tug(index, force)).gain(prices).is_near(gain, 1e-12)
+  }
+
+  for (index, drive) in program.drives {
+    (force, gain) = program.drive_gain(index, drive, prices)
+    expect program.column(:thruster(index, force)).gain(prices).is_near(gain, 1e-12)
+  }
+}
