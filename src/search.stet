@@ -1,5 +1,12 @@
-// Chooses the tugs' posts, by branch and bound. The linear program may split a tug or share a
-// station. Where it does, the search tries two shorter lists of posts that each rule that out.
+// Chooses the tugs' posts, by branch and bound. The linear program gives a bound, but its answer
+// may not be a lineup, or may use too many tugs. The search then branches in two, in the first of
+// these ways that applies:
+// 1. The answer uses more stations than a quota has tugs. One of them is either manned, and takes a
+//    whole tug from the quota, or is left empty (`station_over_quota`).
+// 2. There are tugs to spare, and it mixes two kinds of work at a station. Either one kind is
+//    allowed there, or the other (`split_work`).
+// 3. It splits a tug, or shares a station. One post either has priority, or is forbidden
+//    (`split_tugs`).
 import ./balance { Answer, Question, Quota }
 import ./job { Job }
 import ./loads { Flow }
@@ -66,16 +73,12 @@ fn Search.explore(edit self, posts: [Post]) {
   if @station_over_quota(bound) is some(station) {
     @explore_manned(posts, station)
     if @is_promising(bound) { @explore(posts.filter(post => post.station != station)) }
-    return
-  }
-
-  (likelier, other) = @split_work(posts, bound) else @split_tugs(posts, bound) else {
+  } else if (@split_work(posts, bound) else @split_tugs(posts, bound)) is some((likelier, other)) {
+    @explore(likelier)
+    if @is_promising(bound) { @explore(other) }
+  } else {
     @keep(bound)
-    return
   }
-
-  @explore(likelier)
-  if @is_promising(bound) { @explore(other) }
 }
 
 // If the answer uses more stations than the quota has tugs, returns the busiest that isn't manned.
