@@ -1,9 +1,11 @@
 // These tests run the real main on a simulated machine.
 import json
 import server/scenarios { CommandResult, run_command, start_command }
-import ./job { Job, Capacity }
+import ./angles { Arc }
+import ./job { Job }
 import ./loads { Flow }
 import ./samples { example_text }
+import ./sea_finch { SeaFinch, sea_finch_text }
 
 const example_report: Str = embed "../examples/container-ship.txt"
 
@@ -110,44 +112,7 @@ test "HELD warns if only the wind holds her against the current, and NOT HELD do
   })
 }
 
-const sea_finch_text: Str = embed "../test/jobs/sea-finch.json"
 const bookings = embed "../test/bookings/"
-
-// Her wind and current are each a direction and a speed.
-fn sea_finch(wind: (Int, F64), current: (Int, F64), pulls: [Capacity]) -> Job {
-  names = ["Atlas", "Brage", "Castor", "Dolly"]
-  Job {
-    ..job.read(sea_finch_text),
-    wind: Flow { from: wind.0, speed_kn: wind.1 },
-    current: Flow { from: current.0, speed_kn: current.1 },
-    tugs: List.filled_by(pulls.size, i => job.Tug {
-      name: names[i],
-      pull_t: pulls[i],
-      attachments: none,
-    }),
-  }
-}
-
-fn refit(
-  edit ship: job.Ship,
-  front_m2: F64,
-  side_m2: F64,
-  bow_t: Capacity,
-  stern_t: Capacity? = none,
-) {
-  ship.above_water.front_area_m2 = front_m2
-  ship.above_water.side_area_m2 = side_m2
-  ship.thrusters[0].thrust_t = bow_t
-  if stern_t is some(thrust_t) {
-    at = loads.Point { x_m: -80.0 }
-    ship.thrusters.insert(1, job.Thruster {
-      ..ship.thrusters[0],
-      name: "Stern thruster",
-      at,
-      thrust_t,
-    })
-  }
-}
 
 fn expect_booking(sample: Job, options: Str, exit_code: u8, file: Str, step: Int = 360) {
   (_, expected) = bookings.first_where(((name, _)) => name == file) else panic("no such report")
@@ -162,52 +127,87 @@ fn expect_report(sample: Job, options: Str, exit_code: u8, expected: [u8], step:
 }
 
 test "a booking for a gust orders more tugs than the forecast needs" with scenarios {
-  expect_booking(sea_finch((90, 18.0), (20, 0.5), [40, 30, 25]), "--gust 26.5", 0, "gust.txt")
+  expect_booking(SeaFinch {}.job(), "--gust 26.5", 0, "gust.txt")
 }
 
 test "a booking for a swing across the bow has tugs that the forecast leaves idle" with scenarios {
-  var sample = sea_finch((10, 28.0), (20, 0.3), [40, 25, 45])
-  refit(edit sample.ship, 900.0, 5500.0, 10, stern_t: 6)
+  sample = SeaFinch {
+    wind: Flow { from: 10, speed_kn: 28.0 },
+    current: Flow { from: 20, speed_kn: 0.3 },
+    pulls_t: [40, 25, 45],
+    side_area_m2: 5500.0,
+    bow_thruster_t: 10,
+    stern_thruster_t: 6,
+  }.job()
+
   expect_booking(sample, "--swing 50", 0, "swing.txt")
 }
 
 test "a booking's worst direction may be inside the swing" with scenarios {
-  var sample = sea_finch((70, 22.0), (20, 0.3), [30, 45, 55])
-  refit(edit sample.ship, 950.0, 5500.0, 10)
+  sample = SeaFinch {
+    wind: Flow { from: 70, speed_kn: 22.0 },
+    current: Flow { from: 20, speed_kn: 0.3 },
+    pulls_t: [30, 45, 55],
+    front_area_m2: 950.0,
+    side_area_m2: 5500.0,
+    bow_thruster_t: 10,
+  }.job()
+
   expect_booking(sample, "--gust 35 --swing 25", 0, "gust-and-swing.txt")
 }
 
 test "if every limit is a dash, a booking shows the usual placing and exits with 1" with scenarios {
-  var sample = sea_finch((90, 45.0), (270, 2.0), [40, 35])
-  refit(edit sample.ship, 850.0, 5500.0, 8)
+  sample = SeaFinch {
+    wind: Flow { from: 90, speed_kn: 45.0 },
+    current: Flow { from: 270, speed_kn: 2.0 },
+    pulls_t: [40, 35],
+    front_area_m2: 850.0,
+    side_area_m2: 5500.0,
+    bow_thruster_t: 8,
+  }.job()
+
   expect_booking(sample, "--swing 0", 1, "all-dashes.txt")
 }
 
-fn attach(edit sample: Job, stations: [List<Text>]) {
-  for index, edit tug in sample.tugs {
-    tug.attachments = stations[index].map(station => job.Attachment { station, only: none })
-  }
-}
-
 test "a booking with a spare has orders for the loss of each tug" with scenarios {
-  var sample = sea_finch((60, 30.0), (20, 0.3), [40, 55, 45, 60])
-  refit(edit sample.ship, 850.0, 5200.0, 12)
-  attach(edit sample, [["Bow"], ["Stern"], ["Port shoulder"], ["Port quarter"]])
+  sample = SeaFinch {
+    wind: Flow { from: 60, speed_kn: 30.0 },
+    current: Flow { from: 20, speed_kn: 0.3 },
+    pulls_t: [40, 55, 45, 60],
+    attachments: [["Bow"], ["Stern"], ["Port shoulder"], ["Port quarter"]],
+    front_area_m2: 850.0,
+  }.job()
+
   expect_booking(sample, "--gust 36 --swing 10 --spare", 0, "spare.txt")
 }
 
 test "so has one that isn't covered, which exits with 1 though the forecast is held"
     with scenarios {
-  var sample = sea_finch((70, 29.0), (20, 0.4), [45, 25, 55])
-  refit(edit sample.ship, 950.0, 5000.0, 12, stern_t: 6)
-  attach(edit sample, [["Bow", "Stern"], ["Port quarter", "Stern"], ["Port quarter"]])
+  sample = SeaFinch {
+    wind: Flow { from: 70, speed_kn: 29.0 },
+    current: Flow { from: 20, speed_kn: 0.4 },
+    pulls_t: [45, 25, 55],
+    attachments: [["Bow", "Stern"], ["Port quarter", "Stern"], ["Port quarter"]],
+    front_area_m2: 950.0,
+    side_area_m2: 5000.0,
+    stern_thruster_t: 6,
+  }.job()
+
   expect_booking(sample, "--spare", 1, "no-spare.txt")
   expect_calls(sample, "--spare", 1, "losses.txt")
 }
 
 test "a ship that needs no tugs needs no spare" with scenarios {
-  var sample = sea_finch((40, 9.0), (0, 0.5), [60, 35])
-  refit(edit sample.ship, 800.0, 4800.0, 8, stern_t: 6)
+  sample = SeaFinch {
+    wind: Flow { from: 40, speed_kn: 9.0 },
+    current: Flow { from: 0, speed_kn: 0.5 },
+    pulls_t: [60, 35],
+    front_area_m2: 800.0,
+    side_area_m2: 4800.0,
+    bow_thruster_t: 8,
+    stern_thruster_t: 6,
+  }.job()
+
   expect_booking(sample, "--swing 180 --spare", 0, "no-tugs.txt")
 
   // There's nobody to call.
@@ -269,35 +269,40 @@ fn expect_calls(sample: Job, options: Str, exit_code: u8, file: Str, step: Int =
 }
 
 test "the orders are called whether she's held or not" with scenarios {
-  expect_calls(job.read(sea_finch_text), "--wind 30", 0, "held.txt")
-  expect_calls(job.read(sea_finch_text), "--wind 45", 1, "not-held.txt")
-}
-
-// Leaves her one tunnel thruster, and one towline with these angles.
-fn strip(edit ship: job.Ship, station: Str, from: angles.Degrees, to: angles.Degrees) {
-  ship.thrusters.truncate(1)
-  ship.stations.retain(one => one.name == station)
-  ship.stations[0].pull = job.Fitting { angles: angles.Arc { from, to }, rating_t: 50 }
-}
-
-fn towed_by_the_stern(pulls: [Capacity]) -> Job {
-  var sample = sea_finch((90, 18.0), (20, 0.5), pulls)
-  strip(edit sample.ship, "Stern", 60, 300)
-  sample.ship.thrusters[0].thrust_t = 20
-  sample
+  expect_calls(SeaFinch {}.job(), "--wind 30", 0, "held.txt")
+  expect_calls(SeaFinch {}.job(), "--wind 45", 1, "not-held.txt")
 }
 
 test "a row's 7.5 t is called as 10 tonnes" with scenarios {
-  expect_calls(towed_by_the_stern([40]), "--from 70 --wind 14", 0, "half.txt")
+  sample = SeaFinch {
+    pulls_t: [40],
+    bow_thruster_t: 20,
+    has_engine: false,
+    only_towline: ("Stern", Arc { from: 60, to: 300 }),
+  }.job()
+
+  expect_calls(sample, "--from 70 --wind 14", 0, "half.txt")
 }
 
 test "a tug with no station free isn't called" with scenarios {
-  expect_calls(towed_by_the_stern([40, 30]), "--from 85 --wind 17", 0, "no-station.txt")
+  sample = SeaFinch {
+    pulls_t: [40, 30],
+    bow_thruster_t: 20,
+    has_engine: false,
+    only_towline: ("Stern", Arc { from: 60, to: 300 }),
+  }.job()
+
+  expect_calls(sample, "--from 85 --wind 17", 0, "no-station.txt")
 }
 
 test "a light pull just off the bow is called gently, heading 000" with scenarios {
-  var sample = sea_finch((90, 18.0), (0, 0.5), [40])
-  strip(edit sample.ship, "Bow", 260, 100)
+  var sample = SeaFinch {
+    current: Flow { from: 0, speed_kn: 0.5 },
+    pulls_t: [40],
+    has_engine: false,
+    only_towline: ("Bow", Arc { from: 260, to: 100 }),
+  }.job()
+
   sample.ship.thrusters[0].name = "Stern thruster"
   sample.ship.thrusters[0].at.x_m = -85.0
   expect_calls(sample, "--from 359 --wind 5", 0, "gently.txt")
@@ -316,25 +321,36 @@ test "a booking warns if only a helping current lets its tugs cover her" with sc
 }
 
 test "slack water is tried with the same gust and losses" with scenarios {
-  var gusty = sea_finch((80, 29.0), (270, 0.7), [53, 40, 28])
-  refit(edit gusty.ship, 980.0, 5100.0, 12)
+  gusty = SeaFinch {
+    wind: Flow { from: 80, speed_kn: 29.0 },
+    current: Flow { from: 270, speed_kn: 0.7 },
+    pulls_t: [53, 40, 28],
+    front_area_m2: 980.0,
+    side_area_m2: 5100.0,
+  }.job()
+
   expect_booking(gusty, "--gust 36", 0, "slack-water.txt")
 
-  var spared = sea_finch((130, 26.0), (300, 0.5), [60, 25, 55])
-  refit(edit spared.ship, 960.0, 5250.0, 12)
-  attach(edit spared, [["Port quarter"], ["Port shoulder"], ["Stern"]])
+  spared = SeaFinch {
+    wind: Flow { from: 130, speed_kn: 26.0 },
+    current: Flow { from: 300, speed_kn: 0.5 },
+    pulls_t: [60, 25, 55],
+    attachments: [["Port quarter"], ["Port shoulder"], ["Stern"]],
+    front_area_m2: 960.0,
+    side_area_m2: 5250.0,
+  }.job()
+
   expect_booking(spared, "--gust 29 --spare", 0, "slack-water-spare.txt")
 }
 
-fn rate_towlines(edit ship: job.Ship, ratings: [Capacity]) {
-  for index, edit station in ship.stations {
-    station.pull = station.pull.map(fitting => job.Fitting { ..fitting, rating_t: ratings[index] })
-  }
-}
-
 test "a current that helps, but isn't needed, brings no warning" with scenarios {
-  var sample = sea_finch((100, 21.0), (300, 0.3), [40, 65, 35])
-  rate_towlines(edit sample.ship, [40, 50, 45, 60])
+  sample = SeaFinch {
+    wind: Flow { from: 100, speed_kn: 21.0 },
+    current: Flow { from: 300, speed_kn: 0.3 },
+    pulls_t: [40, 65, 35],
+    towline_ratings_t: [40, 50, 45, 60],
+  }.job()
+
   expect_booking(sample, "--gust 26", 0, "current-not-needed.txt")
 }
 
@@ -355,12 +371,17 @@ test "a booking warns of reversed angles too, at stations that it doesn't use" w
 }
 
 test "26 launches that all differ don't hold up a booking of two tugs" with scenarios {
-  var sample = sea_finch((60, 30.0), (20, 0.7), [45, 40])
-  attach(edit sample, [["Port quarter"], ["Port shoulder"]])
-  sample.ship.stations[0].pull = samples.line(0.0, 260, 100).pull
-  rate_towlines(edit sample.ship, [50, 35, 35, 60])
+  var sample = SeaFinch {
+    wind: Flow { from: 60, speed_kn: 30.0 },
+    current: Flow { from: 20, speed_kn: 0.7 },
+    pulls_t: [45, 40],
+    attachments: [["Port quarter"], ["Port shoulder"]],
+    towline_ratings_t: [50, 35, 35, 60],
+  }.job()
+
+  sample.ship.stations[0].pull = job.Fitting { angles: Arc { from: 260, to: 100 }, rating_t: 50 }
   for i in 0..26 {
-    arc = angles.Arc { from: 270 + i, to: 90 - i }
+    arc = Arc { from: 270 + i, to: 90 - i }
     sample.tugs.push(job.Tug {
       name: "Launch {i + 1}",
       pull_t: job.Tonnes.units(2000 + 200 * i),
@@ -382,14 +403,25 @@ test "a booking's NOT HELD points to a placing that holds her, but not after a l
       .ends_with("These orders come closest.\n{hint}")
   })
 
-  var sample = sea_finch((50, 39.0), (20, 0.3), [29, 63])
-  refit(edit sample.ship, 940.0, 4900.0, 12)
+  sample = SeaFinch {
+    wind: Flow { from: 50, speed_kn: 39.0 },
+    current: Flow { from: 20, speed_kn: 0.3 },
+    pulls_t: [29, 63],
+    front_area_m2: 940.0,
+    side_area_m2: 4900.0,
+  }.job()
+
   expect_booking(sample, "--swing 60", 1, "another-placing.txt")
 }
 
 test "it doesn't point to one that needs a tug that --tug leaves out" with scenarios {
-  var sample = sea_finch((100, 42.0), (20, 0.3), [40, 30, 60])
-  rate_towlines(edit sample.ship, [35, 35, 45, 40])
+  sample = SeaFinch {
+    wind: Flow { from: 100, speed_kn: 42.0 },
+    current: Flow { from: 20, speed_kn: 0.3 },
+    pulls_t: [40, 30, 60],
+    towline_ratings_t: [35, 35, 45, 40],
+  }.job()
+
   expect_booking(sample, "--tug Atlas --tug Brage --gust 42", 1, "no-other-placing.txt")
 }
 
@@ -402,8 +434,12 @@ fn expect_usual(sample: Job, exit_code: u8, file: Str) {
 }
 
 test "a job may have a pod, its own densities and a wind table that isn't mirrored" with scenarios {
-  var sample = sea_finch((250, 26.0), (20, 0.5), [40])
-  attach(edit sample, [["Port shoulder"]])
+  var sample = SeaFinch {
+    wind: Flow { from: 250, speed_kn: 26.0 },
+    pulls_t: [40],
+    attachments: [["Port shoulder"]],
+  }.job()
+
   (sample.air_density, sample.water_density) = (1.3, 1000.0)
   at = loads.Point { x_m: -90.0 }
   sample.ship.thrusters = [
@@ -417,21 +453,34 @@ test "a job may have a pod, its own densities and a wind table that isn't mirror
 }
 
 test "one tug may hold her, though it takes three to withstand a loss" with scenarios {
-  var sample = sea_finch((90, 18.0), (20, 0.3), [45, 35, 30])
-  attach(edit sample, [["Port quarter"], ["Stern"], ["Port shoulder"]])
+  sample = SeaFinch {
+    current: Flow { from: 20, speed_kn: 0.3 },
+    pulls_t: [45, 35, 30],
+    attachments: [["Port quarter"], ["Stern"], ["Port shoulder"]],
+  }.job()
+
   expect_usual(sample, 0, "one-tug-or-three.txt")
 }
 
 test "a faint current that nothing can cancel isn't held, and every limit is a dash"
     with scenarios {
-  var sample = sea_finch((0, 20.0), (90, 0.01), [])
+  var sample = SeaFinch {
+    wind: Flow { from: 0, speed_kn: 20.0 },
+    current: Flow { from: 90, speed_kn: 0.01 },
+    pulls_t: [],
+  }.job()
+
   sample.ship.thrusters.retain(thruster => thruster.name == "Main engine")
   expect_usual(sample, 1, "faint-current.txt")
 }
 
 test "a call isn't rounded past a rating, a working angle or a fixed heading" with scenarios {
-  var sample = sea_finch((90, 32.4), (20, 0.5), [50, 60])
-  attach(edit sample, [["Bow"], ["Stern"]])
+  var sample = SeaFinch {
+    wind: Flow { from: 90, speed_kn: 32.4 },
+    pulls_t: [50, 60],
+    attachments: [["Bow"], ["Stern"]],
+  }.job()
+
   sample.ship.stations = [
     job.Station { ..samples.line(96.0, from: 73, to: 73, rating_t: 50), name: "Bow" },
     job.Station { ..samples.line(-97.0, from: 97, to: 120, rating_t: 44), name: "Stern" },
@@ -440,8 +489,12 @@ test "a call isn't rounded past a rating, a working angle or a fixed heading" wi
 }
 
 test "a booking warns of slack water even if her thrusters do all the work" with scenarios {
-  var sample = sea_finch((90, 18.0), (270, 0.6), [40, 30, 25])
-  refit(edit sample.ship, 40.0, 5200.0, 12, stern_t: 11)
+  sample = SeaFinch {
+    current: Flow { from: 270, speed_kn: 0.6 },
+    front_area_m2: 40.0,
+    stern_thruster_t: 11,
+  }.job()
+
   expect_booking(sample, "--gust 20", 0, "slack-water-no-tugs.txt", step: 135)
 }
 
