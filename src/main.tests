@@ -8,9 +8,26 @@ import ./samples { example_text }
 import ./sea_finch { SeaFinch, sea_finch_text }
 
 const example_report: Str = embed "../examples/container-ship.txt"
+const reports = embed "../test/reports/"
 
 fn with_tool(scene: fn()) {
   scenarios.run(main, autostart: false, files: [("job.json", example_text)], scene)
+}
+
+// `file` is in test/reports/.
+fn expect_report(sample: Job, options: Str, file: Str, exit_code: u8 = 0, step: Int = 360) {
+  (_, expected) = reports.first_where(((name, _)) => name == file) else panic("no such report")
+  with_tool(() => {
+    expect run_command("- --step {step} {options}", input: json.encode(sample))
+      == CommandResult { exit_code, stdout: expected.utf8_lossy() }
+  })
+}
+
+fn expect_refused(input: Str, options: Str, message: Str) {
+  with_tool(() => {
+    expect run_command("- {options}", input: input)
+      == CommandResult { exit_code: 2, stderr: "tugs: {message}\n" }
+  })
 }
 
 test "the example's report, from a file or from standard input" with scenarios {
@@ -112,22 +129,8 @@ test "HELD warns if only the wind holds her against the current, and NOT HELD do
   })
 }
 
-const bookings = embed "../test/bookings/"
-
-fn expect_booking(sample: Job, options: Str, exit_code: u8, file: Str, step: Int = 360) {
-  (_, expected) = bookings.first_where(((name, _)) => name == file) else panic("no such report")
-  expect_report(sample, options, exit_code, expected, step)
-}
-
-fn expect_report(sample: Job, options: Str, exit_code: u8, expected: [u8], step: Int) {
-  with_tool(() => {
-    expect run_command("- --step {step} {options}", input: json.encode(sample))
-      == CommandResult { exit_code, stdout: expected.utf8_lossy() }
-  })
-}
-
 test "a booking for a gust orders more tugs than the forecast needs" with scenarios {
-  expect_booking(SeaFinch {}.job(), "--gust 26.5", 0, "gust.txt")
+  expect_report(SeaFinch {}.job(), "--gust 26.5", "bookings/gust.txt")
 }
 
 test "a booking for a swing across the bow has tugs that the forecast leaves idle" with scenarios {
@@ -140,7 +143,7 @@ test "a booking for a swing across the bow has tugs that the forecast leaves idl
     stern_thruster_t: 6,
   }.job()
 
-  expect_booking(sample, "--swing 50", 0, "swing.txt")
+  expect_report(sample, "--swing 50", "bookings/swing.txt")
 }
 
 test "a booking's worst direction may be inside the swing" with scenarios {
@@ -153,7 +156,7 @@ test "a booking's worst direction may be inside the swing" with scenarios {
     bow_thruster_t: 10,
   }.job()
 
-  expect_booking(sample, "--gust 35 --swing 25", 0, "gust-and-swing.txt")
+  expect_report(sample, "--gust 35 --swing 25", "bookings/gust-and-swing.txt")
 }
 
 test "if every limit is a dash, a booking shows the usual placing and exits with 1" with scenarios {
@@ -166,7 +169,7 @@ test "if every limit is a dash, a booking shows the usual placing and exits with
     bow_thruster_t: 8,
   }.job()
 
-  expect_booking(sample, "--swing 0", 1, "all-dashes.txt")
+  expect_report(sample, "--swing 0", "bookings/all-dashes.txt", exit_code: 1)
 }
 
 test "a booking with a spare has orders for the loss of each tug" with scenarios {
@@ -178,7 +181,7 @@ test "a booking with a spare has orders for the loss of each tug" with scenarios
     front_area_m2: 850.0,
   }.job()
 
-  expect_booking(sample, "--gust 36 --swing 10 --spare", 0, "spare.txt")
+  expect_report(sample, "--gust 36 --swing 10 --spare", "bookings/spare.txt")
 }
 
 test "so has one that isn't covered, which exits with 1 though the forecast is held"
@@ -193,8 +196,8 @@ test "so has one that isn't covered, which exits with 1 though the forecast is h
     stern_thruster_t: 6,
   }.job()
 
-  expect_booking(sample, "--spare", 1, "no-spare.txt")
-  expect_calls(sample, "--spare", 1, "losses.txt")
+  expect_report(sample, "--spare", "bookings/no-spare.txt", exit_code: 1)
+  expect_report(sample, "--spare --calls", "calls/losses.txt", exit_code: 1)
 }
 
 test "a ship that needs no tugs needs no spare" with scenarios {
@@ -208,10 +211,10 @@ test "a ship that needs no tugs needs no spare" with scenarios {
     stern_thruster_t: 6,
   }.job()
 
-  expect_booking(sample, "--swing 180 --spare", 0, "no-tugs.txt")
+  expect_report(sample, "--swing 180 --spare", "bookings/no-tugs.txt")
 
   // There's nobody to call.
-  expect_booking(sample, "--swing 180 --spare --calls", 0, "no-tugs.txt")
+  expect_report(sample, "--swing 180 --spare --calls", "bookings/no-tugs.txt")
 }
 
 test "a booking starts from --wind and --from, and chooses among --tug" with scenarios {
@@ -260,17 +263,9 @@ test "--calls adds a block under the example's orders" with scenarios {
   })
 }
 
-const reports_with_calls = embed "../test/calls/"
-
-fn expect_calls(sample: Job, options: Str, exit_code: u8, file: Str, step: Int = 360) {
-  (_, expected) =
-    reports_with_calls.first_where(((name, _)) => name == file) else panic("no such report")
-  expect_report(sample, "{options} --calls", exit_code, expected, step)
-}
-
 test "the orders are called whether she's held or not" with scenarios {
-  expect_calls(SeaFinch {}.job(), "--wind 30", 0, "held.txt")
-  expect_calls(SeaFinch {}.job(), "--wind 45", 1, "not-held.txt")
+  expect_report(SeaFinch {}.job(), "--wind 30 --calls", "calls/held.txt")
+  expect_report(SeaFinch {}.job(), "--wind 45 --calls", "calls/not-held.txt", exit_code: 1)
 }
 
 test "a row's 7.5 t is called as 10 tonnes" with scenarios {
@@ -281,7 +276,7 @@ test "a row's 7.5 t is called as 10 tonnes" with scenarios {
     only_towline: ("Stern", Arc { from: 60, to: 300 }),
   }.job()
 
-  expect_calls(sample, "--from 70 --wind 14", 0, "half.txt")
+  expect_report(sample, "--from 70 --wind 14 --calls", "calls/half.txt")
 }
 
 test "a tug with no station free isn't called" with scenarios {
@@ -292,7 +287,7 @@ test "a tug with no station free isn't called" with scenarios {
     only_towline: ("Stern", Arc { from: 60, to: 300 }),
   }.job()
 
-  expect_calls(sample, "--from 85 --wind 17", 0, "no-station.txt")
+  expect_report(sample, "--from 85 --wind 17 --calls", "calls/no-station.txt")
 }
 
 test "a light pull just off the bow is called gently, heading 000" with scenarios {
@@ -305,7 +300,7 @@ test "a light pull just off the bow is called gently, heading 000" with scenario
 
   sample.ship.thrusters[0].name = "Stern thruster"
   sample.ship.thrusters[0].at.x_m = -85.0
-  expect_calls(sample, "--from 359 --wind 5", 0, "gently.txt")
+  expect_report(sample, "--from 359 --wind 5 --calls", "calls/gently.txt")
 }
 
 test "a booking warns if only a helping current lets its tugs cover her" with scenarios {
@@ -329,7 +324,7 @@ test "slack water is tried with the same gust and losses" with scenarios {
     side_area_m2: 5100.0,
   }.job()
 
-  expect_booking(gusty, "--gust 36", 0, "slack-water.txt")
+  expect_report(gusty, "--gust 36", "bookings/slack-water.txt")
 
   spared = SeaFinch {
     wind: Flow { from: 130, speed_kn: 26.0 },
@@ -340,7 +335,7 @@ test "slack water is tried with the same gust and losses" with scenarios {
     side_area_m2: 5250.0,
   }.job()
 
-  expect_booking(spared, "--gust 29 --spare", 0, "slack-water-spare.txt")
+  expect_report(spared, "--gust 29 --spare", "bookings/slack-water-spare.txt")
 }
 
 test "a current that helps, but isn't needed, brings no warning" with scenarios {
@@ -351,7 +346,7 @@ test "a current that helps, but isn't needed, brings no warning" with scenarios 
     towline_ratings_t: [40, 50, 45, 60],
   }.job()
 
-  expect_booking(sample, "--gust 26", 0, "current-not-needed.txt")
+  expect_report(sample, "--gust 26", "bookings/current-not-needed.txt")
 }
 
 test "angles that let a towline lead up the deck are warned of, and still used" with scenarios {
@@ -367,7 +362,7 @@ test "angles that let a towline lead up the deck are warned of, and still used" 
 const reversed_angles_text: Str = embed "../test/jobs/reversed-angles.json"
 
 test "a booking warns of reversed angles too, at stations that it doesn't use" with scenarios {
-  expect_booking(job.read(reversed_angles_text), "--gust 35", 0, "reversed-angles.txt")
+  expect_report(job.read(reversed_angles_text), "--gust 35", "bookings/reversed-angles.txt")
 }
 
 test "26 launches that all differ don't hold up a booking of two tugs" with scenarios {
@@ -389,7 +384,7 @@ test "26 launches that all differ don't hold up a booking of two tugs" with scen
     })
   }
 
-  expect_booking(sample, "--gust 35", 0, "launches.txt")
+  expect_report(sample, "--gust 35", "bookings/launches.txt")
 }
 
 test "a booking's NOT HELD points to a placing that holds her, but not after a loss"
@@ -411,7 +406,7 @@ test "a booking's NOT HELD points to a placing that holds her, but not after a l
     side_area_m2: 4900.0,
   }.job()
 
-  expect_booking(sample, "--swing 60", 1, "another-placing.txt")
+  expect_report(sample, "--swing 60", "bookings/another-placing.txt", exit_code: 1)
 }
 
 test "it doesn't point to one that needs a tug that --tug leaves out" with scenarios {
@@ -422,15 +417,12 @@ test "it doesn't point to one that needs a tug that --tug leaves out" with scena
     towline_ratings_t: [35, 35, 45, 40],
   }.job()
 
-  expect_booking(sample, "--tug Atlas --tug Brage --gust 42", 1, "no-other-placing.txt")
-}
-
-const usual_reports = embed "../test/reports/"
-
-fn expect_usual(sample: Job, exit_code: u8, file: Str) {
-  (_, expected) =
-    usual_reports.first_where(((name, _)) => name == file) else panic("no such report")
-  expect_report(sample, "", exit_code, expected, 135)
+  expect_report(
+    sample,
+    "--tug Atlas --tug Brage --gust 42",
+    "bookings/no-other-placing.txt",
+    exit_code: 1,
+  )
 }
 
 test "a job may have a pod, its own densities and a wind table that isn't mirrored" with scenarios {
@@ -449,7 +441,7 @@ test "a job may have a pod, its own densities and a wind table that isn't mirror
     loads.Coefficients { from: 270, cx: 0.0, cy: 0.7, cn: 0.02 },
     loads.Coefficients { from: 360, cx: -0.7, cy: 0.0, cn: 0.0 },
   ])
-  expect_usual(sample, 0, "lopsided.txt")
+  expect_report(sample, "", "usual/lopsided.txt", step: 135)
 }
 
 test "one tug may hold her, though it takes three to withstand a loss" with scenarios {
@@ -459,7 +451,7 @@ test "one tug may hold her, though it takes three to withstand a loss" with scen
     attachments: [["Port quarter"], ["Stern"], ["Port shoulder"]],
   }.job()
 
-  expect_usual(sample, 0, "one-tug-or-three.txt")
+  expect_report(sample, "", "usual/one-tug-or-three.txt", step: 135)
 }
 
 test "a faint current that nothing can cancel isn't held, and every limit is a dash"
@@ -471,7 +463,7 @@ test "a faint current that nothing can cancel isn't held, and every limit is a d
   }.job()
 
   sample.ship.thrusters.retain(thruster => thruster.name == "Main engine")
-  expect_usual(sample, 1, "faint-current.txt")
+  expect_report(sample, "", "usual/faint-current.txt", exit_code: 1, step: 135)
 }
 
 test "a call isn't rounded past a rating, a working angle or a fixed heading" with scenarios {
@@ -485,7 +477,7 @@ test "a call isn't rounded past a rating, a working angle or a fixed heading" wi
     job.Station { ..samples.line(96.0, from: 73, to: 73, rating_t: 50), name: "Bow" },
     job.Station { ..samples.line(-97.0, from: 97, to: 120, rating_t: 44), name: "Stern" },
   ]
-  expect_calls(sample, "", 0, "at-the-edge.txt", step: 135)
+  expect_report(sample, "--calls", "calls/at-the-edge.txt", step: 135)
 }
 
 test "a booking warns of slack water even if her thrusters do all the work" with scenarios {
@@ -495,14 +487,7 @@ test "a booking warns of slack water even if her thrusters do all the work" with
     stern_thruster_t: 11,
   }.job()
 
-  expect_booking(sample, "--gust 20", 0, "slack-water-no-tugs.txt", step: 135)
-}
-
-fn expect_refused(input: Str, options: Str, message: Str) {
-  with_tool(() => {
-    expect run_command("- {options}", input: input)
-      == CommandResult { exit_code: 2, stderr: "tugs: {message}\n" }
-  })
+  expect_report(sample, "--gust 20", "bookings/slack-water-no-tugs.txt", step: 135)
 }
 
 test "a coefficient that would draw her upstream is refused" with scenarios {
