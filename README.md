@@ -265,7 +265,7 @@ Those proofs leave out three things, which are only tested:
   text and held to the rules and the balance (src/printed.tests).
 - That each tug on station gets one call, with its own name and work, which figures it has if the
   nearest aren't allowed, and that `--calls` changes nothing else. The calls of random jobs and
-  bookings are worked out afresh from the text of their rows (src/called.tests).
+  bookings are worked out afresh from the text of their rows (src/printed_calls.tests).
 - That no fewer tugs would do, which tugs are best, and the loads and limits in their table. Random
   fleets of up to six are set against every team (src/fleet.tests). Reports and bookings for fleets of
   28 are timed, and set against those for some sixes of their tugs (test/fleets.py).
@@ -273,14 +273,14 @@ Those proofs leave out three things, which are only tested:
   of up to four tugs and four stations are set against every choice of stations, as are those of five
   tugs at three (src/choice.tests). Those of up to three tugs are also tried with a gust at the very
   limit, and set against the model. Each printed verdict and its orders are compared with the usual
-  report's (src/booked.tests).
+  report's (src/printed_booking.tests).
 - That a warning of slack water isn't a false alarm, to within 0.002% of the gust. The model tries
-  the printed placings of random bookings with no current (src/booked.tests).
+  the printed placings of random bookings with no current (src/printed_booking.tests).
 - The advice for a lull. Its words are set against the table's unrounded limits, and the model tries
   the tugs that it advises in lighter winds.
 - That a limit reaches a forecast that's held, if there's no current. With one, a lighter wind may
   be impossible to hold, and then the limit is rightly below the forecast.
 - The loads of wind and current, against calculations by hand. The solver, the checks and the model
   all share them.
-- The warnings of reversed angles, on random stations (src/reversed.tests).
+- The warnings of reversed angles, on random stations (src/reversed_angles.tests).
 - The reading of the file and the options, and the layout of the report.
