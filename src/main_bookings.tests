@@ -5,6 +5,7 @@ import ./job
 import ./loads { Flow }
 import ./main { expect_report, with_tool }
 import ./sea_finch { SeaFinch, sea_finch_text }
+import ./sections { read_booking }
 
 test "a booking starts from --wind and --from, and chooses among --tug" with scenarios {
   with_tool(() => {
@@ -154,8 +155,7 @@ test "a booking's NOT HELD points to a placing that holds her, but not after a l
   with_tool(() => {
     result = run_command("job.json --wind 40 --spare --step 360")
     expect result.exit_code == 1 and result.stdout.count(hint) == 1
-    expect result.stdout.split_text("\n\n")
-      .list()[3]
+    expect read_booking(result.stdout).all_tugs.verdict
       .ends_with("These orders come closest.\n{hint}")
   })
 

@@ -6,6 +6,7 @@ import ./loads { Flow }
 import ./main { expect_report, with_tool }
 import ./samples { example_text }
 import ./sea_finch { SeaFinch }
+import ./sections { read_usual }
 
 const reversed_angles_text: Str = embed "../test/jobs/reversed-angles.json"
 
@@ -15,7 +16,7 @@ test "HELD warns if only the wind holds her against the current, and NOT HELD do
   with_tool(() => {
     held = run_command("- --wind 45 --from 90 --step 360", input: strong)
     expect held.exit_code == 0
-    expect held.stdout.split_text("\n\n").list()[2] == """
+    expect read_usual(held.stdout).verdict == """
       HELD, with the hardest-worked tug at 11% of its pull.
       WARNING: with the tugs placed as below, she may be lost in a lull.
       """

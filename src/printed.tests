@@ -3,12 +3,12 @@
 import ./angles { Arc }
 import ./job { Job, Thruster, Tug }
 import ./loads { Load, Point }
+import ./sections { UsualReport }
 
 // `after_held` is what should follow the sentence that says she's held.
-pub fn expect_sound_orders(sample: Job, report: Str, after_held: Str) {
-  [_, weather, verdict, listed, ..] =
-    report.split_text("\n\n").list() else panic("a part is missing")
-  rows = listed.lines()[1..].map(line => cells_of(line))
+pub fn expect_sound_orders(sample: Job, report: UsualReport, after_held: Str) {
+  UsualReport { weather, verdict, orders, .. } = report
+  rows = orders.lines()[1..].map(line => cells_of(line))
   expect rows.size == sample.tugs.size + sample.ship.thrusters.size
 
   var forces = List<Force>(), taken = List<Text>(), hardest = 0.0

@@ -3,7 +3,6 @@
 import random
 import ./booking
 import ./cover { Cover }
-import ./findings
 import ./job { Attachment, Job }
 import ./limits
 import ./loads { Flow }
@@ -11,16 +10,11 @@ import ./model
 import ./placing { Place }
 import ./posts
 import ./printed { cells_of }
-import ./report
 import ./samples { drawn_booking }
+import ./sections { BookingReport, booking_report_of, usual_report_of }
 
-fn parts_of(sample: Job, asked: Cover) -> List<Text> {
-  text = report.booking_report(sample, asked, booking.make(sample, asked, 360))
-  text.split_text("\n\n").map(part => copy part)
-}
-
-fn read_places(sample: Job, orders: Str) -> List<Place> {
-  orders.lines()[1..].filter_map(line => {
+fn read_places(sample: Job, shown: BookingReport) -> List<Place> {
+  shown.all_tugs.orders.lines()[1..].filter_map(line => {
     cells = cells_of(line)
     tug = try sample.tugs.find_where(one => one.name == cells[0])
     station = sample.ship.stations.find_where(one => one.name == cells[1]) else panic("no station")
@@ -63,9 +57,9 @@ fn down_to_a_calm(gust_kn: F64, steps: Int) -> List<F64> {
 
 test "the model holds all that's called covered, and none of it with fewer tugs" (seed: Int) {
   (sample, asked) = drawn_booking(seed, 3, 4)
-  parts = parts_of(sample, asked)
-  places = read_places(sample, parts[4])
-  is_covered = parts[2].lines()[1].starts_with("COVERED")
+  shown = booking_report_of(sample, asked)
+  places = read_places(sample, shown)
+  is_covered = shown.cover.lines()[1].starts_with("COVERED")
   (few, many) = (down_to_a_calm(asked.gust_kn, 16), down_to_a_calm(asked.gust_kn, 2000))
   if is_covered { expect model_holds(sample, asked, places, few, 0.0002) }
 
@@ -95,14 +89,14 @@ fn helped_booking(seed: Int) -> (Job, Cover) {
 }
 
 fn expect_true_slack_warning(sample: Job, asked: Cover) {
-  parts = parts_of(sample, asked)
-  [_, verdict, below, ..] = parts[2].lines() else panic("a line is missing")
+  shown = booking_report_of(sample, asked)
+  [_, verdict, below, ..] = shown.cover.lines() else panic("a line is missing")
   (is_covered, warns) = (verdict.starts_with("COVERED"), below == slack_warning)
-  expect parts.sum(part => part.count("slack water")) == if is_covered and warns { 1 } else { 0 }
+  expect shown.text.count("slack water") == if is_covered and warns { 1 } else { 0 }
   if not is_covered { return }
 
   slack = Job { ..sample, current: Flow { from: 0, speed_kn: 0.0 } }
-  (places, speeds) = (read_places(sample, parts[4]), down_to_a_calm(asked.gust_kn, 4))
+  (places, speeds) = (read_places(sample, shown), down_to_a_calm(asked.gust_kn, 4))
   if not warns { expect model_holds(slack, asked, places, speeds, 0.0002) }
 
   // The model counts 10 grams as nothing, and a fainter wind may leave no more. It also has the
@@ -136,24 +130,24 @@ test "each verdict and its orders are the usual report's for those tugs, and are
   seed: Int,
 ) {
   (sample, asked) = drawn_booking(seed, 4, 5)
-  parts = parts_of(sample, asked)
-  places = read_places(sample, parts[4])
+  shown = booking_report_of(sample, asked)
+  places = read_places(sample, shown)
   names = places.map(place => sample.tugs[place.tug].name)
   crews = crews_of(places, asked)
-  expect parts.size == 5 + 2 * crews.size and places.map(place => place.tug).is_sorted()
-  if parts[2].contains("Order") {
-    expect parts[2].lines()[1].ends_with(": {names.join(", ")}.")
+  outcomes = [shown.all_tugs] + shown.losses
+  expect outcomes.size == crews.size and places.map(place => place.tug).is_sorted()
+  if shown.cover.contains("Order") {
+    expect shown.cover.lines()[1].ends_with(": {names.join(", ")}.")
   }
 
   for index, crew in crews {
     own = with_only(sample, crew)
-    text = report.usual_report(own, findings.make(own, 360))
-    usual = text.split_text("\n\n").list()
+    usual = usual_report_of(own)
     lost = if index == 0 { "" } else { ", if {names[index - 1]} is lost" }
-    hint = if index == 0 { hint_after(usual[2], sample) } else { "" }
-    expect parts[3 + 2 * index] == "In the forecast wind{lost}:\n{usual[2]}{hint}"
-    expect parts[4 + 2 * index] == usual[3]
-    printed.expect_sound_orders(own, text, usual[2].cut('.').1 else "")
+    hint = if index == 0 { hint_after(usual.verdict, sample) } else { "" }
+    expect outcomes[index].verdict == "In the forecast wind{lost}:\n{usual.verdict}{hint}"
+    expect outcomes[index].orders == usual.orders
+    printed.expect_sound_orders(own, usual, usual.verdict.cut('.').1 else "")
   }
 }
 
@@ -161,9 +155,9 @@ test "with no swing, the last row's limit is the chart's from the forecast's dir
   seed: Int,
 ) {
   (sample, drawn) = drawn_booking(seed, 4, 5)
-  parts = parts_of(sample, Cover { ..drawn, swing: 0 })
-  row = parts[2].lines().last() else panic("there's a row for no tugs")
-  charted = parts[parts.size - 2].lines().first_where(line => line.contains("*")) else panic("no *")
+  shown = booking_report_of(sample, Cover { ..drawn, swing: 0 })
+  row = shown.cover.lines().last() else panic("there's a row for no tugs")
+  charted = shown.chart.lines().first_where(line => line.contains("*")) else panic("no *")
   expect cells_of(row)[1] == cells_of(charted)[if drawn.has_spare { 2 } else { 1 }]
 }
 
@@ -174,20 +168,17 @@ test "a booking of no tugs may rely on the current too" {
     job.Thruster { name: "T", kind: :tunnel, at, thrust_t: 40, astern_t: none },
   ]
   samples.add_current(edit sample, 30.0)
-  expect parts_of(sample, Cover { gust_kn: 30.0 })[2]
+  expect booking_report_of(sample, Cover { gust_kn: 30.0 }).cover
     .contains("\nCOVERED. No tugs are needed.\n{slack_warning}\nTugs")
 }
 
 const another_placing =
   "Another placing holds her in this wind. To see it, leave out --gust, --swing and --spare."
 
-fn usual_verdict(sample: Job) -> Text {
-  report.usual_report(sample, findings.make(sample, 360)).split_text("\n\n").list()[2]
-}
-
 // What a booking adds to its first verdict, given the usual one for the tugs as it places them.
 fn hint_after(verdict: Str, sample: Job) -> Text {
-  is_hidden = verdict.starts_with("NOT HELD") and usual_verdict(sample).starts_with("HELD")
+  is_hidden =
+    verdict.starts_with("NOT HELD") and usual_report_of(sample).verdict.starts_with("HELD")
   if is_hidden { "\n{another_placing}" } else { "" }
 }
 
@@ -197,8 +188,8 @@ test "near the tugs' limit, NOT HELD points to another placing just when the usu
   var rng = random.new(seed), sample = samples.drawn_fleet(seed, 3, 6)
   limit = limits.wind_limit(sample, posts.all_posts(sample), sample.wind.from) else return
   sample.wind.speed_kn = limit * (0.9 + 0.15 * rng.float())
-  parts = parts_of(sample, Cover { gust_kn: sample.wind.speed_kn, has_spare: true })
-  verdict = usual_verdict(with_only(sample, read_places(sample, parts[4])))
-  expect parts[3] == "In the forecast wind:\n{verdict}{hint_after(verdict, sample)}"
-  expect not parts[4..].any(part => part.contains(another_placing))
+  shown = booking_report_of(sample, Cover { gust_kn: sample.wind.speed_kn, has_spare: true })
+  verdict = usual_report_of(with_only(sample, read_places(sample, shown))).verdict
+  expect shown.all_tugs.verdict == "In the forecast wind:\n{verdict}{hint_after(verdict, sample)}"
+  expect shown.text.count(another_placing) == shown.all_tugs.verdict.count(another_placing)
 }

@@ -7,11 +7,12 @@ import ./job { Job, Tonnes, Tug }
 import ./printed { cells_of, is_inside, number }
 import ./report
 import ./samples
+import ./sections { sections_of }
 
 // Adds the blocks to a report that has none.
 fn with_calls(sample: Job, plain: Str) -> Text {
   var parts = List<Text>()
-  for part in plain.split_text("\n\n") {
+  for part in sections_of(plain) {
     parts.push(part)
     if not part.starts_with("Tug  ") { continue }
     calls = part.lines()[1..].filter_map(line => call_for(sample, cells_of(line)))

@@ -5,11 +5,11 @@ import ./model
 import ./posts
 import ./printed { expect_sound_orders }
 import ./samples { barge, drawn, line, tugs_of }
+import ./sections { read_usual, usual_report_of }
 
 fn verdict_and_orders(sample: Job) -> Text {
-  found = findings.make(sample, 360)
-  warning = line_if(found.warns_of_a_lull(sample), lull_warning)
-  "{verdict(sample, found.plan)}{warning}\n{orders_table(sample, found.plan.orders)}"
+  shown = usual_report_of(sample)
+  "{shown.verdict}\n\n{shown.orders}\n"
 }
 
 test "what's left unbalanced is named, with the way it moves the ship" {
@@ -110,20 +110,19 @@ test "a lull may need tugs though the forecast needs none" {
 
 const warning_line = "WARNING: with the tugs placed as below, she may be lost in a lull."
 
-fn report_of(sample: Job) -> Text { usual_report(sample, findings.make(sample, 360)) }
-
 test "the verdict warns of a lighter wind that loses her, though a calm doesn't" {
-  expect report_of(samples.with_gap_below_forecast())
+  expect usual_report_of(samples.with_gap_below_forecast()).text
     .contains("41% of its pull.\n{warning_line}\n\n")
 }
 
 test "there's no warning if a lull only loses her with fewer tugs than are placed" {
-  expect not report_of(each(samples.wind_against_current(25.0, 1.0), well_equipped(25.0, 1.0)))
-    .contains("WARNING")
+  expect not usual_report_of(
+    each(samples.wind_against_current(25.0, 1.0), well_equipped(25.0, 1.0))
+  ).text.contains("WARNING")
 }
 
 test "a limit that's only below the forecast once it's rounded brings no word of a lull" {
-  text = report_of(well_equipped(34.02, 0.0))
+  text = usual_report_of(well_equipped(34.02, 0.0)).text
   expect text.contains("91%        34.0 ") and text.contains("090°*      34.0 ")
   expect not text.contains("lull")
 }
@@ -159,7 +158,7 @@ test "the tugs that are advised hold her in any lighter wind, or the advice says
 ) {
   sample = job_for_a_lull(seed, is_close)
   found = findings.make(sample, 360)
-  said = usual_report(sample, found).split_text("\n\n").list()[4].lines()[0]
+  said = read_usual(usual_report(sample, found)).advice.lines()[0]
   fewest = found.teams.filter_map(team => team).first() else {
     expect said == "No choice of these tugs can hold her."
     return
@@ -204,7 +203,7 @@ fn expect_sound_report(sample: Job, step: chart.Step = 360) {
   text = usual_report(sample, found)
   expect text.ends_with(chart_key)
   is_due = found.on_station.any(row => row.from == sample.wind.from % 360 and is_short(sample, row))
-  expect_sound_orders(sample, text, if is_due { "\n{warning_line}" } else { "" })
+  expect_sound_orders(sample, read_usual(text), if is_due { "\n{warning_line}" } else { "" })
   expect found.plan.is_held or not text.contains("lull")
 }
 
@@ -214,7 +213,7 @@ test "if she's called held with no warning, the tugs as placed hold any lighter 
 ) {
   sample = job_for_a_lull(seed, is_close)
   expect_sound_report(sample)
-  text = report_of(sample)
+  text = usual_report_of(sample).text
   if text.contains("\nHELD") and not text.contains(warning_line) {
     expect_held_in_a_lull(sample, plan.make(sample).orders.tugs)
   }

@@ -1,16 +1,14 @@
 // Sets a report's warnings of reversed angles against where its stations are.
 import random
 import ./angles { Arc }
-import ./findings
 import ./job { Fitting, Job, Station }
 import ./loads { Point }
 import ./printed
-import ./report
 import ./samples { barge, line }
+import ./sections { usual_report_of }
 
 fn warnings_for(sample: Job) -> List<Text> {
-  text = report.usual_report(sample, findings.make(sample, 360))
-  text.cut_text("\n\n").0.lines()[2..].map(one => copy one)
+  usual_report_of(sample).heading.lines()[2..].map(one => copy one)
 }
 
 fn warning(work: Str, station: Str) -> Text {
