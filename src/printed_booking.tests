@@ -10,7 +10,7 @@ import ./model
 import ./placing { Place }
 import ./posts
 import ./printed { cells_of }
-import ./samples { drawn_booking }
+import ./samples { drawn_booking, place_of }
 import ./sections { BookingReport, booking_report_of, usual_report_of }
 
 fn read_places(sample: Job, shown: BookingReport) -> List<Place> {
@@ -35,11 +35,7 @@ fn crews_of(places: [Place], asked: Cover) -> List<List<Place>> {
 fn model_holds(sample: Job, asked: Cover, places: [Place], speeds: [F64], slack_t: F64) -> Bool {
   lineups = samples.every_lineup(sample)
   for crew in crews_of(places, asked) {
-    work = lineups.filter(one => one.all(post => crew.has(Place {
-      tug: post.tug,
-      station: post.station,
-    })))
-
+    work = lineups.filter(one => one.all(post => crew.has(place_of(post))))
     for speed_kn in speeds {
       for turn in -asked.swing..=asked.swing {
         wind = Flow { from: (sample.wind.from + 360 + turn) % 360, speed_kn }

@@ -274,11 +274,14 @@ pub fn every_lineup(sample: Job, first_tug: Int = 0) -> List<List<Post>> {
   lineups
 }
 
+// choice.stet has its own, so that the tests share nothing with the search that they check.
+pub fn place_of(post: Post) -> Place { Place { tug: post.tug, station: post.station } }
+
 // Every way to put some of the tugs, or none, on stations where they can work.
 pub fn every_choice_of_stations(sample: Job) -> List<List<Place>> {
   var choices = List<List<Place>>()
   for chosen in every_lineup(sample) {
-    places = chosen.map(post => Place { tug: post.tug, station: post.station })
+    places = chosen.map(place_of)
     choices.push_unique(places.sorted_by(place => place.tug))
   }
 

@@ -1,7 +1,7 @@
 import random
 import ./limits { rank }
 import ./placing { Place }
-import ./samples { barge, drawn_booking, every_choice_of_stations, line, tugs_of }
+import ./samples { barge, drawn_booking, every_choice_of_stations, line, place_of, tugs_of }
 
 test "what a beam wind shows of one tug gives the limits of the others" {
   sample = barge([line(0.0), line(1.0)], tugs_of([15, 225]))
@@ -20,7 +20,7 @@ fn expect_true_ceilings(seed: Int) {
   (sample, asked) = drawn_booking(seed, 3, 3)
   var rng = random.stream(seed, 3)
   available = posts.all_posts(sample)
-  anywhere = available.map(post => Place { tug: post.tug, station: post.station })
+  anywhere = available.map(place_of)
   weaknesses = List.filled_by(20, _ => {
     wind = Flow { ..sample.wind, speed_kn: F64(rng.below(60)) }
     question = balance.Question { goal: :least_unbalanced, wind }
