@@ -1,14 +1,11 @@
 #!/usr/bin/env python3
 """Chooses from a port's whole fleet, whose tugs all differ, and checks the time and the memory."""
-import json
-import os
 import random
 import resource
-import subprocess
 
-EXAMPLE = os.path.join(os.path.dirname(__file__), "..", "examples", "container-ship.json")
-with open(EXAMPLE, encoding="utf-8") as file:
-    JOB = json.load(file)
+from harness import example_job, read_booking, read_usual, run
+
+JOB = example_job()
 STATIONS = JOB["ship"]["stations"]
 PLACES = [(station, work) for station in STATIONS for work in ("pull", "push") if work in station]
 
@@ -48,33 +45,26 @@ def fleet(kind, size, seed=0):
     return [{"name": f"T{i}", "pull_t": t, "attachments": own} for i, (t, own) in enumerate(drawn)]
 
 
-def run(tugs, options, seconds):
-    """Returns the parts of the report, after its title and the weather."""
-    done = subprocess.run(
-        [os.environ["PROGRAM"], "-", *options.split()],
-        input=json.dumps({**JOB, "tugs": tugs}),
-        capture_output=True,
-        encoding="utf-8",
-        timeout=seconds,
-    )
-    assert done.returncode in (0, 1), done
+def run_fleet(tugs, options, seconds):
+    sections = run({**JOB, "tugs": tugs}, options, exit_codes=[0, 1], seconds=seconds)
     megabytes = resource.getrusage(resource.RUSAGE_CHILDREN).ru_maxrss // 1024
     assert megabytes < 500, f"{len(tugs)} tugs took {megabytes} MB with '{options}'"
-    return done.stdout.split("\n\n")[2:]
+    return sections
 
 
 def check_two_will_do(tugs):
-    assert "\nCOVERED. Order 2 tugs: " in run(tugs, "--gust 30", 10)[0]
-    assert run(tugs, "", 60)[2].startswith("Order at least 2 tugs.")
+    cover = read_booking(run_fleet(tugs, "--gust 30", seconds=10)).cover
+    assert "\nCOVERED. Order 2 tugs: " in cover
+    assert read_usual(run_fleet(tugs, "", seconds=60)).advice.startswith("Order at least 2 tugs.")
 
 
 def loads_by_count(tugs, options):
-    rows = run(tugs, options, 60)[2].splitlines()[2:]
+    rows = read_usual(run_fleet(tugs, options, seconds=60)).advice.splitlines()[2:]
     return {count: int(row.split()[1][:-1]) for count, row in enumerate(rows) if "%" in row}
 
 
 def limits_by_count(tugs, options):
-    rows = run(tugs, options, 30)[0].split("Limit\n")[1].splitlines()
+    rows = read_booking(run_fleet(tugs, options, seconds=30)).cover.split("Limit\n")[1].splitlines()
     return [float(row.split()[1].replace("-", "-1")) for row in rows]
 
 

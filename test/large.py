@@ -3,19 +3,15 @@
 
 The tugs' pulls are all close but different, which is the search's hardest case.
 """
-import json
 import math
-import os
 import re
-import subprocess
 import time
 
-EXAMPLE = os.path.join(os.path.dirname(__file__), "..", "examples", "container-ship.json")
+from harness import example_job, read_booking, read_usual, run
 
 
 def large_job(tugs=10, spacing_m=40):
-    with open(EXAMPLE, encoding="utf-8") as file:
-        job = json.load(file)
+    job = example_job()
     bow, port, starboard, *_, stern = job["ship"]["stations"]
     job["ship"]["stations"] = [bow, stern] + [
         {**side, "name": f"{side['name']} {x}", "at": {**side["at"], "x_m": x}}
@@ -38,18 +34,6 @@ def read_load(text):
         part("t to starboard", "t to port"),
         part("t·m bow to starboard", "t·m bow to port"),
     ]
-
-
-def report(job, options, exit_code):
-    """Returns the parts of the report, after its title."""
-    run = subprocess.run(
-        [os.environ["PROGRAM"], "-", *options.split()],
-        input=json.dumps(job),
-        capture_output=True,
-        encoding="utf-8",
-    )
-    assert run.returncode == exit_code, run
-    return run.stdout.split("\n\n")[1:]
 
 
 def check_orders(job, weather, verdict, orders):
@@ -82,22 +66,23 @@ def check_orders(job, weather, verdict, orders):
 
 
 def check(job, wind_kn, exit_code):
-    check_orders(job, *report(job, f"--wind {wind_kn}", exit_code)[:3])
+    report = read_usual(run(job, f"--wind {wind_kn}", [exit_code]))
+    check_orders(job, report.weather, report.verdict, report.orders)
 
 
 def check_booking(job, gust_kn, exit_code):
     started = time.monotonic()
     options = f"--gust {gust_kn} --swing 180 --spare"
-    weather, _, *verdicts, _, _ = report(job, options, exit_code)
+    report = read_booking(run(job, options, [exit_code]))
     assert time.monotonic() - started < 60, "a booking of this size should take seconds"
-    assert len(verdicts) == 2 * (1 + len(job["tugs"])), verdicts
-    for verdict, orders in zip(verdicts[::2], verdicts[1::2]):
-        check_orders(job, weather, verdict, orders)
+    assert len(report.outcomes) == 1 + len(job["tugs"]), report.outcomes
+    for verdict, orders in report.outcomes:
+        check_orders(job, report.weather, verdict, orders)
 
 
 def check_calls(job, options, exit_code):
-    parts = iter(report(job, f"{options} --calls", exit_code))
-    for plain in report(job, options, exit_code):
+    parts = iter(run(job, f"{options} --calls", [exit_code]))
+    for plain in run(job, options, [exit_code]):
         assert next(parts) == plain
         if plain.startswith("Tug  "):
             title, *calls = next(parts).splitlines()
