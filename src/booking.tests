@@ -6,7 +6,7 @@ test "if every limit is 0.0, the placing shown is the one that holds the forecas
   expect not booked.is_covered and booked.verdict.plan.is_held
 }
 
-test "otherwise it has the highest limit, even if that doesn't hold the forecast" {
+test "NOT COVERED shows the placing with the highest limit, even if it loses the forecast" {
   weak = job.Station { ..line(0.0, rating_t: 20), name: "Weak" }
   sample = barge([line(0.0, 80, 100), weak], tugs_of([70]))
   booked = make(sample, Cover { gust_kn: 30.0, swing: 180 }, 360)

@@ -63,14 +63,14 @@ test "a gust that some placing only just covers takes no more tugs than that" (s
   expect_best_at_each_limit(sample, asked)
 }
 
-test "nor does it if the search for a better tug's limit stops short of a lesser one's" {
+test "no extra tug is booked when the limit found for a better tug is just below a lesser one's" {
   seed = each(5038, 26595, 31058, 49604)
   (drawn, asked) = drawn_booking(seed, 3, 4)
   sample = Job { ..drawn, wind: Flow { from: seed % 360, speed_kn: 0.0 } }
   expect_best_at_each_limit(sample, Cover { ..asked, swing: 0 })
 }
 
-test "the search does as well with enough tugs for a linear program to rule out several placings" (
+test "the best placing is found with enough tugs for a linear program to rule out several" (
   seed: Int,
 ) {
   (sample, asked) = drawn_booking(seed, 4, 4)
@@ -78,7 +78,7 @@ test "the search does as well with enough tugs for a linear program to rule out 
   expect_best_of(every_choice(sample, steady), sample, steady)
 }
 
-test "the search does as well when most of the tugs have to be left out" (
+test "the best placing is found when most of the tugs have to be left out" (
   seed: Int,
   has_spare: Bool,
 ) {

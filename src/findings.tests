@@ -59,7 +59,9 @@ test "a forecast in a narrow gap is above the limits" {
   expect not found.plan.is_held and speeds(found.moved[1])[0].is_near(29.9975, 0.0001)
 }
 
-test "the parts agree on both sides of the very wind at which the verdict turns" (seed: Int) {
+test "a report's parts agree on both sides of the very wind at which its verdict turns" (
+  seed: Int,
+) {
   var sample = drawn(seed, 3, 4), held = 0.0, lost = loads.top_speed_kn
   for _ in 0..45 {
     sample.wind.speed_kn = (held + lost) / 2.0
@@ -89,7 +91,7 @@ test "losing one of three equal tugs lowers the limit, however their angles are 
   expect speeds(beam).map(speed => speed.round_to(1)) == [56.1, 45.8]
 }
 
-test "one of those tugs is enough" {
+test "one of three equal tugs is enough, however their angles are listed" {
   expect make(equal_tugs_in_pieces(), 90).teams.find_where(team => team is not none) == 1
 }
 

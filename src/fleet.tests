@@ -42,7 +42,7 @@ test "no other tugs of the same number do better" (seed: Int, is_light: Bool) {
   expect_best_teams(if is_light { samples.drawn_light(seed, 4, 5) } else { drawn(seed, 4, 5) })
 }
 
-test "nor do they in a fleet that has more tugs than stations" (seed: Int) {
+test "with more tugs than stations, no other tugs of the same number do better" (seed: Int) {
   expect_best_teams(samples.drawn_fleet(seed, 6, 4))
 }
 

@@ -26,7 +26,7 @@ test "a gust below the forecast is refused, and one that equals it isn't" with s
   })
 }
 
-test "any other bad value for a booking is refused, with the option's name" with scenarios {
+test "a bad value for --gust or --swing is refused, with the option's name" with scenarios {
   (option, values) =
     each(("--gust", ["27.99", "200.1", "-1", "nan"]), ("--swing", ["-1", "181", "2.5", "wide"]))
   with_tool(() => {
@@ -120,7 +120,7 @@ test "a booking with a spare has orders for the loss of each tug" with scenarios
   expect_report(sample, "--gust 36 --swing 10 --spare", "bookings/spare.txt")
 }
 
-test "so has one that isn't covered, which exits with 1 though the forecast is held"
+test "NOT COVERED has orders for each loss, and exits with 1 though the forecast is held"
     with scenarios {
   sample = SeaFinch {
     wind: Flow { from: 70, speed_kn: 29.0 },
@@ -170,7 +170,7 @@ test "a booking's NOT HELD points to a placing that holds her, but not after a l
   expect_report(sample, "--swing 60", "bookings/another-placing.txt", exit_code: 1)
 }
 
-test "it doesn't point to one that needs a tug that --tug leaves out" with scenarios {
+test "a booking doesn't point to a placing that needs a tug that --tug leaves out" with scenarios {
   sample = SeaFinch {
     wind: Flow { from: 100, speed_kn: 42.0 },
     current: Flow { from: 20, speed_kn: 0.3 },

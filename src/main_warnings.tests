@@ -38,7 +38,7 @@ test "a booking warns if only a helping current lets its tugs cover her" with sc
   })
 }
 
-test "slack water is tried with the same gust and losses" with scenarios {
+test "slack water is tried with the booking's own gust and losses" with scenarios {
   gusty = SeaFinch {
     wind: Flow { from: 80, speed_kn: 29.0 },
     current: Flow { from: 270, speed_kn: 0.7 },

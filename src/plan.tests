@@ -192,7 +192,7 @@ test "the model finds no lighter load, and leaves no less unbalanced" (seed: Int
 }
 
 // Few drawn jobs are held with everything at work, and nearly all of these are.
-test "nor does it with tugs and thrusters all at work in a current" (seed: Int) {
+test "the model finds no better plan with tugs and thrusters all at work in a current" (seed: Int) {
   var sample = drawn(seed, 3, 4), rng = random.new(seed)
   sample.ship.thrusters = job.ThrusterKind.all.map(kind => samples.drawn_thruster(edit rng, kind))
   sample.current.speed_kn += 0.25
@@ -242,7 +242,7 @@ test "held or not, no other work at the same stations does as well with less for
 
 // Waste is rare unless some tugs have pull to spare, or one is at her very end, where different
 // loads can be left unbalanced for the same sum.
-test "nor does it where many kinds of work come equally close to holding her" (seed: Int) {
+test "no force is wasted where many kinds of work come equally close to holding her" (seed: Int) {
   var sample = drawn(seed, 1, 1), rng = random.stream(seed, 1)
   sample.ship.thrusters.retain(thruster => thruster.kind == :tunnel)
   sample.ship.stations = List.filled_by(4, index => job.Station {

@@ -85,7 +85,9 @@ test "--calls adds the closest safe call for each tug on station, and nothing el
     == with_calls(sample, report.usual_report(sample, found))
 }
 
-test "so it does under every table of a booking" (seed: Int) {
+test "--calls adds the closest safe calls under every table of a booking, and nothing else" (
+  seed: Int,
+) {
   (drawn, asked) = samples.drawn_booking(seed, 4, 5)
   sample = with_odd_limits(drawn, seed)
   booked = booking.make(sample, asked, 360)

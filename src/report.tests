@@ -81,7 +81,7 @@ test "the advice says how many tugs hold her if the wind drops" {
     == "Order at least 1 tug. Order 3 to hold her in a lull. {no_spare}"
 }
 
-test "the advice says if none do, whether she's lost in a calm or only in some lighter wind" {
+test "the advice says if no choice is safe in a lull, whether that's a calm or some lighter wind" {
   expect advice(each(samples.wind_against_current(45.0, 2.0), samples.with_gap_below_forecast()))
     == "Order at least 1 tug. No choice below is safe in a lull. {no_spare}"
 }
@@ -229,7 +229,9 @@ test "any job's printed orders keep the rules and balance" (seed: Int, is_light:
   expect_sound_report(if is_light { samples.drawn_light(seed, 4, 6) } else { drawn(seed, 4, 6) })
 }
 
-test "so they do if all the tugs list attachments, and rounding up would pass a limit" (seed: Int) {
+test "printed orders are sound if all tugs list attachments, and rounding up would pass a capacity" (
+  seed: Int,
+) {
   var sample = drawn(seed, 4, 6), rng = random.stream(seed, 1)
   sample.ship.thrusters = job.ThrusterKind.all.map(kind => samples.drawn_thruster(edit rng, kind))
   for edit thruster in sample.ship.thrusters { thruster.thrust_t -= 0.001 }

@@ -66,7 +66,7 @@ test "angles that are merely very wide are warned of too" {
     == [warning("pull", "Stern"), warning("push", "SS")]
 }
 
-test "a tug's own angles aren't checked" {
+test "a tug's own angles get no warning, even if they're reversed" {
   swapped = samples.example_text.replace(`"from": 315, "to": 45`, `"from": 45, "to": 315`)
   expect warnings_for(job.read(swapped)).is_empty()
 }

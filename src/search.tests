@@ -46,7 +46,7 @@ test "the search does as well as trying every lineup" (seed: Int) {
   expect_best_lineup(drawn(seed, 3, 4))
 }
 
-test "so it does with more tugs than stations" (seed: Int) {
+test "with more tugs than stations, the search does as well as trying every lineup" (seed: Int) {
   expect_best_lineup(samples.drawn_fleet(seed, 5, 3))
 }
 

@@ -12,13 +12,13 @@ fn solve(targets: [F64], equations: Size, listed: [List<F64>]) -> (F64, List<F64
   (optimum.missed.round_to(6), values)
 }
 
-test "it finds the best corner within the limits" {
+test "the solver finds the best corner within the limits" {
   // The most of 3x + 5y, where x <= 4, 2y <= 12 and 3x + 2y <= 18.
   expect solve([4.0, 12.0, 18.0], 0, [[-3.0, 1.0, 0.0, 3.0], [-5.0, 0.0, 2.0, 2.0]])
     == (0.0, [2.0, 6.0])
 }
 
-test "it meets an equation at the least cost" {
+test "the solver meets an equation at the least cost" {
   // The least of x + 2y, where -x - y = -5 and x <= 3.
   expect solve([-5.0, 3.0], 1, [[1.0, -1.0, 1.0], [2.0, -1.0, 0.0]]) == (0.0, [3.0, 2.0])
 }
