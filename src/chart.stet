@@ -106,6 +106,8 @@ fn row_within(job: Job, posts: [Post], ceiling: Row) -> Row {
 
   found = row(job, posts, ceiling.from)
   lowered = found.within(ceiling)
+
+  // The winds that back the row as it was found also back any lower one.
   proof lower_is_backed(job, posts, lowered, found)
   lowered
 }
