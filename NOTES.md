@@ -25,8 +25,8 @@ None.
 9. If the report says that she's held, or how many tugs to order, and a lighter wind from the same
    direction would lose her, it says so in words. It does that just when a limit *falls short*,
    which means that it's a dash, or is below the forecast before it's rounded for print.
-   - HELD is warned by the "All tugs" limit of its own tugs, on their stations, from the forecast's
-     direction. The warning comes directly under it.
+   - The warning under HELD goes by the "All tugs" limit of that verdict's own tugs, on their
+     stations, from the forecast's direction.
    - The advice goes by the "Wind limit" of the fewest tugs that hold her, even if that's no tugs.
      It then gives the fewest whose limit doesn't fall short, or says that there are none, after its
      first sentence and before any about a loss.
@@ -44,14 +44,15 @@ about the orders in the tables, and not the calls.
 ## Other rules
 - "Noticeable" is 0.05% of a tug's pull in rule 4, and 0.1 t in rule 8. Limits are found to about
   0.02 kn. A very long search settles for 1% of the pull, 1 t of force, or 1% of the wind speed.
-- A long search runs to its end. There's no answer of "undecided".
+- A fleet may be of any size, with the same rules and tolerances.
 - Among equally good placings or teams, the choice is arbitrary.
 - The ship counts as held if at most 0.1 kg is left unbalanced. Any more needs a tug, even though
   its force may be printed as 0.0 t. A limit uses that allowance to reach the forecast, and
   otherwise stops where the exact balance does.
 - Only tugs count as "hardest-worked". So a thruster is run up to the thrust that was entered
   whenever that relieves the hardest-worked tug. To keep a reserve, enter less thrust.
-- A tug pushes as hard as it pulls.
+- A tug pushes as hard as it pulls. In the first chart, where it stays on its station, it may still
+  change its heading, and between pushing and pulling.
 - A tug with no work stands by at a free station, by preference one that helps if the wind rises.
   "No station free" means none that this tug can take.
 - If the ship can't be held, the orders leave the least sum of forward force, sideways force, and
@@ -59,8 +60,6 @@ about the orders in the tables, and not the calls.
 - The number of tugs to order is the fewest that hold her, even at 100%. The number for a loss is
   the fewest whose best choice, on its planned stations, has a one-lost limit of at least the
   forecast. Both choose among the tugs that were entered.
-- There are two charts. The first keeps the tugs on their stations when one is lost, as when a line
-  parts, though they may change heading, and between pushing and pulling. The second lets them move.
 - Charts stop at 200 kn. A limit is a dash if the current can't be held in a calm, even if some
   wind would help to hold it.
 - Printed forces are rounded down to 0.1 t, limits down to 0.1 kn, and headings to the nearest degree.

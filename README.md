@@ -360,8 +360,8 @@ rules that must always hold. The code in src/ uses these words, each for one thi
 
 | Word | Meaning |
 |-|-|
-| place, placing | A place is a tug at a station. A placing has at most one for each tug and station. |
-| post, lineup | A post is a place along with the work there: to push or to pull, within one sector of headings. A lineup has at most one for each tug and station. |
+| place, placing | A place is a tug at a station. A placing is a list of places that uses no tug or station twice. |
+| post, lineup | A post is a place along with the work there: to push or to pull, within one sector of headings. A lineup is a list of posts that uses no tug or station twice. |
 | `placed` | This is a job whose tugs are each kept to the station that a placing gives them. |
 | `limit`, `capacity` | A limit is a wind speed, and a capacity is in tonnes. |
 
