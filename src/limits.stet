@@ -180,7 +180,13 @@ pub fn worst_loss(job: Job, posts: [Post], from: Degrees) -> Loss? {
   }
 
   var losses = List<(Size, Knots)>()
-  for tug in tugs_to_lose(job, posts) {
+  for done, tug in tugs_to_lose(job, posts) {
+    // Each loss so far is listed, with a limit that the tugs left over withstand.
+    invariant losses.size == done and every i, loss in losses {
+      loss.0 == tugs_to_lose(job, posts)[i]
+        and withstands(job, posts.filter(post => post.tug != loss.0), from, loss.1)
+    }
+
     limit = wind_limit(job, posts.filter(post => post.tug != tug), from)
       else return Loss { tug, limit: none }
     losses.push((tug, limit))
